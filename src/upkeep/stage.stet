@@ -1,0 +1,97 @@
+// The life of one frequency of a filing, through first use and suspension until it's lost.
+import time { Date }
+import ./deadlines { Terms }
+
+pub type Duty = first_use | resumption
+
+// A satellite has to arrive by the end of `last_day`.
+pub data Deadline { duty: Duty, last_day: Date }
+
+pub type Cause = never_used | not_resumed | withdrawn
+
+// `on` is the first day on which the frequency is no longer held.
+pub data Loss { on: Date, cause: Cause }
+
+pub type Stage =
+  | waiting(Deadline)
+  | settling(Deadline, through: Date)  // A satellite came in time, and has yet to stay long enough.
+  | in_use
+  | lost(Loss)
+
+// Returns the stage of a frequency that's filed today.
+pub fn Stage.new(terms: Terms) -> Stage {
+  :waiting(Deadline { duty: :first_use, last_day: terms.first_use_by })
+}
+
+// Returns the stage on a later day, if no satellite comes or goes until the end of that day.
+pub fn Stage.on(self, day: Date) -> Stage {
+  // Time alone loses a frequency only if it was waiting, and then on the day after its deadline.
+  claim (result is :lost(_)) == (self is :lost(_) or (self is :waiting(due) and due.last_day < day))
+  claim if self is :waiting(due) and result is :lost(loss) { loss.on == due.last_day.plus_days(1) }
+  claim if self is :lost(_) { result == self }
+
+  match self {
+    :waiting(deadline) if deadline.last_day < day => {
+      deadline.lapse(deadline.last_day.plus_days(1) else panic("a later day exists"))
+    }
+    :settling(_, through) if through <= day => :in_use
+    :waiting(_) | :settling(_, _) | :in_use | :lost(_) => self
+  }
+}
+
+// Returns the stage once all of today's satellites have come and gone. `is_served` says whether
+// one that carries the frequency is then in place.
+pub fn Stage.after_moves(self, terms: Terms, is_served: Bool) -> Stage {
+  claim if self is :lost(_) { result == self }
+
+  // A frequency is lost only if no satellite came by the deadline, or the one that came left early.
+  claim (result is :lost(_)) == match self {
+    :waiting(due) => due.last_day < terms.today
+    :settling(due, through) => not is_served and due.last_day < terms.today <= through
+    :in_use => false
+    :lost(_) => true
+  }
+
+  // Nothing counts as in use without a satellite.
+  claim if result is :in_use | :settling(_, _) { is_served }
+
+  today = terms.today
+  suspended = Stage.waiting(Deadline { duty: :resumption, last_day: terms.resume_by })
+  next: Stage = match self {
+    :waiting(deadline) if is_served and today <= deadline.last_day => {
+      :settling(deadline, terms.stay_through)
+    }
+    :settling(deadline, through) if not is_served => {
+      if through < today {
+        suspended
+      } else if today <= deadline.last_day {
+        :waiting(deadline)  // A short visit buys no time.
+      } else {
+        deadline.lapse(today)
+      }
+    }
+    :in_use if not is_served => suspended
+    :waiting(_) | :settling(_, _) | :in_use | :lost(_) => self
+  }
+
+  next.on(today)
+}
+
+// Returns the stage once the frequency is given up. One that's already lost keeps its date and
+// cause.
+pub fn Stage.withdrawn(self, today: Date) -> Stage {
+  claim result is :lost(_)
+  claim if self is :lost(_) { result == self }
+
+  current = @on(today)
+  if current is :lost(_) { current } else { :lost(Loss { on: today, cause: :withdrawn }) }
+}
+
+fn Deadline.lapse(self, on: Date) -> Stage {
+  cause: Cause = match @duty {
+    :first_use => :never_used
+    :resumption => :not_resumed
+  }
+
+  :lost(Loss { on, cause })
+}
