@@ -1,0 +1,99 @@
+// One filing, with a priority date and a stage for each slice of its spectrum.
+import time { Date }
+import ./band { Band, Mhz, covers, edges_of }
+import ./deadlines { Terms }
+import ./orbit { Longitude }
+import ./spectrum { Spectrum, tabulate }
+import ./stage { Stage }
+
+pub type Name = Text where not it.is_blank(), "can't be blank"
+
+pub data Holding { priority: Date, stage: Stage }
+
+pub type Filing {
+  pub readonly name: Name,
+  pub readonly position: Longitude,
+  pub readonly holdings: Spectrum<Holding>,
+  // The frequencies that satellites in place carry, filed or not.
+  pub readonly served: List<Band>,
+}
+
+pub fn Filing.new(name: Name, position: Longitude) -> Filing {
+  claim result.name == name and result.position == position
+  claim every frequency: Mhz { not result.has(frequency) }
+
+  Filing { name, position, holdings: Spectrum.new(), served: [] }
+}
+
+// Says whether the frequency was ever filed, even if it has been lost since.
+pub fn Filing.has(self, frequency: Mhz) -> Bool { @holdings.at(frequency) is not none }
+
+// Returns the filing's holding of a frequency, unless it was never filed or is lost by that day.
+pub fn Filing.held(self, frequency: Mhz, day: Date) -> Holding? {
+  holding = try @holdings.at(frequency)
+  if holding.stage.on(day) is :lost(_) { none } else { holding }
+}
+
+// Files the bands today. Whatever is still held keeps its date, and the rest starts afresh.
+pub fn Filing.add(edit self, bands: [Band], terms: Terms) {
+  claim @name == old @name and @position == old @position
+  claim every frequency: Mhz {
+    @has(frequency) == ((old self).has(frequency) or covers(bands, frequency))
+  }
+
+  claim every frequency: Mhz {
+    if covers(bands, frequency) and (old self).held(frequency, terms.today) is none {
+      @held(frequency, terms.today) is some(added) and added.priority == terms.today
+    } else {
+      @holdings.at(frequency) == (old @holdings).at(frequency)
+    }
+  }
+
+  @holdings = tabulate(@holdings.edges() + edges_of(bands) + edges_of(@served), frequency => {
+    if covers(bands, frequency) and @held(frequency, terms.today) is none {
+      stage = Stage.new(terms).after_moves(terms, covers(@served, frequency))
+      Holding { priority: terms.today, stage }
+    } else {
+      @holdings.at(frequency)
+    }
+  })
+}
+
+// Gives up the bands today. They stay in the filing, as lost slices.
+pub fn Filing.withdraw(edit self, bands: [Band], today: Date) {
+  claim @name == old @name and @position == old @position
+  claim every frequency: Mhz { @has(frequency) == (old self).has(frequency) }
+  claim every frequency: Mhz {
+    if covers(bands, frequency) {
+      @held(frequency, today) is none
+    } else {
+      @holdings.at(frequency) == (old @holdings).at(frequency)
+    }
+  }
+
+  @holdings = tabulate(@holdings.edges() + edges_of(bands), frequency => {
+    holding = try @holdings.at(frequency)
+    if not covers(bands, frequency) { return holding }
+    Holding { ..holding, stage: holding.stage.withdrawn(today) }
+  })
+}
+
+// Records what satellites carry once all of today's have come and gone.
+pub fn Filing.serve(edit self, take served: List<Band>, terms: Terms) {
+  claim @name == old @name and @position == old @position
+  claim every frequency: Mhz { @has(frequency) == (old self).has(frequency) }
+  claim every frequency: Mhz {
+    if (old @holdings).at(frequency) is some(before) {
+      @holdings.at(frequency) is some(after)
+        and after.priority == before.priority
+        and after.stage == before.stage.after_moves(terms, covers(old served, frequency))
+    }
+  }
+
+  @holdings = tabulate(@holdings.edges() + edges_of(served), frequency => {
+    holding = try @holdings.at(frequency)
+    Holding { ..holding, stage: holding.stage.after_moves(terms, covers(served, frequency)) }
+  })
+
+  @served = served
+}
