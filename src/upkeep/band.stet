@@ -10,6 +10,13 @@ pub data Band { low: Mhz, high: Mhz } where low < high
 
 pub fn Band.has(self, frequency: Mhz) -> Bool { @low <= frequency < @high }
 
+// Returns the frequencies that both bands have, if there are any.
+pub fn Band.overlap(self, other: Band) -> Band? {
+  low = max(@low, other.low)
+  high = min(@high, other.high)
+  if low < high { Band { low, high } } else { none }
+}
+
 pub fn covers(bands: [Band], frequency: Mhz) -> Bool { bands.any(band => band.has(frequency)) }
 
 // Returns the frequencies at which any of the bands starts or ends.

@@ -2,6 +2,10 @@
 import time { Date }
 import ./band { Band }
 import ./deadlines { Deadlines, Terms }
+import ./filing { Filing }
+import ./history { Amendment, Event, Submission }
+import ./orbit { Longitude, Spacing }
+import ./rules { Rules }
 
 pub const usual_deadlines = Deadlines {
   first_use_months: 84,
@@ -15,4 +19,40 @@ pub fn day(text: Str) -> Date { Date.read(text) else panic("a test's date is val
 
 pub fn terms_on(text: Str) -> Terms {
   usual_deadlines.terms(day(text)) else panic("a test's deadlines are in the calendar")
+}
+
+// Filings are neighbors within 7 degrees below 100 MHz, and within 3 from there up to 200 MHz.
+pub fn usual_rules() -> Rules {
+  Rules {
+    deadlines: usual_deadlines,
+    spacing: [
+      Spacing { band: mhz("0-100"), within_degrees: 7 },
+      Spacing { band: mhz("100-200"), within_degrees: 3 },
+    ],
+  }
+}
+
+// Reads bands with spaces between them.
+pub fn bands(text: Str) -> List<Band> { text.words().map(word => mhz(word)) }
+
+pub fn file(date: Str, filing: Str, position: Longitude, filed: Str) -> Event {
+  :file(Submission { date: day(date), filing, position, bands: bands(filed) })
+}
+
+pub fn amend(date: Str, filing: Str, add: Str = "", withdraw: Str = "") -> Event {
+  :amend(Amendment { date: day(date), filing, add: bands(add), withdraw: bands(withdraw) })
+}
+
+// Describes each slice of a filing as it stands on that day.
+pub fn summary(filing: Filing, date: Str) -> List<Text> {
+  filing.holdings.slices.map(slice => {
+    stage = match slice.value.stage.on(day(date)) {
+      :waiting(deadline) => "{deadline.duty} by {deadline.last_day}"
+      :settling(_, through) => "stay through {through}"
+      :in_use => "in use"
+      :lost(loss) => "{loss.cause} {loss.on}"
+    }
+
+    "{slice.band} {slice.value.priority} {stage}"
+  })
 }

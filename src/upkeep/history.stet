@@ -1,0 +1,64 @@
+// The events that the office supplies, and why one may be refused.
+import json { Json }
+import time { Date }
+import ./band { Band, Mhz, covers }
+import ./filing { Name }
+import ./orbit { Longitude }
+
+pub type Bands = List<Band> where not it.is_empty(), "needs at least one band"
+
+pub type Event = file(Submission) | amend(Amendment)
+
+pub Event is Json { tag = :member("event") }
+
+pub data Submission { date: Date, filing: Name, position: Longitude, bands: Bands }
+pub data Amendment { date: Date, filing: Name, add: List<Band> = [], withdraw: List<Band> = [] }
+
+// Within one day, events take effect in this order, however the history lists them.
+pub type Phase = submissions | amendments
+
+pub fn Event.date(self) -> Date {
+  match self {
+    :file(submission) => submission.date
+    :amend(amendment) => amendment.date
+  }
+}
+
+pub fn Event.phase(self) -> Phase {
+  match self {
+    :file(_) => :submissions
+    :amend(_) => :amendments
+  }
+}
+
+// Says whether the event files this frequency for the named filing.
+pub spec fn Event.files(self, name: Name, frequency: Mhz) -> Bool {
+  (self is :file(submission) and submission.filing == name and covers(submission.bands, frequency))
+    or (self is :amend(amendment) and amendment.filing == name and covers(amendment.add, frequency))
+}
+
+pub type Problem =
+  | unknown_filing(Name)
+  | already_filed(Name)
+  | no_spacing_rule(Band)
+  | never_filed(Band)
+  | added_and_withdrawn(Band)
+  | past_the_calendar
+
+// `index` is the event's position in the history as it was given, counting from 0.
+pub data Refusal { index: Int, date: Date, problem: Problem }
+
+Refusal is Shown {
+  fn text(self) -> Text {
+    reason = match @problem {
+      :unknown_filing(name) => "{name} hasn't been filed by then"
+      :already_filed(name) => "{name} has already been filed"
+      :no_spacing_rule(band) => "no spacing rule covers {band} MHz"
+      :never_filed(band) => "{band} MHz can't be withdrawn, as it was never filed"
+      :added_and_withdrawn(band) => "{band} MHz is both added and withdrawn"
+      :past_the_calendar => "its deadlines would fall after the year 9999"
+    }
+
+    "event [{@index}] on {@date}: {reason}"
+  }
+}

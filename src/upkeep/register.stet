@@ -1,0 +1,86 @@
+// Replays a history, to find how every filing stands on a given day.
+import time { Date }
+import ./band { Band, Mhz, covers, edges_of }
+import ./deadlines { Terms }
+import ./filing { Filing, Name }
+import ./history { Amendment, Event, Problem, Refusal, Submission }
+import ./rules { Rules }
+import ./spectrum { tabulate }
+
+pub type Register {
+  // These are in the order that they were filed.
+  pub readonly filings: Map<Name, Filing> = Map(),
+}
+
+// Applies the events up to the end of the day `on`, and ignores later ones.
+pub fn replay(rules: Rules, history: [Event], on: Date) -> Register {
+  var register = Register {}
+  for index in in_order_of_effect(history, on) {
+    event = history[index]
+    register.record(rules, event) catch problem {
+      fail Refusal { index, date: event.date(), problem }
+    }
+  }
+
+  register
+}
+
+// Returns the indexes of the events up to that day.
+fn in_order_of_effect(history: [Event], on: Date) -> List<Int> {
+  var indexes = List.filled_by(history.size, index => index)
+  indexes.retain(index => history[index].date() <= on)
+  indexes.sort_by(index => (history[index].date(), Int(history[index].phase())))
+  indexes
+}
+
+fn Register.record(edit self, rules: Rules, event: Event) {
+  terms = rules.deadlines.terms(event.date()) else fail Problem.past_the_calendar
+  match event {
+    :file(submission) => @file(rules, submission, terms)
+    :amend(amendment) => @amend(rules, amendment, terms)
+  }
+}
+
+fn Register.file(edit self, rules: Rules, submission: Submission, terms: Terms) {
+  if @filings.has(submission.filing) { fail Problem.already_filed(submission.filing) }
+  check_spacing_covers(rules, submission.bands)
+
+  var filing = Filing.new(submission.filing, submission.position)
+  filing.add(submission.bands, terms)
+  @filings[submission.filing] = filing
+}
+
+fn Register.amend(edit self, rules: Rules, amendment: Amendment, terms: Terms) {
+  edit filing = @filings.get(amendment.filing) else fail Problem.unknown_filing(amendment.filing)
+  check_spacing_covers(rules, amendment.add)
+  check_withdrawal(filing, amendment)
+
+  filing.withdraw(amendment.withdraw, terms.today)
+  filing.add(amendment.add, terms)
+}
+
+// With no rule, a frequency would have no neighbors, and could be wrongly reported as protected.
+fn check_spacing_covers(rules: Rules, bands: [Band]) {
+  ruled = rules.spacing.map(rule => rule.band)
+  if first_gap(bands, ruled) is some(gap) { fail Problem.no_spacing_rule(gap) }
+}
+
+// Either mistake could cost the office a priority date that it meant to keep.
+fn check_withdrawal(filing: Filing, amendment: Amendment) {
+  filed = filing.holdings.slices.map(slice => slice.band)
+  if first_gap(amendment.withdraw, filed) is some(gap) { fail Problem.never_filed(gap) }
+  for band in amendment.withdraw {
+    if amendment.add.filter_map(added => added.overlap(band)).first() is some(overlap) {
+      fail Problem.added_and_withdrawn(overlap)
+    }
+  }
+}
+
+// Returns the lowest part of `wanted` that isn't in `allowed`.
+fn first_gap(wanted: [Band], allowed: [Band]) -> Band? {
+  gaps = tabulate(edges_of(wanted) + edges_of(allowed), frequency => {
+    if covers(wanted, frequency) and not covers(allowed, frequency) { some(true) } else { none }
+  })
+
+  gaps.slices.first()?.band
+}
