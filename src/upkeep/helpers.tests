@@ -3,7 +3,7 @@ import time { Date }
 import ./band { Band }
 import ./deadlines { Deadlines, Terms }
 import ./filing { Filing }
-import ./history { Amendment, Event, Submission }
+import ./history { Amendment, Arrival, Departure, Event, Submission }
 import ./orbit { Longitude, Spacing }
 import ./rules { Rules }
 
@@ -41,6 +41,14 @@ pub fn file(date: Str, filing: Str, position: Longitude, filed: Str) -> Event {
 
 pub fn amend(date: Str, filing: Str, add: Str = "", withdraw: Str = "") -> Event {
   :amend(Amendment { date: day(date), filing, add: bands(add), withdraw: bands(withdraw) })
+}
+
+pub fn arrive(date: Str, satellite: Str, filing: Str, carried: Str) -> Event {
+  :arrive(Arrival { date: day(date), satellite, filing, bands: bands(carried) })
+}
+
+pub fn leave(date: Str, satellite: Str) -> Event {
+  :leave(Departure { date: day(date), satellite })
 }
 
 // Describes each slice of a filing as it stands on that day.

@@ -7,29 +7,40 @@ import ./orbit { Longitude }
 
 pub type Bands = List<Band> where not it.is_empty(), "needs at least one band"
 
-pub type Event = file(Submission) | amend(Amendment)
+pub type Event = file(Submission) | amend(Amendment) | arrive(Arrival) | leave(Departure)
 
 pub Event is Json { tag = :member("event") }
 
 pub data Submission { date: Date, filing: Name, position: Longitude, bands: Bands }
 pub data Amendment { date: Date, filing: Name, add: List<Band> = [], withdraw: List<Band> = [] }
+pub data Arrival { date: Date, satellite: Name, filing: Name, bands: Bands }
 
-// Within one day, events take effect in this order, however the history lists them.
-pub type Phase = submissions | amendments
+// `date` is the first day on which the satellite is gone.
+pub data Departure { date: Date, satellite: Name }
+
+// Within one day, events take effect in this order, however the history lists them. Satellites
+// move before amendments, so that a slice can be filed again on the day that a departure loses it.
+type Phase = submissions | moves | amendments
 
 pub fn Event.date(self) -> Date {
   match self {
     :file(submission) => submission.date
     :amend(amendment) => amendment.date
+    :arrive(arrival) => arrival.date
+    :leave(departure) => departure.date
   }
 }
 
-pub fn Event.phase(self) -> Phase {
+fn Event.phase(self) -> Phase {
   match self {
     :file(_) => :submissions
+    :arrive(_) | :leave(_) => :moves
     :amend(_) => :amendments
   }
 }
+
+// Events take effect in the order of their turns, and those that share one in the order given.
+pub fn Event.turn(self) -> (Date, Int) { (@date(), Int(@phase())) }
 
 // Says whether the event files this frequency for the named filing.
 pub spec fn Event.files(self, name: Name, frequency: Mhz) -> Bool {
@@ -43,6 +54,8 @@ pub type Problem =
   | no_spacing_rule(Band)
   | never_filed(Band)
   | added_and_withdrawn(Band)
+  | still_in_place(satellite: Name, filing: Name)
+  | not_in_place(Name)
   | past_the_calendar
 
 // `index` is the event's position in the history as it was given, counting from 0.
@@ -56,6 +69,8 @@ Refusal is Shown {
       :no_spacing_rule(band) => "no spacing rule covers {band} MHz"
       :never_filed(band) => "{band} MHz can't be withdrawn, as it was never filed"
       :added_and_withdrawn(band) => "{band} MHz is both added and withdrawn"
+      :still_in_place(satellite, filing) => "{satellite} hasn't left {filing}"
+      :not_in_place(satellite) => "{satellite} can't leave, as it isn't in place"
       :past_the_calendar => "its deadlines would fall after the year 9999"
     }
 

@@ -3,23 +3,33 @@ import time { Date }
 import ./band { Band, Mhz, covers, edges_of }
 import ./deadlines { Terms }
 import ./filing { Filing, Name }
-import ./history { Amendment, Event, Problem, Refusal, Submission }
+import ./fleet { Fleet }
+import ./history { Amendment, Arrival, Event, Problem, Refusal, Submission }
 import ./rules { Rules }
 import ./spectrum { tabulate }
 
 pub type Register {
   // These are in the order that they were filed.
   pub readonly filings: Map<Name, Filing> = Map(),
+  fleet: Fleet = Fleet.new(),
+  // The filings whose satellites have moved today, and whose slices don't show that yet.
+  moved: Set<Name> = Set(),
 }
 
 // Applies the events up to the end of the day `on`, and ignores later ones.
 pub fn replay(rules: Rules, history: [Event], on: Date) -> Register {
   var register = Register {}
-  for index in in_order_of_effect(history, on) {
-    event = history[index]
-    register.record(rules, event) catch problem {
-      fail Refusal { index, date: event.date(), problem }
+  for batch in in_order_of_effect(history, on).chunks_by(index => history[index].turn()) {
+    date = history[batch[0]].date()
+    terms = rules.deadlines.terms(date)
+      else fail Refusal { index: batch[0], date, problem: :past_the_calendar }
+    for index in batch {
+      register.record(rules, history[index], terms) catch problem {
+        fail Refusal { index, date, problem }
+      }
     }
+
+    register.finish_moves(terms)
   }
 
   register
@@ -29,15 +39,16 @@ pub fn replay(rules: Rules, history: [Event], on: Date) -> Register {
 fn in_order_of_effect(history: [Event], on: Date) -> List<Int> {
   var indexes = List.filled_by(history.size, index => index)
   indexes.retain(index => history[index].date() <= on)
-  indexes.sort_by(index => (history[index].date(), Int(history[index].phase())))
+  indexes.sort_by(index => history[index].turn())
   indexes
 }
 
-fn Register.record(edit self, rules: Rules, event: Event) {
-  terms = rules.deadlines.terms(event.date()) else fail Problem.past_the_calendar
+fn Register.record(edit self, rules: Rules, event: Event, terms: Terms) {
   match event {
     :file(submission) => @file(rules, submission, terms)
     :amend(amendment) => @amend(rules, amendment, terms)
+    :arrive(arrival) => @arrive(arrival)
+    :leave(departure) => @moved.extend(@fleet.leave(departure.satellite))
   }
 }
 
@@ -57,6 +68,17 @@ fn Register.amend(edit self, rules: Rules, amendment: Amendment, terms: Terms) {
 
   filing.withdraw(amendment.withdraw, terms.today)
   filing.add(amendment.add, terms)
+}
+
+fn Register.arrive(edit self, arrival: Arrival) {
+  filing = @filings.get(arrival.filing) else fail Problem.unknown_filing(arrival.filing)
+  @fleet.arrive(arrival, filing.position)
+  @moved.add(arrival.filing)
+}
+
+// Slices only see the outcome of a day's moves, so that a handover on one day leaves no gap.
+fn Register.finish_moves(edit self, terms: Terms) {
+  for name in replace(edit @moved, Set()) { @filings[name].serve(@fleet.bands_for(name), terms) }
 }
 
 // With no rule, a frequency would have no neighbors, and could be wrongly reported as protected.

@@ -1,4 +1,4 @@
-import ./helpers { amend, day, file, mhz, summary, usual_rules }
+import ./helpers { amend, arrive, day, file, leave, mhz, summary, usual_rules }
 
 fn slices(history: [Event], date: Str, name: Str = "A") -> List<Text> {
   summary(replay(usual_rules(), history, day(date)).filings[name], date)
@@ -44,4 +44,60 @@ test "filings and amendments that can't be right are refused" {
     == :added_and_withdrawn(mhz("15-18"))
   expect problem_with([amend(date, "A", add: "18-30", withdraw: "10-18")]) is none
   expect problem_with([amend("9999-01-01", "A", add: "20-30")]) == :past_the_calendar
+}
+
+test "a slice is suspended only when its last satellite leaves" {
+  history = [
+    file("2020-01-01", "A", 10, "10-40"),
+    arrive("2021-01-01", "one", "A", "10-30"),
+    arrive("2022-01-01", "two", "A", "20-40"),
+    leave("2023-01-01", "one"),
+  ]
+
+  expect slices(history, "2023-01-01")
+    == ["10-20 2020-01-01 resumption by 2026-01-01", "20-40 2020-01-01 in use"]
+}
+
+test "a handover on one day leaves no gap, whichever is listed first" {
+  start = [file("2020-01-01", "A", 10, "10-20"), arrive("2021-01-01", "old", "A", "10-20")]
+  handover = [leave("2021-02-01", "old"), arrive("2021-02-01", "new", "A", "10-20")]
+  history = start + if each(true, false) { handover.reversed() } else { copy handover }
+  expect slices(history, "2021-03-31") == ["10-20 2020-01-01 in use"]
+}
+
+test "a satellite may serve several filings in one place, and leaves them all at once" {
+  history = [
+    file("2020-01-01", "A", 180, "10-20"),
+    file("2020-01-01", "B", -180, "30-40"),
+    arrive("2021-01-01", "one", "A", "10-40"),
+    arrive("2021-01-01", "one", "B", "10-40"),
+    leave("2022-01-01", "one"),
+  ]
+
+  expect slices(history, "2022-01-01", "A") == ["10-20 2020-01-01 resumption by 2025-01-01"]
+  expect slices(history, "2022-01-01", "B") == ["30-40 2020-01-01 resumption by 2025-01-01"]
+}
+
+test "a slice can be filed again on the day that a departure loses it" {
+  history = [
+    file("2020-01-01", "A", 10, "10-20"),
+    arrive("2026-12-31", "one", "A", "10-20"),
+    amend("2027-02-01", "A", add: "15-20"),
+    leave("2027-02-01", "one"),
+  ]
+
+  expect slices(history, "2027-02-01")
+    == ["10-15 2020-01-01 never_used 2027-02-01", "15-20 2027-02-01 first_use by 2034-02-01"]
+}
+
+test "a satellite can't be in two places, or leave where it isn't" {
+  date = "2021-01-01"
+  at_a = arrive(date, "one", "A", "10-20")
+  at_b = arrive(date, "one", "B", "10-20")
+  b = file(date, "B", 50, "10-20")
+  expect problem_with([at_b]) == :unknown_filing("B")
+  expect problem_with([at_a, at_a]) == :still_in_place("one", "A")
+  expect problem_with([b, at_a, at_b]) == :still_in_place("one", "A")
+  expect problem_with([b, at_a, leave(date, "one"), at_b]) is none
+  expect problem_with([leave(date, "one")]) == :not_in_place("one")
 }
