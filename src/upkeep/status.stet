@@ -1,0 +1,95 @@
+// What's reported of a slice: how it stands, and what it needs next.
+import time { Date }
+import ./filing { Holding, Name }
+import ./stage { Deadline, Loss, Stage }
+
+pub type Standing =
+  | pending  // It's held, but its first use or its coordination isn't complete.
+  | protected
+  | suspended
+  | lost(Loss)
+
+pub type Action =
+  | coordinate_and_use(by: Date)
+  | bring_into_use(by: Date)
+  | keep_in_place(through: Date)
+  | coordinate
+  | resume_use(by: Date)
+  | file_again
+  | nothing
+
+pub data Status {
+  priority: Date,
+  standing: Standing,
+  coordinate_with: List<Name>,  // in the order that they were filed
+  next: Action,
+}
+
+pub fn Status.new(holding: Holding, take coordinate_with: List<Name>, day: Date) -> Status {
+  stage = holding.stage.on(day)
+  is_coordinated = coordinate_with.is_empty()
+  Status {
+    priority: holding.priority,
+    standing: standing(stage, is_coordinated),
+    coordinate_with,
+    next: next_action(stage, is_coordinated),
+  }
+}
+
+fn standing(stage: Stage, is_coordinated: Bool) -> Standing {
+  match stage {
+    :waiting(deadline) | :settling(deadline, _) => match deadline.duty {
+      :first_use => :pending
+      :resumption => :suspended
+    }
+    :in_use => if is_coordinated { :protected } else { :pending }
+    :lost(loss) => :lost(loss)
+  }
+}
+
+// Coordination has no deadline, so it never takes the place of an action that prevents a lapse.
+fn next_action(stage: Stage, is_coordinated: Bool) -> Action {
+  match stage {
+    :waiting(Deadline { duty: :first_use, last_day }) => {
+      if is_coordinated { :bring_into_use(last_day) } else { :coordinate_and_use(last_day) }
+    }
+    :waiting(Deadline { duty: :resumption, last_day }) => :resume_use(last_day)
+    :settling(_, through) => :keep_in_place(through)
+    :in_use => if is_coordinated { :nothing } else { :coordinate }
+    :lost(loss) => if loss.cause is :withdrawn { :nothing } else { :file_again }
+  }
+}
+
+// Returns the date that goes with the action, if it has one.
+pub fn Action.due(self) -> Date? {
+  match self {
+    :coordinate_and_use(date) | :bring_into_use(date) | :keep_in_place(date) | :resume_use(date) =>
+      date
+    :coordinate | :file_again | :nothing => none
+  }
+}
+
+Standing is Shown {
+  fn text(self) -> Text {
+    match self {
+      :pending => "pending"
+      :protected => "protected"
+      :suspended => "suspended"
+      :lost(Loss { on, cause }) => "lost {on} ({cause.name.replace("_", " ")})"
+    }
+  }
+}
+
+Action is Shown {
+  fn text(self) -> Text {
+    match self {
+      :coordinate_and_use(date) => "coordinate, and bring into use by {date}"
+      :bring_into_use(date) => "bring into use by {date}"
+      :keep_in_place(date) => "keep a satellite in place through {date}"
+      :coordinate => "coordinate"
+      :resume_use(date) => "resume use by {date}"
+      :file_again => "file again"
+      :nothing => "none"
+    }
+  }
+}
