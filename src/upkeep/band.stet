@@ -8,6 +8,8 @@ pub type Mhz = SixPlaces where it >= 0
 // The frequencies from `low` up to but not including `high`, so bands that touch don't overlap.
 pub data Band { low: Mhz, high: Mhz } where low < high
 
+pub const every_frequency = Band { low: 0, high: SixPlaces.units(Int.max_value()) }
+
 pub fn Band.has(self, frequency: Mhz) -> Bool { @low <= frequency < @high }
 
 // Returns the frequencies that both bands have, if there are any.

@@ -11,18 +11,17 @@ pub type Name = Text where not it.is_blank(), "can't be blank"
 pub data Holding { priority: Date, stage: Stage }
 
 pub type Filing {
-  pub readonly name: Name,
   pub readonly position: Longitude,
   pub readonly holdings: Spectrum<Holding>,
   // The frequencies that satellites in place carry, filed or not.
   pub readonly served: List<Band>,
 }
 
-pub fn Filing.new(name: Name, position: Longitude) -> Filing {
-  claim result.name == name and result.position == position
+pub fn Filing.new(position: Longitude) -> Filing {
+  claim result.position == position
   claim every frequency: Mhz { not result.has(frequency) }
 
-  Filing { name, position, holdings: Spectrum.new(), served: [] }
+  Filing { position, holdings: Spectrum.new(), served: [] }
 }
 
 // Says whether the frequency was ever filed, even if it has been lost since.
@@ -36,7 +35,7 @@ pub fn Filing.held(self, frequency: Mhz, day: Date) -> Holding? {
 
 // Files the bands today. Whatever is still held keeps its date, and the rest starts afresh.
 pub fn Filing.add(edit self, bands: [Band], terms: Terms) {
-  claim @name == old @name and @position == old @position
+  claim @position == old @position
   claim every frequency: Mhz {
     @has(frequency) == ((old self).has(frequency) or covers(bands, frequency))
   }
@@ -61,7 +60,7 @@ pub fn Filing.add(edit self, bands: [Band], terms: Terms) {
 
 // Gives up the bands today. They stay in the filing, as lost slices.
 pub fn Filing.withdraw(edit self, bands: [Band], today: Date) {
-  claim @name == old @name and @position == old @position
+  claim @position == old @position
   claim every frequency: Mhz { @has(frequency) == (old self).has(frequency) }
   claim every frequency: Mhz {
     if covers(bands, frequency) {
@@ -80,7 +79,7 @@ pub fn Filing.withdraw(edit self, bands: [Band], today: Date) {
 
 // Records what satellites carry once all of today's have come and gone.
 pub fn Filing.serve(edit self, take served: List<Band>, terms: Terms) {
-  claim @name == old @name and @position == old @position
+  claim @position == old @position
   claim every frequency: Mhz { @has(frequency) == (old self).has(frequency) }
   claim every frequency: Mhz {
     if (old @holdings).at(frequency) is some(before) {

@@ -1,7 +1,7 @@
 import ./helpers { day, mhz, summary, terms_on }
 
 fn filed(band: Str) -> Filing {
-  var filing = Filing.new("A", 10)
+  var filing = Filing.new(10)
   filing.add([mhz(band)], terms_on("2020-01-01"))
   filing
 }

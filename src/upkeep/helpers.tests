@@ -3,7 +3,7 @@ import time { Date }
 import ./band { Band }
 import ./deadlines { Deadlines, Terms }
 import ./filing { Filing }
-import ./history { Amendment, Arrival, Departure, Event, Submission }
+import ./history { Agreement, Amendment, Arrival, Departure, Event, Submission }
 import ./orbit { Longitude, Spacing }
 import ./rules { Rules }
 
@@ -41,6 +41,13 @@ pub fn file(date: Str, filing: Str, position: Longitude, filed: Str) -> Event {
 
 pub fn amend(date: Str, filing: Str, add: Str = "", withdraw: Str = "") -> Event {
   :amend(Amendment { date: day(date), filing, add: bands(add), withdraw: bands(withdraw) })
+}
+
+pub fn agree(date: Str, filing: Str, neighbor: Str, agreed: Str? = none) -> Event {
+  agreement = Agreement { date: day(date), filing, neighbor }
+  :agree(
+    if agreed is some(text) { Agreement { ..agreement, bands: bands(text) } } else { agreement }
+  )
 }
 
 pub fn arrive(date: Str, satellite: Str, filing: Str, carried: Str) -> Event {

@@ -1,18 +1,24 @@
 // The events that the office supplies, and why one may be refused.
 import json { Json }
 import time { Date }
-import ./band { Band, Mhz, covers }
+import ./band { Band, Mhz, covers, every_frequency }
 import ./filing { Name }
 import ./orbit { Longitude }
 
 pub type Bands = List<Band> where not it.is_empty(), "needs at least one band"
 
-pub type Event = file(Submission) | amend(Amendment) | arrive(Arrival) | leave(Departure)
+pub type Event =
+  | file(Submission)
+  | amend(Amendment)
+  | agree(Agreement)
+  | arrive(Arrival)
+  | leave(Departure)
 
 pub Event is Json { tag = :member("event") }
 
 pub data Submission { date: Date, filing: Name, position: Longitude, bands: Bands }
 pub data Amendment { date: Date, filing: Name, add: List<Band> = [], withdraw: List<Band> = [] }
+pub data Agreement { date: Date, filing: Name, neighbor: Name, bands: Bands = [every_frequency] }
 pub data Arrival { date: Date, satellite: Name, filing: Name, bands: Bands }
 
 // `date` is the first day on which the satellite is gone.
@@ -20,12 +26,13 @@ pub data Departure { date: Date, satellite: Name }
 
 // Within one day, events take effect in this order, however the history lists them. Satellites
 // move before amendments, so that a slice can be filed again on the day that a departure loses it.
-type Phase = submissions | moves | amendments
+type Phase = submissions | moves | amendments | agreements
 
 pub fn Event.date(self) -> Date {
   match self {
     :file(submission) => submission.date
     :amend(amendment) => amendment.date
+    :agree(agreement) => agreement.date
     :arrive(arrival) => arrival.date
     :leave(departure) => departure.date
   }
@@ -36,6 +43,7 @@ fn Event.phase(self) -> Phase {
     :file(_) => :submissions
     :arrive(_) | :leave(_) => :moves
     :amend(_) => :amendments
+    :agree(_) => :agreements
   }
 }
 
@@ -54,6 +62,7 @@ pub type Problem =
   | no_spacing_rule(Band)
   | never_filed(Band)
   | added_and_withdrawn(Band)
+  | agrees_with_itself(Name)
   | still_in_place(satellite: Name, filing: Name)
   | not_in_place(Name)
   | past_the_calendar
@@ -69,6 +78,7 @@ Refusal is Shown {
       :no_spacing_rule(band) => "no spacing rule covers {band} MHz"
       :never_filed(band) => "{band} MHz can't be withdrawn, as it was never filed"
       :added_and_withdrawn(band) => "{band} MHz is both added and withdrawn"
+      :agrees_with_itself(name) => "{name} can't agree with itself"
       :still_in_place(satellite, filing) => "{satellite} hasn't left {filing}"
       :not_in_place(satellite) => "{satellite} can't leave, as it isn't in place"
       :past_the_calendar => "its deadlines would fall after the year 9999"

@@ -4,13 +4,19 @@ import ./band { Band, Mhz, covers, edges_of }
 import ./deadlines { Terms }
 import ./filing { Filing, Name }
 import ./fleet { Fleet }
-import ./history { Amendment, Arrival, Event, Problem, Refusal, Submission }
+import ./history { Agreement, Amendment, Arrival, Event, Problem, Refusal, Submission }
+import ./neighbor { Neighbor }
+import ./orbit { contested_bands }
 import ./rules { Rules }
-import ./spectrum { tabulate }
+import ./spectrum { Spectrum, tabulate }
+import ./status { Status }
 
 pub type Register {
+  pub readonly rules: Rules,
+  pub readonly on: Date,
   // These are in the order that they were filed.
   pub readonly filings: Map<Name, Filing> = Map(),
+  agreements: Map<(Name, Name), List<Agreement>> = Map(),
   fleet: Fleet = Fleet.new(),
   // The filings whose satellites have moved today, and whose slices don't show that yet.
   moved: Set<Name> = Set(),
@@ -18,21 +24,61 @@ pub type Register {
 
 // Applies the events up to the end of the day `on`, and ignores later ones.
 pub fn replay(rules: Rules, history: [Event], on: Date) -> Register {
-  var register = Register {}
+  var register = Register { rules, on }
   for batch in in_order_of_effect(history, on).chunks_by(index => history[index].turn()) {
     date = history[batch[0]].date()
     terms = rules.deadlines.terms(date)
       else fail Refusal { index: batch[0], date, problem: :past_the_calendar }
     for index in batch {
-      register.record(rules, history[index], terms) catch problem {
-        fail Refusal { index, date, problem }
-      }
+      register.record(history[index], terms) catch problem { fail Refusal { index, date, problem } }
     }
 
     register.finish_moves(terms)
   }
 
   register
+}
+
+// Returns the status of each slice of the filing, or none if it hasn't been filed.
+pub fn Register.report(self, name: Name) -> Spectrum<Status>? {
+  filing = try @filings.get(name)
+  neighbors = @neighbors(name, filing)
+  var edges = filing.holdings.edges()
+  for neighbor in neighbors { edges += neighbor.edges() }
+  tabulate(edges, frequency => status_at(filing, neighbors, frequency, @on))
+}
+
+fn status_at(filing: Filing, neighbors: [Neighbor], frequency: Mhz, day: Date) -> Status? {
+  holding = try filing.holdings.at(frequency)
+  if filing.held(frequency, day) is none { return Status.new(holding, [], day) }
+
+  var coordinate_with = List<Name>()
+  for neighbor in neighbors {
+    if neighbor.blocks(frequency, holding.priority, day) { coordinate_with.push(neighbor.name) }
+  }
+
+  Status.new(holding, coordinate_with, day)
+}
+
+// Returns the other filings that are close enough to interfere in some band.
+fn Register.neighbors(self, name: Name, own: Filing) -> List<Neighbor> {
+  var neighbors = List<Neighbor>()
+  for other, filing in @filings {
+    contested = contested_bands(@rules.spacing, own.position, filing.position)
+    if contested.is_empty() or other == name { continue }
+    neighbors.push(Neighbor {
+      name: other,
+      filing,
+      contested,
+      agreements: @agreements_between(name, other),
+    })
+  }
+
+  neighbors
+}
+
+fn Register.agreements_between(self, a: Name, b: Name) -> [Agreement] {
+  @agreements.get(pair(a, b)) else []
 }
 
 // Returns the indexes of the events up to that day.
@@ -43,31 +89,46 @@ fn in_order_of_effect(history: [Event], on: Date) -> List<Int> {
   indexes
 }
 
-fn Register.record(edit self, rules: Rules, event: Event, terms: Terms) {
+fn Register.record(edit self, event: Event, terms: Terms) {
   match event {
-    :file(submission) => @file(rules, submission, terms)
-    :amend(amendment) => @amend(rules, amendment, terms)
+    :file(submission) => @file(submission, terms)
+    :amend(amendment) => @amend(amendment, terms)
+    :agree(agreement) => @agree(agreement)
     :arrive(arrival) => @arrive(arrival)
     :leave(departure) => @moved.extend(@fleet.leave(departure.satellite))
   }
 }
 
-fn Register.file(edit self, rules: Rules, submission: Submission, terms: Terms) {
+fn Register.file(edit self, submission: Submission, terms: Terms) {
   if @filings.has(submission.filing) { fail Problem.already_filed(submission.filing) }
-  check_spacing_covers(rules, submission.bands)
+  check_spacing_covers(@rules, submission.bands)
 
-  var filing = Filing.new(submission.filing, submission.position)
+  var filing = Filing.new(submission.position)
   filing.add(submission.bands, terms)
   @filings[submission.filing] = filing
 }
 
-fn Register.amend(edit self, rules: Rules, amendment: Amendment, terms: Terms) {
+fn Register.amend(edit self, amendment: Amendment, terms: Terms) {
   edit filing = @filings.get(amendment.filing) else fail Problem.unknown_filing(amendment.filing)
-  check_spacing_covers(rules, amendment.add)
+  check_spacing_covers(@rules, amendment.add)
   check_withdrawal(filing, amendment)
 
   filing.withdraw(amendment.withdraw, terms.today)
   filing.add(amendment.add, terms)
+}
+
+fn Register.agree(edit self, agreement: Agreement) {
+  for name in [agreement.filing, agreement.neighbor] {
+    if not @filings.has(name) { fail Problem.unknown_filing(name) }
+  }
+
+  if agreement.filing == agreement.neighbor { fail Problem.agrees_with_itself(agreement.filing) }
+  @agreements.get_or_insert(pair(agreement.filing, agreement.neighbor), []).push(agreement)
+}
+
+// An agreement binds both filings, whichever it names first.
+fn pair(a: Name, b: Name) -> (Name, Name) {
+  if a < b { (a, b) } else { (b, a) }
 }
 
 fn Register.arrive(edit self, arrival: Arrival) {

@@ -1,4 +1,4 @@
-import ./helpers { amend, arrive, day, file, leave, mhz, summary, usual_rules }
+import ./helpers { agree, amend, arrive, day, file, leave, mhz, summary, usual_rules }
 
 fn slices(history: [Event], date: Str, name: Str = "A") -> List<Text> {
   summary(replay(usual_rules(), history, day(date)).filings[name], date)
@@ -100,4 +100,10 @@ test "a satellite can't be in two places, or leave where it isn't" {
   expect problem_with([b, at_a, at_b]) == :still_in_place("one", "A")
   expect problem_with([b, at_a, leave(date, "one"), at_b]) is none
   expect problem_with([leave(date, "one")]) == :not_in_place("one")
+}
+
+test "an agreement needs two different filings that exist" {
+  expect problem_with([agree("2021-01-01", "A", "B")]) == :unknown_filing("B")
+  expect problem_with([agree("2021-01-01", "B", "A")]) == :unknown_filing("B")
+  expect problem_with([agree("2021-01-01", "A", "A")]) == :agrees_with_itself("A")
 }
