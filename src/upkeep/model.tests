@@ -1,0 +1,274 @@
+// Compares the library with a slow model that has no slices and no stages. It follows each
+// channel of 1 MHz by itself, a day at a time, and calls none of the library's code.
+import random
+import time { Date }
+import ./band { Band }
+import ./deadlines { Deadlines }
+import ./history { Agreement, Amendment, Arrival, Departure, Event, Submission }
+import ./orbit { Degrees, Spacing }
+import ./register { replay }
+import ./rules { Rules }
+import ./stage { Cause, Loss }
+import ./status { Action, Standing, Status }
+
+const channels = 6
+const stay_days = 10
+
+const short_rules = Rules {
+  deadlines: Deadlines {
+    first_use_months: 2,
+    suspension_months: 1,
+    continuous_use_days: stay_days,
+  },
+  spacing: [
+    Spacing { band: span(0, 4), within_degrees: 2 },
+    Spacing { band: span(3, 6), within_degrees: 4 },
+  ],
+}
+
+table Network | east: Int {
+  a           | 177
+  b           | 179
+  c           | -179
+  d           | 179
+}
+
+fn are_close(one: Network, other: Network, channel: Int) -> Bool {
+  apart = min((one.east - other.east).floor_mod(360), (other.east - one.east).floor_mod(360))
+  apart <= if channel < 3 { 2 } else { 4 }
+}
+
+// One channel of one filing, since it was last filed.
+type Channel {
+  priority: Date,
+  deadline: Date,
+  days_served: Int = 0,
+  has_been_used: Bool = false,
+  agreed: List<Network> = [],
+  loss: Loss? = none,
+}
+
+type Satellite { name: Text, network: Network, channels: List<Int> }
+
+type Model {
+  today: Date,
+  networks: List<Network> = [],
+  channels: Map<(Network, Int), Channel> = Map(),
+  satellites: List<Satellite> = [],
+}
+
+fn months_after(date: Date, months: Int) -> Date { date.plus_months(months) else panic("in range") }
+fn days_after(date: Date, days: Int) -> Date { date.plus_days(days) else panic("in range") }
+
+fn Model.is_served(self, network: Network, number: Int) -> Bool {
+  @satellites.any(satellite => satellite.network == network and satellite.channels.has(number))
+}
+
+fn Model.is_held(self, network: Network, number: Int) -> Bool {
+  @channels.get((network, number)) is some(channel) and channel.loss is none
+}
+
+fn Channel.pass_day(edit self, today: Date, is_served: Bool) {
+  if @loss is not none { return }
+  if not is_served {
+    if @days_served >= stay_days { @deadline = months_after(today, 1) }
+    @days_served = 0
+  }
+
+  if @days_served == 0 and today > @deadline {
+    @loss = Loss { on: today, cause: if @has_been_used { Cause.not_resumed } else { :never_used } }
+  } else if is_served {
+    @days_served += 1
+    if @days_served >= stay_days { @has_been_used = true }
+  }
+}
+
+fn Model.add(edit self, network: Network, numbers: [Int]) {
+  for number in numbers {
+    if @is_held(network, number) { continue }
+    var channel = Channel { priority: @today, deadline: months_after(@today, 2) }
+    channel.pass_day(@today, @is_served(network, number))
+    @channels[(network, number)] = channel
+  }
+}
+
+fn Model.status(self, network: Network, number: Int) -> Status? {
+  channel = try @channels.get((network, number))
+  priority = channel.priority
+  if channel.loss is some(loss) {
+    next = if loss.cause == :withdrawn { Action.nothing } else { :file_again }
+    return Status { priority, standing: :lost(loss), coordinate_with: [], next }
+  }
+
+  blockers = @networks.filter(other => {
+    other != network
+      and are_close(network, other, number)
+      and @is_held(other, number)
+      and @channels[(other, number)].priority <= priority
+      and not (channel.agreed.has(other) and @channels[(other, number)].agreed.has(network))
+  })
+
+  is_in_use = channel.days_served >= stay_days
+  standing: Standing = if is_in_use and blockers.is_empty() {
+    :protected
+  } else if channel.has_been_used and not is_in_use {
+    :suspended
+  } else {
+    :pending
+  }
+
+  next: Action = if is_in_use {
+    if blockers.is_empty() { :nothing } else { :coordinate }
+  } else if channel.days_served > 0 {
+    :keep_in_place(days_after(@today, stay_days - channel.days_served))
+  } else if channel.has_been_used {
+    :resume_use(channel.deadline)
+  } else if blockers.is_empty() {
+    :bring_into_use(channel.deadline)
+  } else {
+    :coordinate_and_use(channel.deadline)
+  }
+
+  Status { priority, standing, coordinate_with: blockers.map(other => other.name), next }
+}
+
+fn span(low: Int, high: Int) -> Band { Band.read("{low}-{high}") else panic("a rising range") }
+
+fn as_bands(numbers: [Int]) -> List<Band> { numbers.map(number => span(number, number + 1)) }
+
+// Makes up a valid history, and keeps the model in step with it.
+type Story { rng: random.Rng, model: Model, history: List<Event> = [] }
+
+fn Story.some_channels(edit self) -> List<Int> {
+  low = @rng.below(channels)
+  List.filled_by(1 + @rng.below(channels - low), offset => low + offset)
+}
+
+fn Story.some_network(edit self) -> Network? {
+  if @model.networks.is_empty() { none } else { @model.networks[@rng.below(@model.networks.size)] }
+}
+
+fn Story.file(edit self) {
+  network = Network.all[@rng.below(Network.all.size)]
+  if @model.networks.has(network) { return }
+  numbers = @some_channels()
+  position = Degrees.units(network.east * 1000)
+  @history.push(:file(Submission {
+    date: @model.today,
+    filing: network.name,
+    position,
+    bands: as_bands(numbers),
+  }))
+
+  @model.networks.push(network)
+  @model.add(network, numbers)
+}
+
+// Each position has two satellites, which take turns at arriving and leaving.
+fn Story.move(edit self) {
+  network = @some_network() else return
+  name = "{network.east}/{@rng.below(2)}"
+  if @model.satellites.any(satellite => satellite.name == name and satellite.network == network) {
+    @history.push(:leave(Departure { date: @model.today, satellite: name }))
+    @model.satellites.retain(satellite => satellite.name != name)
+  } else {
+    numbers = @some_channels()
+    @history.push(:arrive(Arrival {
+      date: @model.today,
+      satellite: name,
+      filing: network.name,
+      bands: as_bands(numbers),
+    }))
+
+    @model.satellites.push(Satellite { name, network, channels: numbers })
+  }
+}
+
+fn Story.amend(edit self) {
+  network = @some_network() else return
+  added = @some_channels()
+  withdrawn = @some_channels()
+    .filter(number => @model.channels.has((network, number)) and not added.has(number))
+  @history.push(:amend(Amendment {
+    date: @model.today,
+    filing: network.name,
+    add: as_bands(added),
+    withdraw: as_bands(withdrawn),
+  }))
+
+  @model.add(network, added)
+  for number in withdrawn {
+    if @model.is_held(network, number) {
+      @model.channels[(network, number)].loss = Loss { on: @model.today, cause: :withdrawn }
+    }
+  }
+}
+
+fn Story.agree(edit self) {
+  one = @some_network() else return
+  other = @some_network() else return
+  if one == other { return }
+  numbers = @some_channels()
+  @history.push(:agree(Agreement {
+    date: @model.today,
+    filing: one.name,
+    neighbor: other.name,
+    bands: as_bands(numbers),
+  }))
+
+  for number in numbers {
+    if @model.is_held(one, number) and @model.is_held(other, number) {
+      @model.channels[(one, number)].agreed.push(other)
+      @model.channels[(other, number)].agreed.push(one)
+    }
+  }
+}
+
+// About one day in `calm` has an event of each kind.
+fn Story.pass_day(edit self, calm: Int) {
+  @model.today = days_after(@model.today, 1)
+  while @rng.below(calm) == 0 { @file() }
+
+  filed = @model.channels.keys()
+  while @rng.below(calm) == 0 { @move() }
+  for (network, number) in filed {
+    is_served = @model.is_served(network, number)
+    @model.channels[(network, number)].pass_day(@model.today, is_served)
+  }
+
+  while @rng.below(calm * 2) == 0 { @amend() }
+  while @rng.below(calm) == 0 { @agree() }
+}
+
+type Calm = Int where 2 <= it <= 20
+
+test "reports on a made-up history match the model" (seed: u32, calm: Calm) {
+  start = Date { year: 2023, month: 11, day: 20 }
+  var story = Story { rng: random.new(seed), model: Model { today: start } }
+  var days = List<Model>()
+  for _ in 0..200 {
+    story.pass_day(calm)
+    days.push(story.model)
+  }
+
+  // The library is given the newest day first, and the future too.
+  history =
+    story.history.chunks_by(event => event.date()).reversed().flat_map(events => copy events)
+  for _ in 0..8 {
+    model = days[story.rng.below(days.size)]
+    register = replay(short_rules, history, model.today)
+    expect register.filings.keys() == model.networks.map(network => "{network.name}")
+    for network in model.networks {
+      report = register.report(network.name) else panic("it was filed")
+      expect report.slices.map(slice => (slice.band, slice.value)) == model.slices(network)
+    }
+  }
+}
+
+// Joins each run of channels that have the same status.
+fn Model.slices(self, network: Network) -> List<(Band, Status)> {
+  numbers = List.filled_by(channels, number => number)
+  numbers.chunks_by(number => @status(network, number)).filter_map(run => {
+    (span(run[0], run[0] + run.size), try @status(network, run[0]))
+  })
+}
