@@ -14,7 +14,7 @@ pub data Terms { today: Date, first_use_by: Date, resume_by: Date, stay_through:
   where today < first_use_by and today < resume_by
 
 // Returns none if a period would run past the end of the calendar.
-pub fn Deadlines.terms(self, today: Date) -> Terms? {
+internal fn Deadlines.terms(self, today: Date) -> Terms? {
   claim if result is some(terms) { terms.today == today }
 
   Terms {

@@ -257,7 +257,7 @@ test "reports on a made-up history match the model" (seed: u32, calm: Calm) {
   for _ in 0..8 {
     model = days[story.rng.below(days.size)]
     register = replay(short_rules, history, model.today)
-    expect register.filings.keys() == model.networks.map(network => "{network.name}")
+    expect register.names() == model.networks.map(network => "{network.name}")
     for network in model.networks {
       report = register.report(network.name) else panic("it was filed")
       expect report.slices.map(slice => (slice.band, slice.value)) == model.slices(network)

@@ -15,7 +15,7 @@ pub type Register {
   pub readonly rules: Rules,
   pub readonly on: Date,
   // These are in the order that they were filed.
-  pub readonly filings: Map<Name, Filing> = Map(),
+  filings: Map<Name, Filing> = Map(),
   agreements: Map<(Name, Name), List<Agreement>> = Map(),
   fleet: Fleet = Fleet.new(),
   // The filings whose satellites have moved today, and whose slices don't show that yet.
@@ -38,6 +38,9 @@ pub fn replay(rules: Rules, history: [Event], on: Date) -> Register {
 
   register
 }
+
+// Returns the names of the filings, in the order that they were filed.
+pub fn Register.names(self) -> List<Name> { @filings.keys() }
 
 // Returns the status of each slice of the filing, or none if it hasn't been filed.
 pub fn Register.report(self, name: Name) -> Spectrum<Status>? {

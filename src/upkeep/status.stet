@@ -1,4 +1,5 @@
 // What's reported of a slice: how it stands, and what it needs next.
+import json { Json }
 import time { Date }
 import ./filing { Holding, Name }
 import ./stage { Deadline, Loss, Stage }
@@ -18,14 +19,14 @@ pub type Action =
   | file_again
   | nothing
 
-pub data Status {
+pub data Status is Json {
   priority: Date,
   standing: Standing,
   coordinate_with: List<Name>,  // in the order that they were filed
   next: Action,
 }
 
-pub fn Status.new(holding: Holding, take coordinate_with: List<Name>, day: Date) -> Status {
+internal fn Status.new(holding: Holding, take coordinate_with: List<Name>, day: Date) -> Status {
   stage = holding.stage.on(day)
   is_coordinated = coordinate_with.is_empty()
   Status {
@@ -68,6 +69,9 @@ pub fn Action.due(self) -> Date? {
     :coordinate | :file_again | :nothing => none
   }
 }
+
+pub Standing is Json
+pub Action is Json
 
 Standing is Shown {
   fn text(self) -> Text {

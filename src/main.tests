@@ -1,0 +1,94 @@
+// These tests run the real main on a simulated machine.
+import time
+import server/scenarios { CommandResult, run_command, start_command, write_file }
+
+const example_rules: Str = embed "../examples/rules.json"
+const example_history: Str = embed "../examples/history.json"
+const example_report: Str = embed "../examples/report.txt"
+
+fn with_tool(scene: fn()) {
+  scenarios.run(
+    main,
+    autostart: false,
+    files: [("rules", example_rules), ("history", example_history)],
+    scene,
+  )
+}
+
+fn refused(exit_code: u8, message: Str) -> CommandResult {
+  CommandResult { exit_code, stderr: "upkeep: {message}\n" }
+}
+
+test "the example's report" with scenarios {
+  with_tool(() => {
+    expect run_command("rules history --on 2027-01-08") == CommandResult { stdout: example_report }
+  })
+}
+
+test "the report as JSON" with scenarios {
+  with_tool(() => {
+    expected = `[{"filing":"NORDSAT","band":"10950-11450","priority":"2017-03-01",`
+      + `"standing":"pending","coordinate_with":[],"next":{"bring_into_use":"2024-03-01"}}]`
+    expect run_command("rules history --on 2018-01-01 --json")
+      == CommandResult { stdout: "{expected}\n" }
+    expect run_command("rules history --on 2000-01-01 --json") == CommandResult { stdout: "[]\n" }
+  })
+}
+
+test "with no date, the report is for today" with scenarios {
+  with_tool(() => {
+    today = time.date(Clock.now())
+    tomorrow = today.plus_days(1) else panic("the clock is far from the year 9999")
+    filing = `{"date":"DATE","event":"file","filing":"NAME","position":0,"bands":["3700-3800"]}`
+    now = filing.replace("DATE", "{today}").replace("NAME", "NOW")
+    soon = filing.replace("DATE", "{tomorrow}").replace("NAME", "SOON")
+    write_file("history", "[{now},{soon}]")
+    report = run_command("rules history").stdout
+    expect report.contains("NOW") and not report.contains("SOON")
+  })
+}
+
+table Mistake | file: Str | right: Str        | wrong: Str   | message: Str {
+  no_period   | "rules"   | "90"              | "0"          | `"deadlines.continuous_use_days": must be at least 1`
+  misspelled  | "history" | `"add"`           | `"ad"`       | `"[4]": line 6: ad isn't allowed here. Did you mean add?`
+  backwards   | "history" | "3700-4200"       | "4200-3700"  | `"[2].bands[0]": must be a rising range in MHz, such as 3700-4200`
+  no_bands    | "history" | `["11700-12200"]` | "[]"         | `"[3].bands": needs at least one band`
+  off_orbit   | "history" | "23.5"            | "181"        | `"[3].position": must be -180 to 180`
+  no_such_day | "history" | "2021-02-01"      | "2021-02-29" | `"[3].date": must be a date, such as 2026-01-02`
+  blank_name  | "history" | "MERIDIAN"        | " "          | `"[3].filing": can't be blank`
+  unruled     | "history" | "3700-4200"       | "3700-4300"  | `event [2] on 2020-09-15: no spacing rule covers 4200-4300 MHz`
+}
+
+test "a mistake in the input is named, and nothing is reported" with scenarios {
+  mistake = each(Mistake.all)
+  with_tool(() => {
+    text = if mistake.file == "rules" { example_rules } else { example_history }
+    write_file(mistake.file, text.replace(mistake.right, mistake.wrong))
+    expect run_command("rules history --on 2027-01-08")
+      == refused(1, "in the {mistake.file}: {mistake.message}")
+  })
+}
+
+test "a missing file or a wrong option exits with 2" with scenarios {
+  with_tool(() => {
+    expect run_command("rules x") == refused(2, `"x": no such file or folder`)
+    expect run_command("rules history --on soon").exit_code == 2
+  })
+}
+
+test "a reader that goes away ends the command with 141" with scenarios {
+  with_tool(() => {
+    process = start_command("rules history")
+    process.close_output()
+    expect process.wait_for_exit(1m) == 141
+  })
+}
+
+test "a damaged history is refused or reported on, and never crashes" (position: u16, byte: u8) {
+  var damaged = copy example_history.bytes
+  damaged[Int(position) % damaged.size] = byte
+  rules = upkeep.read_rules(example_rules)
+  on = Date { year: 9999, month: 12, day: 31 }
+  register = upkeep.replay(rules, upkeep.read_history(damaged), on) catch _ { return }
+  expect output.as_table(report_rows(register)).lines().size > 3
+}
