@@ -9,13 +9,21 @@ import ./upkeep/upkeep { Register }
 
 // Reports how each slice of each satellite filing stands, and what it needs next.
 data Options {
-  rules: cli.File,    // the deadlines and orbital spacing rules, as JSON
-  history: cli.File,  // the filings, amendments, agreements, arrivals and departures, as JSON
-  on: Date?,          // report on the end of this day, and not today in UTC
-  json: Bool,         // print JSON, and not a table
+  rules: cli.File,      // the deadlines and orbital spacing rules, as JSON
+  history: cli.File,    // the filings, amendments, agreements, arrivals and departures, as JSON
+  on: Date?,            // report on the end of this day, and not today in UTC
+  filings: List<Text>,  // list only this filing, or each of these
+  due_by: Date?,        // list only what's due by this day, soonest first
+  json: Bool,           // print JSON, and not a table
 }
 
-Options is cli.Cli { rules as "RULES", history as "HISTORY", on as "--on DATE" }
+Options is cli.Cli {
+  rules as "RULES",
+  history as "HISTORY",
+  on as "--on DATE",
+  filings as "--filing NAME",
+  due_by as "--due-by DATE"
+}
 
 type Failure = unreadable(Text) | invalid(Text) | output_lost(Text)
 
@@ -33,10 +41,11 @@ fn load(options: Options) -> Register {
   }
 }
 
-fn report_rows(register: Register) -> List<Row> {
+fn report_rows(register: Register, names: [Text]) -> List<Row> {
   var rows = List<Row>()
-  for name in register.names() {
-    report = register.report(name) else panic("the register has each filing that it names")
+  for name in names {
+    report =
+      register.report(name) else fail Failure.invalid("{name} hasn't been filed by {register.on}")
     for slice in report.slices {
       rows.push(Row { filing: name, band: slice.band, status: format.Flat(slice.value) })
     }
@@ -45,8 +54,16 @@ fn report_rows(register: Register) -> List<Row> {
   rows
 }
 
+fn keep_due(edit rows: List<Row>, last_day: Date) {
+  rows.retain(row => row.status.value.next.due() is some(date) and date <= last_day)
+  rows.sort_by(row => row.status.value.next.due() else panic("each row that's kept has a date"))
+}
+
 fn run(options: Options) {
-  rows = report_rows(load(options))
+  register = load(options)
+  names = if options.filings.is_empty() { register.names() } else { Set.of(options.filings).keys() }
+  var rows = report_rows(register, names)
+  if options.due_by is some(last_day) { keep_due(edit rows, last_day) }
   text = if options.json { output.as_json(rows) } else { output.as_table(rows) }
   io.with_stdout(print => print(text)) catch e {
     fail Failure.output_lost("the report is incomplete: {e}")

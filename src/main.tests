@@ -48,6 +48,30 @@ test "with no date, the report is for today" with scenarios {
   })
 }
 
+// Returns the filing and the band of each row.
+fn listed(options: Str) -> List<Text> {
+  rows = run_command("rules history --on 2027-01-08 {options}").stdout
+  rows.lines()[1..].map(row => row.words().list()[..2].join(" "))
+}
+
+test "--filing lists only the filings that it names" with scenarios {
+  with_tool(() => {
+    expect listed("--filing MERIDIAN --filing NORDSAT --filing MERIDIAN")
+      == ["MERIDIAN 11700-12200", "NORDSAT 10950-11200", "NORDSAT 11200-11450"]
+    expect run_command("rules history --on 2020-01-01 --filing AURORA")
+      == refused(1, "AURORA hasn't been filed by 2020-01-01")
+  })
+}
+
+test "--due-by lists what has to be done by then, soonest first" with scenarios {
+  with_tool(() => {
+    expect listed("--due-by 2028-08-01")
+      == ["AURORA 4000-4200", "MERIDIAN 11700-12200", "AURORA 3700-4000"]
+    expect listed("--due-by 2028-07-31 --filing AURORA") == ["AURORA 4000-4200"]
+    expect listed("--due-by 2027-09-14").is_empty()
+  })
+}
+
 table Mistake | file: Str | right: Str        | wrong: Str   | message: Str {
   no_period   | "rules"   | "90"              | "0"          | `"deadlines.continuous_use_days": must be at least 1`
   misspelled  | "history" | `"add"`           | `"ad"`       | `"[4]": line 6: ad isn't allowed here. Did you mean add?`
@@ -90,5 +114,5 @@ test "a damaged history is refused or reported on, and never crashes" (position:
   rules = upkeep.read_rules(example_rules)
   on = Date { year: 9999, month: 12, day: 31 }
   register = upkeep.replay(rules, upkeep.read_history(damaged), on) catch _ { return }
-  expect output.as_table(report_rows(register)).lines().size > 3
+  expect output.as_table(report_rows(register, register.names())).lines().size > 3
 }

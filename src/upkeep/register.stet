@@ -15,8 +15,8 @@ pub type Register {
   pub readonly rules: Rules,
   pub readonly on: Date,
   // These are in the order that they were filed.
-  filings: Map<Name, Filing> = Map(),
-  agreements: Map<(Name, Name), List<Agreement>> = Map(),
+  filings: Map<Text, Filing> = Map(),
+  agreements: Map<(Text, Text), List<Agreement>> = Map(),
   fleet: Fleet = Fleet.new(),
   // The filings whose satellites have moved today, and whose slices don't show that yet.
   moved: Set<Name> = Set(),
@@ -40,10 +40,10 @@ pub fn replay(rules: Rules, history: [Event], on: Date) -> Register {
 }
 
 // Returns the names of the filings, in the order that they were filed.
-pub fn Register.names(self) -> List<Name> { @filings.keys() }
+pub fn Register.names(self) -> List<Text> { @filings.keys() }
 
 // Returns the status of each slice of the filing, or none if it hasn't been filed.
-pub fn Register.report(self, name: Name) -> Spectrum<Status>? {
+pub fn Register.report(self, name: Str) -> Spectrum<Status>? {
   filing = try @filings.get(name)
   neighbors = @neighbors(name, filing)
   var edges = filing.holdings.edges()
@@ -64,7 +64,7 @@ fn status_at(filing: Filing, neighbors: [Neighbor], frequency: Mhz, day: Date) -
 }
 
 // Returns the other filings that are close enough to interfere in some band.
-fn Register.neighbors(self, name: Name, own: Filing) -> List<Neighbor> {
+fn Register.neighbors(self, name: Str, own: Filing) -> List<Neighbor> {
   var neighbors = List<Neighbor>()
   for other, filing in @filings {
     contested = contested_bands(@rules.spacing, own.position, filing.position)
@@ -80,7 +80,7 @@ fn Register.neighbors(self, name: Name, own: Filing) -> List<Neighbor> {
   neighbors
 }
 
-fn Register.agreements_between(self, a: Name, b: Name) -> [Agreement] {
+fn Register.agreements_between(self, a: Str, b: Str) -> [Agreement] {
   @agreements.get(pair(a, b)) else []
 }
 
@@ -130,7 +130,7 @@ fn Register.agree(edit self, agreement: Agreement) {
 }
 
 // An agreement binds both filings, whichever it names first.
-fn pair(a: Name, b: Name) -> (Name, Name) {
+fn pair(a: Str, b: Str) -> (Text, Text) {
   if a < b { (a, b) } else { (b, a) }
 }
 
