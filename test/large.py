@@ -1,0 +1,75 @@
+#!/usr/bin/env python3
+"""Runs the built command on a history about the size of the world's geostationary register, and
+checks that each filing's slices cover exactly what was filed. An argument sets another size."""
+import collections
+import datetime
+import json
+import os
+import random
+import subprocess
+import sys
+import time
+
+FILINGS = int(sys.argv[1]) if len(sys.argv) > 1 else 5000
+PLANS = [(3400, 4200, 7), (10700, 12700, 6), (17700, 20200, 8)]
+CHANNEL_MHZ = 50
+
+rng = random.Random(1)
+history = []
+filed = collections.defaultdict(set)
+
+
+def channels(band):
+    low, high = map(int, band.split("-"))
+    return list(range(low, high, CHANNEL_MHZ))
+
+
+def some_bands(count):
+    bands = []
+    for low, high, _ in rng.choices(PLANS, k=count):
+        start = rng.randrange(low, high, CHANNEL_MHZ)
+        bands.append(f"{start}-{min(high, start + CHANNEL_MHZ * rng.randint(1, 10))}")
+    return bands
+
+
+def record(day, event, **fields):
+    date = datetime.date(2005, 1, 1) + datetime.timedelta(day)
+    history.append({"date": date.isoformat(), "event": event, **fields})
+    if event in ("file", "amend"):
+        for band in fields.get("bands") or fields["add"]:
+            filed[fields["filing"]].update(channels(band))
+
+
+filings = sorted((rng.uniform(-180, 180), rng.randrange(6000)) for _ in range(FILINGS))
+for number, (position, day) in enumerate(filings):
+    name, bands = f"F{number}", some_bands(8)
+    record(day, "file", filing=name, position=round(position, 1), bands=bands)
+    for _ in range(3):
+        record(day + rng.randrange(2000), "amend", filing=name, add=some_bands(1))
+    for satellite in (f"{name}a", f"{name}b"):
+        arrival = day + rng.randrange(3000)
+        record(arrival, "arrive", satellite=satellite, filing=name, bands=rng.sample(bands, 5))
+        record(arrival + rng.randrange(1, 5000), "leave", satellite=satellite)
+    for _ in range(20):
+        other = (number + rng.randint(1, 100)) % FILINGS
+        signed = max(day, filings[other][1]) + rng.randrange(2000)
+        record(signed, "agree", filing=name, neighbor=f"F{other}", bands=some_bands(3))
+
+with open("history.json", "w") as out:
+    json.dump(history, out)
+with open("rules.json", "w") as out:
+    deadlines = {"first_use_months": 84, "suspension_months": 36, "continuous_use_days": 90}
+    spacing = [{"band": f"{low}-{high}", "within_degrees": arc} for low, high, arc in PLANS]
+    json.dump({"deadlines": deadlines, "spacing": spacing}, out)
+
+started = time.monotonic()
+command = [os.environ["PROGRAM"], "rules.json", "history.json", "--on", "2027-01-01", "--json"]
+report = subprocess.run(command, check=True, stdout=subprocess.PIPE).stdout
+seconds = time.monotonic() - started
+
+rows = json.loads(report)
+reported = collections.defaultdict(list)
+for row in rows:
+    reported[row["filing"]] += channels(row["band"])
+assert reported == {name: sorted(numbers) for name, numbers in filed.items()}
+print(f"{len(history)} events, {len(rows)} slices, {seconds:.1f} s")
