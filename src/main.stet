@@ -5,14 +5,14 @@ import io
 import system
 import time { Date }
 import ./output { Row }
-import ./upkeep/upkeep { Register }
+import ./upkeep/upkeep { Name, Register }
 
 // Reports how each slice of each satellite filing stands, and what it needs next.
 data Options {
   rules: cli.File,      // the deadlines and orbital spacing rules, as JSON
   history: cli.File,    // the filings, amendments, agreements, arrivals and departures, as JSON
   on: Date?,            // report on the end of this day, and not today in UTC
-  filings: List<Text>,  // list only this filing, or each of these
+  filings: List<Name>,  // list only this filing, or each of these
   due_by: Date?,        // list only what's due by this day, soonest first
   json: Bool,           // print JSON, and not a table
 }
@@ -41,7 +41,7 @@ fn load(options: Options) -> Register {
   }
 }
 
-fn report_rows(register: Register, names: [Text]) -> List<Row> {
+fn report_rows(register: Register, names: [Name]) -> List<Row> {
   var rows = List<Row>()
   for name in names {
     report =

@@ -1,12 +1,14 @@
 // Replays a history, to find how every filing stands on a given day.
+part laws
+
 import time { Date }
 import ./band { Band, Mhz, covers, edges_of }
 import ./deadlines { Terms }
-import ./filing { Filing, Name }
+import ./filing { Filing, Holding, Name }
 import ./fleet { Fleet }
 import ./history { Agreement, Amendment, Arrival, Event, Problem, Refusal, Submission }
-import ./neighbor { Neighbor }
-import ./orbit { contested_bands }
+import ./neighbor { Neighbor, assess }
+import ./orbit { are_neighbors, contested_bands }
 import ./rules { Rules }
 import ./spectrum { Spectrum, tabulate }
 import ./status { Status }
@@ -15,8 +17,8 @@ pub type Register {
   pub readonly rules: Rules,
   pub readonly on: Date,
   // These are in the order that they were filed.
-  filings: Map<Text, Filing> = Map(),
-  agreements: Map<(Text, Text), List<Agreement>> = Map(),
+  filings: Map<Name, Filing> = Map(),
+  agreements: Map<(Name, Name), List<Agreement>> = Map(),
   fleet: Fleet = Fleet.new(),
   // The filings whose satellites have moved today, and whose slices don't show that yet.
   moved: Set<Name> = Set(),
@@ -40,31 +42,66 @@ pub fn replay(rules: Rules, history: [Event], on: Date) -> Register {
 }
 
 // Returns the names of the filings, in the order that they were filed.
-pub fn Register.names(self) -> List<Text> { @filings.keys() }
+pub fn Register.names(self) -> List<Name> { @filings.keys() }
 
 // Returns the status of each slice of the filing, or none if it hasn't been filed.
-pub fn Register.report(self, name: Str) -> Spectrum<Status>? {
-  filing = try @filings.get(name)
-  neighbors = @neighbors(name, filing)
-  var edges = filing.holdings.edges()
-  for neighbor in neighbors { edges += neighbor.edges() }
-  tabulate(edges, frequency => status_at(filing, neighbors, frequency, @on))
-}
-
-fn status_at(filing: Filing, neighbors: [Neighbor], frequency: Mhz, day: Date) -> Status? {
-  holding = try filing.holdings.at(frequency)
-  if filing.held(frequency, day) is none { return Status.new(holding, [], day) }
-
-  var coordinate_with = List<Name>()
-  for neighbor in neighbors {
-    if neighbor.blocks(frequency, holding.priority, day) { coordinate_with.push(neighbor.name) }
+pub fn Register.report(self, name: Name) -> Spectrum<Status>? {
+  claim (result is not none) == @filings.has(name)
+  claim if result is some(report) {
+    every frequency: Mhz { @is_true_status(report.at(frequency), name, frequency) }
   }
 
-  Status.new(holding, coordinate_with, day)
+  filing = try @filings.get(name)
+  neighbors = @neighbors(name, filing)
+  assess(filing, neighbors, @on)
+}
+
+spec fn Register.is_true_status(self, reported: Status?, name: Name, frequency: Mhz) -> Bool {
+  holding = @holding(name, frequency) else return reported is none
+  status = reported else return false
+  status == Status.new(holding, status.coordinate_with, @on) and every other: Name {
+    status.coordinate_with.has(other) == @must_coordinate(name, other, frequency)
+  }
+}
+
+spec fn Register.holding(self, name: Name, frequency: Mhz) -> Holding? {
+  (try @filings.get(name)).holdings.at(frequency)
+}
+
+// Says whether the filing `name` still has to coordinate this frequency with `other`.
+spec fn Register.must_coordinate(self, name: Name, other: Name, frequency: Mhz) -> Bool {
+  name != other
+    and @filings.get(name) is some(own)
+    and @filings.get(other) is some(neighbor)
+    and are_neighbors(@rules.spacing, own.position, neighbor.position, frequency)
+    and own.held(frequency, @on) is some(ours)
+    and neighbor.held(frequency, @on) is some(theirs)
+    and theirs.priority <= ours.priority
+    and not @have_agreed(name, other, frequency, ours.priority)
+}
+
+spec fn Register.have_agreed(self, a: Name, b: Name, frequency: Mhz, since: Date) -> Bool {
+  any agreement in @agreements_between(a, b) {
+    since <= agreement.date and covers(agreement.bands, frequency)
+  }
 }
 
 // Returns the other filings that are close enough to interfere in some band.
-fn Register.neighbors(self, name: Str, own: Filing) -> List<Neighbor> {
+fn Register.neighbors(self, name: Name, own: Filing) -> List<Neighbor> {
+  claim every neighbor in result {
+    neighbor.name != name
+      and @filings.get(neighbor.name) == neighbor.filing
+      and neighbor.agreements == @agreements_between(name, neighbor.name)
+      and neighbor.contested
+        == contested_bands(@rules.spacing, own.position, neighbor.filing.position)
+  }
+
+  claim every other, filing in @filings {
+    other == name
+      or contested_bands(@rules.spacing, own.position, filing.position).is_empty()
+      or any neighbor in result { neighbor.name == other }
+  }
+
   var neighbors = List<Neighbor>()
   for other, filing in @filings {
     contested = contested_bands(@rules.spacing, own.position, filing.position)
@@ -80,7 +117,7 @@ fn Register.neighbors(self, name: Str, own: Filing) -> List<Neighbor> {
   neighbors
 }
 
-fn Register.agreements_between(self, a: Str, b: Str) -> [Agreement] {
+fn Register.agreements_between(self, a: Name, b: Name) -> [Agreement] {
   @agreements.get(pair(a, b)) else []
 }
 
@@ -130,7 +167,7 @@ fn Register.agree(edit self, agreement: Agreement) {
 }
 
 // An agreement binds both filings, whichever it names first.
-fn pair(a: Str, b: Str) -> (Text, Text) {
+fn pair(a: Name, b: Name) -> (Name, Name) {
   if a < b { (a, b) } else { (b, a) }
 }
 

@@ -27,6 +27,14 @@ pub data Status is Json {
 }
 
 internal fn Status.new(holding: Holding, take coordinate_with: List<Name>, day: Date) -> Status {
+  claim result.priority == holding.priority and result.coordinate_with == old coordinate_with
+  claim (result.standing is :lost(_)) == (holding.stage.on(day) is :lost(_))
+  claim (result.standing is :protected)
+    == (holding.stage.on(day) is :in_use and result.coordinate_with.is_empty())
+
+  // A deadline that's running is always the next action's, whoever is left to coordinate with.
+  claim if holding.stage.on(day) is :waiting(deadline) { result.next.due() == deadline.last_day }
+
   stage = holding.stage.on(day)
   is_coordinated = coordinate_with.is_empty()
   Status {
