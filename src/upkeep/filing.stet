@@ -61,7 +61,10 @@ pub fn Filing.add(edit self, bands: [Band], terms: Terms) {
 // Gives up the bands today. They stay in the filing, as lost slices.
 pub fn Filing.withdraw(edit self, bands: [Band], today: Date) {
   claim @position == old @position
-  claim every frequency: Mhz { @has(frequency) == (old self).has(frequency) }
+  claim every frequency: Mhz {
+    @holdings.at(frequency)?.priority == (old @holdings).at(frequency)?.priority
+  }
+
   claim every frequency: Mhz {
     if covers(bands, frequency) {
       @held(frequency, today) is none

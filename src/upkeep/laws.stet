@@ -1,6 +1,26 @@
 // What a reader of reports can rely on. Nothing here runs.
 part of register
 
+// A filing's slices cover exactly the frequencies that it had filed or added by the report's day,
+// and each has the date of an event that filed it. A Spectrum's slices never overlap.
+pub proof fn slices_cover_what_was_filed(
+  office_rules: Rules,
+  events: [Event],
+  on: Date,
+  name: Name,
+  frequency: Mhz,
+) {
+  claim if replay(office_rules, events, on) returns register {
+    if register.report(name)?.at(frequency) is some(status) {
+      status.priority <= on and any event in events {
+        event.files(name, frequency) and event.date() == status.priority
+      }
+    } else {
+      not any event in events { event.files(name, frequency) and event.date() <= on }
+    }
+  }
+}
+
 // A slice that's reported as lost blocks nobody in that day's reports.
 pub proof fn lost_slices_block_nobody(register: Register, lost: Name, other: Name, frequency: Mhz) {
   claim if register.report(lost)?.at(frequency) is some(gone)

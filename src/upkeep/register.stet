@@ -26,19 +26,63 @@ pub type Register {
 
 // Applies the events up to the end of the day `on`, and ignores later ones.
 pub fn replay(rules: Rules, history: [Event], on: Date) -> Register {
+  claim if succeeds {
+    result.on == on
+      and result.rules == rules
+      and every name: Name, frequency: Mhz { result.matches_history(history, name, frequency) }
+  }
+
   var register = Register { rules, on }
-  for batch in in_order_of_effect(history, on).chunks_by(index => history[index].turn()) {
-    date = history[batch[0]].date()
-    terms = rules.deadlines.terms(date)
-      else fail Refusal { index: batch[0], date, problem: :past_the_calendar }
-    for index in batch {
-      register.record(history[index], terms) catch problem { fail Refusal { index, date, problem } }
+  order = in_order_of_effect(history, on)
+  for at, index in order {
+    invariant register.on == on and register.rules == rules
+    invariant every name: Name, frequency: Mhz {
+      if register.priority(name, frequency) is some(date) {
+        any done in order[..at] {
+          history[done].files(name, frequency) and history[done].date() == date
+        }
+      } else {
+        every done in order[..at] { not history[done].files(name, frequency) }
+      }
     }
 
-    register.finish_moves(terms)
+    event = history[index]
+    date = event.date()
+    terms = rules.deadlines.terms(date)
+      else fail Refusal { index, date, problem: :past_the_calendar }
+    register.record(event, terms) catch problem { fail Refusal { index, date, problem } }
+
+    is_turn_over = at + 1 == order.size or history[order[at + 1]].turn() != event.turn()
+    if is_turn_over { register.finish_moves(terms) }
   }
 
   register
+}
+
+// Says that the filing has the frequency just if an event has filed it, and under such an event's
+// date.
+spec fn Register.matches_history(self, history: [Event], name: Name, frequency: Mhz) -> Bool {
+  if @priority(name, frequency) is some(date) {
+    date <= @on and any event in history { event.files(name, frequency) and event.date() == date }
+  } else {
+    not any event in history { event.files(name, frequency) and event.date() <= @on }
+  }
+}
+
+spec fn Register.priority(self, name: Name, frequency: Mhz) -> Date? {
+  @holding(name, frequency)?.priority
+}
+
+// Says that whatever the event files takes today's date unless it was still held, and that no other
+// priority date changes.
+spec fn Register.is_dated_by(self, before: Register, event: Event, today: Date) -> Bool {
+  every name: Name, frequency: Mhz {
+    was_held =
+      before.filings.get(name) is some(filing) and filing.held(frequency, today) is not none
+    is_new = event.files(name, frequency) and not was_held
+    @priority(name, frequency)
+      == if is_new { some(today) } else { before.priority(name, frequency) }
+  }
 }
 
 // Returns the names of the filings, in the order that they were filed.
@@ -123,6 +167,11 @@ fn Register.agreements_between(self, a: Name, b: Name) -> [Agreement] {
 
 // Returns the indexes of the events up to that day.
 fn in_order_of_effect(history: [Event], on: Date) -> List<Int> {
+  claim every index in result { 0 <= index < history.size and history[index].date() <= on }
+  claim every index, event in history {
+    if event.date() <= on { result.has(index) }
+  }
+
   var indexes = List.filled_by(history.size, index => index)
   indexes.retain(index => history[index].date() <= on)
   indexes.sort_by(index => history[index].turn())
@@ -130,6 +179,9 @@ fn in_order_of_effect(history: [Event], on: Date) -> List<Int> {
 }
 
 fn Register.record(edit self, event: Event, terms: Terms) {
+  claim @on == old @on and @rules == old @rules
+  claim if succeeds { @is_dated_by(old self, event, terms.today) }
+
   match event {
     :file(submission) => @file(submission, terms)
     :amend(amendment) => @amend(amendment, terms)
@@ -179,7 +231,18 @@ fn Register.arrive(edit self, arrival: Arrival) {
 
 // Slices only see the outcome of a day's moves, so that a handover on one day leaves no gap.
 fn Register.finish_moves(edit self, terms: Terms) {
-  for name in replace(edit @moved, Set()) { @filings[name].serve(@fleet.bands_for(name), terms) }
+  claim @on == old @on and @rules == old @rules
+  claim every name: Name, frequency: Mhz {
+    @priority(name, frequency) == (old self).priority(name, frequency)
+  }
+
+  for moved in replace(edit @moved, Set()) {
+    invariant every name: Name, frequency: Mhz {
+      @priority(name, frequency) == (old self).priority(name, frequency)
+    }
+
+    @filings[moved].serve(@fleet.bands_for(moved), terms)
+  }
 }
 
 // With no rule, a frequency would have no neighbors, and could be wrongly reported as protected.
@@ -190,11 +253,17 @@ fn check_spacing_covers(rules: Rules, bands: [Band]) {
 
 // Either mistake could cost the office a priority date that it meant to keep.
 fn check_withdrawal(filing: Filing, amendment: Amendment) {
+  claim if succeeds {
+    every frequency: Mhz {
+      not (covers(amendment.add, frequency) and covers(amendment.withdraw, frequency))
+    }
+  }
+
   filed = filing.holdings.slices.map(slice => slice.band)
   if first_gap(amendment.withdraw, filed) is some(gap) { fail Problem.never_filed(gap) }
-  for band in amendment.withdraw {
-    if amendment.add.filter_map(added => added.overlap(band)).first() is some(overlap) {
-      fail Problem.added_and_withdrawn(overlap)
+  for withdrawn in amendment.withdraw {
+    for added in amendment.add {
+      if added.overlap(withdrawn) is some(both) { fail Problem.added_and_withdrawn(both) }
     }
   }
 }
