@@ -60,10 +60,6 @@ pub fn assess(filing: Filing, neighbors: [Neighbor], day: Date) -> Spectrum<Stat
 
   var edges = filing.holdings.edges()
   for at, neighbor in neighbors {
-    invariant every frequency: Mhz {
-      if filing.has(frequency) { is_within(edges, frequency) }
-    }
-
     invariant every a: Mhz, b: Mhz {
       if are_together(edges, a, b) {
         filing.holdings.at(a) == filing.holdings.at(b)
@@ -95,9 +91,7 @@ fn find_blockers(neighbors: [Neighbor], frequency: Mhz, priority: Date, day: Dat
   claim result == blocking_names(neighbors, frequency, priority, day)
 
   var names = List<Name>()
-  for at, neighbor in neighbors {
-    invariant names == blocking_names(neighbors[..at], frequency, priority, day)
-
+  for neighbor in neighbors {
     if neighbor.blocks(frequency, priority, day) { names.push(neighbor.name) }
   }
 

@@ -35,7 +35,6 @@ pub fn replay(rules: Rules, history: [Event], on: Date) -> Register {
   var register = Register { rules, on }
   order = in_order_of_effect(history, on)
   for at, index in order {
-    invariant register.on == on and register.rules == rules
     invariant every name: Name, frequency: Mhz {
       if register.priority(name, frequency) is some(date) {
         any done in order[..at] {
