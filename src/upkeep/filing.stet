@@ -29,6 +29,12 @@ pub fn Filing.has(self, frequency: Mhz) -> Bool { @holdings.at(frequency) is not
 
 // Returns the filing's holding of a frequency, unless it was never filed or is lost by that day.
 pub fn Filing.held(self, frequency: Mhz, day: Date) -> Holding? {
+  claim if result is not none { result == @holdings.at(frequency) }
+  claim if @holdings.at(frequency) is some(filed) {
+    (result is none)
+      == (filed.stage is :lost(_) or (filed.stage is :waiting(due) and due.last_day < day))
+  }
+
   holding = try @holdings.at(frequency)
   if holding.stage.on(day) is :lost(_) { none } else { holding }
 }

@@ -81,12 +81,14 @@ pub fn assess(filing: Filing, neighbors: [Neighbor], day: Date) -> Spectrum<Stat
   tabulate(edges, frequency => status_at(filing, neighbors, frequency, day))
 }
 
+// Returns none for a frequency that was never filed. A lost one has nobody to coordinate with.
 pub fn status_at(filing: Filing, neighbors: [Neighbor], frequency: Mhz, day: Date) -> Status? {
   holding = try filing.holdings.at(frequency)
   if filing.held(frequency, day) is none { return Status.new(holding, [], day) }
   Status.new(holding, find_blockers(neighbors, frequency, holding.priority, day), day)
 }
 
+// This is a loop because `filter` would copy each Neighbor that it keeps.
 fn find_blockers(neighbors: [Neighbor], frequency: Mhz, priority: Date, day: Date) -> List<Name> {
   claim result == blocking_names(neighbors, frequency, priority, day)
 

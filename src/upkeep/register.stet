@@ -99,6 +99,7 @@ pub fn Register.report(self, name: Name) -> Spectrum<Status>? {
   assess(filing, neighbors, @on)
 }
 
+// Says that the status is that of the holding, and names just those that it has to coordinate with.
 spec fn Register.is_true_status(self, reported: Status?, name: Name, frequency: Mhz) -> Bool {
   holding = @holding(name, frequency) else return reported is none
   status = reported else return false
