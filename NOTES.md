@@ -17,3 +17,32 @@
    never both protected on one frequency without an agreement.
 5. I never lose a slice unless I withdraw it or miss a deadline that the report gave me.
 6. A lost slice stays lost. Only filing it again brings it back, with a new date.
+
+## Other rules
+- Within a day, new filings apply first, then arrivals and departures, then amendments, and then
+  agreements. Those of one kind apply in the order listed, with arrivals and departures as one kind.
+- Only the outcome of a day's moves counts, so a handover on one day leaves no gap. To change what a
+  satellite carries, have it leave and arrive again on the same day.
+- A departure's date is the first day without the satellite. The day of arrival counts as a day of use.
+- A deadline in months ends on the same day of the month, or on the last day of a shorter month.
+- A satellite that arrives by the deadline may finish its stay after it. If it leaves too soon, the
+  old deadline applies again, and if that has passed, the slice lapses on the day that it leaves.
+- Suspension begins by itself when a slice in use loses its last satellite. No notice is needed.
+- A satellite serves only the filings that it has arrived at. They have to share one position, and it
+  leaves them all at once.
+- If a satellite already carries a frequency that an amendment adds, its stay counts from the amendment.
+- Withdrawn frequencies stay in the filing as lost, and need no action. A lost frequency that's added
+  again starts afresh, with a new date and deadline.
+- An amendment can't move a filing to another position. That takes a new filing.
+- An agreement binds both filings, and covers only what both had filed by its date. One that covers
+  nothing is accepted, and has no effect.
+- Where spacing rules overlap, the widest applies.
+- A history is refused, with no report, if an event up to the report's day:
+  - files a frequency that no spacing rule covers, or reuses a filing's name
+  - names a filing that doesn't exist yet, or has a filing agree with itself
+  - withdraws a frequency that was never filed, or both adds and withdraws one
+  - has a satellite arrive at a filing that it already serves, arrive at another position before it has
+    left, or leave when it isn't in place
+  - is so late that one of the rules' periods would run past the year 9999
+- Names are compared exactly as written, and an unknown field in the JSON is an error.
+- Adjacent slices whose rows would be the same are reported as one.
