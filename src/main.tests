@@ -49,8 +49,8 @@ test "with no date, the report is for today" with scenarios {
 }
 
 // Returns the filing and the band of each row.
-fn listed(options: Str) -> List<Text> {
-  rows = run_command("rules history --on 2027-01-08 {options}").stdout
+fn listed(options: Str, on: Str = "2027-01-08") -> List<Text> {
+  rows = run_command("rules history --on {on} {options}").stdout
   rows.lines()[1..].map(row => row.words().list()[..2].join(" "))
 }
 
@@ -72,6 +72,49 @@ test "--due-by lists what has to be done by then, soonest first" with scenarios 
   })
 }
 
+// At the end of 2020, the slices of C need each of the next actions, and two have to coordinate
+// with both A and B.
+const busy_history: Str = embed "../examples/every_action.json"
+
+test "the table shows every action, and every filing to coordinate with" with scenarios {
+  with_tool(() => {
+    write_file("history", busy_history)
+    expected = """
+      Filing  MHz        Priority    Standing                      Next action                                   Coordinate with
+      C       3400-3500  2013-01-01  lost 2020-01-02 (never used)  file again
+      C       3500-3600  2013-01-01  lost 2014-01-01 (withdrawn)   none
+      C       3600-3700  2013-01-01  suspended                     resume use by 2022-03-01
+      C       3700-3800  2013-01-01  protected                     none
+      C       3800-3900  2018-01-01  pending                       coordinate                                    B, A
+      C       3900-4000  2018-01-01  pending                       coordinate, and bring into use by 2025-01-01  B, A
+      C       4000-4100  2018-01-01  pending                       bring into use by 2025-01-01
+      C       4100-4200  2018-01-01  pending                       keep a satellite in place through 2021-02-28
+      """
+    expect run_command("rules history --on 2020-12-31 --filing C")
+      == CommandResult { stdout: "{expected}\n" }
+  })
+}
+
+test "--due-by lists every kind of action that has a date, and no other" with scenarios {
+  with_tool(() => {
+    write_file("history", busy_history)
+    expect listed("--filing C --due-by 9999-12-31", on: "2020-12-31")
+      == ["C 4100-4200", "C 3600-3700", "C 3900-4000", "C 4000-4100"]
+    expect listed("--due-by 2021-02-28", on: "2020-12-31") == ["C 4100-4200"]
+    expect listed("--due-by 2021-02-27", on: "2020-12-31").is_empty()
+  })
+}
+
+test "JSON has every filing to coordinate with, and follows the same options" with scenarios {
+  with_tool(() => {
+    write_file("history", busy_history)
+    expected = `[{"filing":"C","band":"3900-4000","priority":"2018-01-01","standing":"pending",`
+      + `"coordinate_with":["B","A"],"next":{"coordinate_and_use":"2025-01-01"}},`
+    report = run_command("rules history --on 2022-12-31 --filing C --due-by 2025-01-01 --json")
+    expect report.stdout.starts_with(expected)
+  })
+}
+
 table Mistake | file: Str | right: Str        | wrong: Str   | message: Str {
   no_period   | "rules"   | "90"              | "0"          | `"deadlines.continuous_use_days": must be at least 1`
   misspelled  | "history" | `"add"`           | `"ad"`       | `"[4]": line 6: ad isn't allowed here. Did you mean add?`
@@ -90,6 +133,19 @@ test "a mistake in the input is named, and nothing is reported" with scenarios {
     write_file(mistake.file, text.replace(mistake.right, mistake.wrong))
     expect run_command("rules history --on 2027-01-08")
       == refused(1, "in the {mistake.file}: {mistake.message}")
+  })
+}
+
+test "an unknown field is refused wherever it's put" with scenarios {
+  (file, text) = each(("rules", example_rules), ("history", example_history))
+  parts = text.split('{').list()
+  after = each(1..parts.size)
+  with_tool(() => {
+    write_file(file, parts[..after].join(`{`) + `{"note": 1, ` + parts[after..].join(`{`))
+    outcome = run_command("rules history --on 2027-01-08")
+    expect outcome.exit_code == 1 and outcome.stdout == ""
+    expect outcome.stderr.starts_with("upkeep: in the {file}: ")
+    expect outcome.stderr.contains("isn't allowed here")
   })
 }
 

@@ -29,3 +29,11 @@ code=0
 test $code = 1
 test ! -s out
 grep -q 'in the history' err
+
+# A report that can't be written is an error, whether it's a table or JSON.
+for format in "" --json; do
+  code=0
+  "$PROGRAM" rules.json history.json $format > /dev/full 2> err || code=$?
+  test $code = 3
+  grep -q 'the report is incomplete' err
+done
