@@ -12,18 +12,20 @@ import ./stage { Cause, Loss }
 import ./status { Action, Standing, Status }
 
 const channels = 6
-const stay_days = 10
 
-const short_rules = Rules {
-  deadlines: Deadlines {
-    first_use_months: 2,
-    suspension_months: 1,
-    continuous_use_days: stay_days,
-  },
-  spacing: [
-    Spacing { band: span(0, 4), within_degrees: 2 },
-    Spacing { band: span(3, 6), within_degrees: 4 },
-  ],
+// Channels below 3 are under the first spacing rule, those above it under the second, and channel 3
+// is under both.
+type Office { deadlines: Deadlines, low_degrees: Arc = 2, high_degrees: Arc = 4 }
+type Arc = Int where 0 <= it <= 5
+
+fn Office.rules(self) -> Rules {
+  Rules {
+    deadlines: @deadlines,
+    spacing: [
+      Spacing { band: span(0, 4), within_degrees: Degrees.units(@low_degrees * 1000) },
+      Spacing { band: span(3, 6), within_degrees: Degrees.units(@high_degrees * 1000) },
+    ],
+  }
 }
 
 table Network | east: Int {
@@ -33,9 +35,9 @@ table Network | east: Int {
   d           | 179
 }
 
-fn are_close(one: Network, other: Network, channel: Int) -> Bool {
+fn Office.are_close(self, one: Network, other: Network, channel: Int) -> Bool {
   apart = min((one.east - other.east).floor_mod(360), (other.east - one.east).floor_mod(360))
-  apart <= if channel < 3 { 2 } else { 4 }
+  (channel <= 3 and apart <= @low_degrees) or (channel >= 3 and apart <= @high_degrees)
 }
 
 // One channel of one filing, since it was last filed.
@@ -51,6 +53,7 @@ type Channel {
 type Satellite { name: Text, network: Network, channels: List<Int> }
 
 type Model {
+  office: Office,
   today: Date,
   networks: List<Network> = [],
   channels: Map<(Network, Int), Channel> = Map(),
@@ -68,10 +71,13 @@ fn Model.is_held(self, network: Network, number: Int) -> Bool {
   @channels.get((network, number)) is some(channel) and channel.loss is none
 }
 
-fn Channel.pass_day(edit self, today: Date, is_served: Bool) {
+fn Channel.pass_day(edit self, deadlines: Deadlines, today: Date, is_served: Bool) {
   if @loss is not none { return }
   if not is_served {
-    if @days_served >= stay_days { @deadline = months_after(today, 1) }
+    if @days_served >= deadlines.continuous_use_days {
+      @deadline = months_after(today, deadlines.suspension_months)
+    }
+
     @days_served = 0
   }
 
@@ -79,15 +85,16 @@ fn Channel.pass_day(edit self, today: Date, is_served: Bool) {
     @loss = Loss { on: today, cause: if @has_been_used { Cause.not_resumed } else { :never_used } }
   } else if is_served {
     @days_served += 1
-    if @days_served >= stay_days { @has_been_used = true }
+    if @days_served >= deadlines.continuous_use_days { @has_been_used = true }
   }
 }
 
 fn Model.add(edit self, network: Network, numbers: [Int]) {
   for number in numbers {
     if @is_held(network, number) { continue }
-    var channel = Channel { priority: @today, deadline: months_after(@today, 2) }
-    channel.pass_day(@today, @is_served(network, number))
+    deadline = months_after(@today, @office.deadlines.first_use_months)
+    var channel = Channel { priority: @today, deadline }
+    channel.pass_day(@office.deadlines, @today, @is_served(network, number))
     @channels[(network, number)] = channel
   }
 }
@@ -102,12 +109,13 @@ fn Model.status(self, network: Network, number: Int) -> Status? {
 
   blockers = @networks.filter(other => {
     other != network
-      and are_close(network, other, number)
+      and @office.are_close(network, other, number)
       and @is_held(other, number)
       and @channels[(other, number)].priority <= priority
       and not (channel.agreed.has(other) and @channels[(other, number)].agreed.has(network))
   })
 
+  stay_days = @office.deadlines.continuous_use_days
   is_in_use = channel.days_served >= stay_days
   standing: Standing = if is_in_use and blockers.is_empty() {
     :protected
@@ -186,7 +194,7 @@ fn Story.move(edit self) {
 
 fn Story.amend(edit self) {
   network = @some_network() else return
-  added = @some_channels()
+  added = if @rng.below(3) == 0 { List<Int>() } else { @some_channels() }
   withdrawn = @some_channels()
     .filter(number => @model.channels.has((network, number)) and not added.has(number))
   @history.push(:amend(Amendment {
@@ -233,30 +241,79 @@ fn Story.pass_day(edit self, calm: Int) {
   while @rng.below(calm) == 0 { @move() }
   for (network, number) in filed {
     is_served = @model.is_served(network, number)
-    @model.channels[(network, number)].pass_day(@model.today, is_served)
+    @model.channels[(network, number)].pass_day(@model.office.deadlines, @model.today, is_served)
   }
 
   while @rng.below(calm * 2) == 0 { @amend() }
   while @rng.below(calm) == 0 { @agree() }
 }
 
+// Returns the history in any order that keeps its meaning: only a day's events of one kind stay in
+// the order that they happened.
+fn Story.shuffled(edit self) -> List<Event> {
+  var places = List.filled_by(@history.size, place => place)
+  @rng.shuffle(edit places)
+  var shuffled = copy @history, done = 0
+  for run in @history.chunks_by(event => (event.date(), kind(event))) {
+    for at, place in places[done..done + run.size].sorted() { shuffled[place] = run[at] }
+    done += run.size
+  }
+
+  shuffled
+}
+
+fn kind(event: Event) -> Text {
+  match event {
+    :file(_) => "filing"
+    :arrive(_) | :leave(_) => "move"
+    :amend(_) => "amendment"
+    :agree(_) => "agreement"
+  }
+}
+
 type Calm = Int where 2 <= it <= 20
 
 test "reports on a made-up history match the model" (seed: u32, calm: Calm) {
+  deadlines = Deadlines { first_use_months: 2, suspension_months: 1, continuous_use_days: 10 }
+  compare_reports(Office { deadlines }, seed, calm)
+}
+
+test "they match with a stay of a day or two, or one as long as the other periods or longer" {
+  continuous_use_days = each(1, 2, 31, 45, 70)
+  deadlines = Deadlines { first_use_months: 2, suspension_months: 1, continuous_use_days }
+  compare_reports(Office { deadlines }, seed: u32(each(0..4)), calm: each(4, 12, 20))
+}
+
+type Months = Int where 1 <= it <= 4
+type Stay = Int where 1 <= it <= 100
+
+test "they match under any rules" (
+  first_use_months: Months,
+  suspension_months: Months,
+  continuous_use_days: Stay,
+  low_degrees: Arc,
+  high_degrees: Arc,
+  seed: u32,
+  calm: Calm,
+) {
+  deadlines = Deadlines { first_use_months, suspension_months, continuous_use_days }
+  compare_reports(Office { deadlines, low_degrees, high_degrees }, seed, calm)
+}
+
+fn compare_reports(office: Office, seed: u32, calm: Calm) {
   start = Date { year: 2023, month: 11, day: 20 }
-  var story = Story { rng: random.new(seed), model: Model { today: start } }
+  var story = Story { rng: random.new(seed), model: Model { office, today: start } }
   var days = List<Model>()
-  for _ in 0..200 {
+  for _ in 0..300 {
     story.pass_day(calm)
     days.push(story.model)
   }
 
-  // The library is given the newest day first, and the future too.
-  history =
-    story.history.chunks_by(event => event.date()).reversed().flat_map(events => copy events)
+  // The library is given the future too.
+  history = story.shuffled()
   for _ in 0..8 {
     model = days[story.rng.below(days.size)]
-    register = replay(short_rules, history, model.today)
+    register = replay(office.rules(), history, model.today)
     expect register.names() == model.networks.map(network => "{network.name}")
     for network in model.networks {
       report = register.report(network.name) else panic("it was filed")
