@@ -56,6 +56,19 @@ pub spec fn Event.files(self, name: Name, frequency: Mhz) -> Bool {
     or (self is :amend(amendment) and amendment.filing == name and covers(amendment.add, frequency))
 }
 
+// Says whether the event makes the named filing, at this position.
+pub spec fn Event.places(self, name: Name, position: Longitude) -> Bool {
+  self is :file(submission) and submission.filing == name and submission.position == position
+}
+
+// Says whether the event is an agreement between the two filings about this frequency.
+pub spec fn Event.agrees(self, a: Name, b: Name, frequency: Mhz) -> Bool {
+  self is :agree(agreement)
+    and covers(agreement.bands, frequency)
+    and ((agreement.filing == a and agreement.neighbor == b)
+      or (agreement.filing == b and agreement.neighbor == a))
+}
+
 pub type Problem =
   | unknown_filing(Name)
   | already_filed(Name)

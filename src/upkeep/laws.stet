@@ -30,19 +30,81 @@ pub proof fn lost_slices_block_nobody(register: Register, lost: Name, other: Nam
   }
 }
 
-// Two neighbors are never both protected on one frequency, unless they have an agreement about it.
-pub proof fn protection_is_exclusive(register: Register, a: Name, b: Name, frequency: Mhz) {
-  require a != b and register.filings.has(a) and register.filings.has(b)
-  require are_neighbors(
-    register.rules.spacing,
-    register.filings[a].position,
-    register.filings[b].position,
-    frequency,
-  )
-  claim if register.report(a)?.at(frequency) is some(first)
+// A slice lists exactly the neighbors that it's still to coordinate with: those that hold the
+// frequency from the same date or earlier, unless the history has an agreement about it from the
+// slice's own priority date or later.
+pub proof fn lists_who_is_left_to_coordinate_with(
+  office_rules: Rules,
+  events: [Event],
+  on: Date,
+  name: Name,
+  other: Name,
+  frequency: Mhz,
+) {
+  claim if replay(office_rules, events, on) returns register
+      and register.report(name)?.at(frequency) is some(ours) {
+    ours.coordinate_with.has(other)
+      == (were_filed_as_neighbors(office_rules, events, on, name, other, frequency)
+        and ours.standing is not :lost(_)
+        and register.report(other)?.at(frequency) is some(theirs)
+        and theirs.standing is not :lost(_)
+        and theirs.priority <= ours.priority
+        and not any event in events {
+          event.agrees(name, other, frequency) and ours.priority <= event.date() <= on
+        })
+  }
+
+  if replay(office_rules, events, on) returns register {
+    neighbors_are_as_filed(register, events, name, other, frequency)
+    report_lists_blockers(register, name, other, frequency)
+  }
+}
+
+// Two neighbors are never both protected on one frequency, unless the history has an agreement
+// about it that they made once both had their priority dates, and by the report's day.
+pub proof fn protection_is_exclusive(
+  office_rules: Rules,
+  events: [Event],
+  on: Date,
+  a: Name,
+  b: Name,
+  frequency: Mhz,
+) {
+  require were_filed_as_neighbors(office_rules, events, on, a, b, frequency)
+  claim if replay(office_rules, events, on) returns register
+      and register.report(a)?.at(frequency) is some(first)
       and first.standing is :protected
       and register.report(b)?.at(frequency) is some(second)
       and second.standing is :protected {
-    any agreement in register.agreements_between(a, b) { covers(agreement.bands, frequency) }
+    any event in events {
+      event.agrees(a, b, frequency)
+        and first.priority <= event.date()
+        and second.priority <= event.date()
+        and event.date() <= on
+    }
+  }
+
+  if replay(office_rules, events, on) returns register {
+    neighbors_are_as_filed(register, events, a, b, frequency)
+    protected_neighbors_have_agreed(register, a, b, frequency)
+  }
+}
+
+// Says that two filings had been made by that day, at positions that interfere on this frequency.
+spec fn were_filed_as_neighbors(
+  office_rules: Rules,
+  events: [Event],
+  on: Date,
+  a: Name,
+  b: Name,
+  frequency: Mhz,
+) -> Bool {
+  a != b and any one in events {
+    one is :file(first) and first.filing == a and first.date <= on and any another in events {
+      another is :file(second)
+        and second.filing == b
+        and second.date <= on
+        and are_neighbors(office_rules.spacing, first.position, second.position, frequency)
+    }
   }
 }

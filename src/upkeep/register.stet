@@ -1,5 +1,5 @@
 // Replays a history, to find how every filing stands on a given day.
-part laws
+part laws, lemmas
 
 import time { Date }
 import ./band { Band, Mhz, covers, edges_of }
@@ -8,7 +8,7 @@ import ./filing { Filing, Holding, Name }
 import ./fleet { Fleet }
 import ./history { Agreement, Amendment, Arrival, Event, Problem, Refusal, Submission }
 import ./neighbor { Neighbor, assess }
-import ./orbit { are_neighbors, contested_bands }
+import ./orbit { Longitude, are_neighbors, contested_bands }
 import ./rules { Rules }
 import ./spectrum { Spectrum, tabulate }
 import ./status { Status }
@@ -32,6 +32,10 @@ pub fn replay(rules: Rules, history: [Event], on: Date) -> Register {
       and every name: Name, frequency: Mhz { result.matches_history(history, name, frequency) }
   }
 
+  claim if succeeds {
+    result.has_positions_of(history) and result.has_agreements_of(history)
+  }
+
   var register = Register { rules, on }
   order = in_order_of_effect(history, on)
   for at, index in order {
@@ -42,6 +46,17 @@ pub fn replay(rules: Rules, history: [Event], on: Date) -> Register {
         }
       } else {
         every done in order[..at] { not history[done].files(name, frequency) }
+      }
+    }
+
+    invariant every name: Name, position: Longitude {
+      (register.position(name) == position)
+        == any done in order[..at] { history[done].places(name, position) }
+    }
+
+    invariant every a: Name, b: Name, frequency: Mhz, since: Date {
+      register.have_agreed(a, b, frequency, since) == any done in order[..at] {
+        history[done].agrees(a, b, frequency) and since <= history[done].date()
       }
     }
 
@@ -68,9 +83,28 @@ spec fn Register.matches_history(self, history: [Event], name: Name, frequency: 
   }
 }
 
+// Says that the register has the filings that had been made by its day, each where it was filed.
+spec fn Register.has_positions_of(self, history: [Event]) -> Bool {
+  every name: Name, position: Longitude {
+    (@position(name) == position)
+      == any event in history { event.places(name, position) and event.date() <= @on }
+  }
+}
+
+// Says that the register has the agreements that had been made by its day, and no others.
+spec fn Register.has_agreements_of(self, history: [Event]) -> Bool {
+  every a: Name, b: Name, frequency: Mhz, since: Date {
+    @have_agreed(a, b, frequency, since) == any event in history {
+      event.agrees(a, b, frequency) and since <= event.date() <= @on
+    }
+  }
+}
+
 spec fn Register.priority(self, name: Name, frequency: Mhz) -> Date? {
   @holding(name, frequency)?.priority
 }
+
+spec fn Register.position(self, name: Name) -> Longitude? { @filings.get(name)?.position }
 
 // Says that whatever the event files takes today's date unless it was still held, and that no other
 // priority date changes.
@@ -114,14 +148,22 @@ spec fn Register.holding(self, name: Name, frequency: Mhz) -> Holding? {
 
 // Says whether the filing `name` still has to coordinate this frequency with `other`.
 spec fn Register.must_coordinate(self, name: Name, other: Name, frequency: Mhz) -> Bool {
-  name != other
-    and @filings.get(name) is some(own)
-    and @filings.get(other) is some(neighbor)
-    and are_neighbors(@rules.spacing, own.position, neighbor.position, frequency)
-    and own.held(frequency, @on) is some(ours)
-    and neighbor.held(frequency, @on) is some(theirs)
+  @are_close(name, other, frequency)
+    and @held(name, frequency) is some(ours)
+    and @held(other, frequency) is some(theirs)
     and theirs.priority <= ours.priority
     and not @have_agreed(name, other, frequency, ours.priority)
+}
+
+spec fn Register.held(self, name: Name, frequency: Mhz) -> Holding? {
+  (try @filings.get(name)).held(frequency, @on)
+}
+
+spec fn Register.are_close(self, a: Name, b: Name, frequency: Mhz) -> Bool {
+  a != b
+    and @position(a) is some(first)
+    and @position(b) is some(second)
+    and are_neighbors(@rules.spacing, first, second, frequency)
 }
 
 spec fn Register.have_agreed(self, a: Name, b: Name, frequency: Mhz, since: Date) -> Bool {
@@ -181,6 +223,20 @@ fn in_order_of_effect(history: [Event], on: Date) -> List<Int> {
 fn Register.record(edit self, event: Event, terms: Terms) {
   claim @on == old @on and @rules == old @rules
   claim if succeeds { @is_dated_by(old self, event, terms.today) }
+  claim if succeeds {
+    every name: Name, position: Longitude {
+      (@position(name) == position)
+        == ((old self).position(name) == position or event.places(name, position))
+    }
+  }
+
+  claim if succeeds {
+    every a: Name, b: Name, frequency: Mhz, since: Date {
+      @have_agreed(a, b, frequency, since)
+        == ((old self).have_agreed(a, b, frequency, since)
+          or (event.agrees(a, b, frequency) and since <= event.date()))
+    }
+  }
 
   match event {
     :file(submission) => @file(submission, terms)
@@ -231,12 +287,14 @@ fn Register.arrive(edit self, arrival: Arrival) {
 
 // Slices only see the outcome of a day's moves, so that a handover on one day leaves no gap.
 fn Register.finish_moves(edit self, terms: Terms) {
-  claim @on == old @on and @rules == old @rules
+  claim @on == old @on and @rules == old @rules and identical(@agreements, old @agreements)
+  claim every name: Name { @position(name) == (old self).position(name) }
   claim every name: Name, frequency: Mhz {
     @priority(name, frequency) == (old self).priority(name, frequency)
   }
 
   for moved in replace(edit @moved, Set()) {
+    invariant every name: Name { @position(name) == (old self).position(name) }
     invariant every name: Name, frequency: Mhz {
       @priority(name, frequency) == (old self).priority(name, frequency)
     }
