@@ -15,7 +15,13 @@ pub data Terms { today: Date, first_use_by: Date, resume_by: Date, stay_through:
 
 // Returns none if a period would run past the end of the calendar.
 internal fn Deadlines.terms(self, today: Date) -> Terms? {
-  claim if result is some(terms) { terms.today == today }
+  claim never panics
+  claim if result is some(terms) {
+    terms.today == today
+      and terms.first_use_by == today.plus_months(@first_use_months)
+      and terms.resume_by == today.plus_months(@suspension_months)
+      and terms.stay_through.day_number() - today.day_number() + 1 == @continuous_use_days
+  }
 
   Terms {
     today,

@@ -16,9 +16,13 @@ pub type Filing {
   // The frequencies that satellites in place carry, filed or not.
   pub readonly served: List<Band>,
 }
+  // Each slice's stage has kept up with the satellites.
+  claim every frequency: Mhz {
+    if @holdings.at(frequency) is some(holding) { holding.stage.fits(covers(@served, frequency)) }
+  }
 
 pub fn Filing.new(position: Longitude) -> Filing {
-  claim result.position == position
+  claim result.position == position and result.served.is_empty()
   claim every frequency: Mhz { not result.has(frequency) }
 
   Filing { position, holdings: Spectrum.new(), served: [] }
@@ -41,14 +45,16 @@ pub fn Filing.held(self, frequency: Mhz, day: Date) -> Holding? {
 
 // Files the bands today. Whatever is still held keeps its date, and the rest starts afresh.
 pub fn Filing.add(edit self, bands: [Band], terms: Terms) {
-  claim @position == old @position
+  claim @position == old @position and @served == old @served
   claim every frequency: Mhz {
     @has(frequency) == ((old self).has(frequency) or covers(bands, frequency))
   }
 
   claim every frequency: Mhz {
     if covers(bands, frequency) and (old self).held(frequency, terms.today) is none {
-      @held(frequency, terms.today) is some(added) and added.priority == terms.today
+      @held(frequency, terms.today) is some(added)
+        and added.priority == terms.today
+        and added.stage == Stage.new(terms).after_moves(terms, covers(@served, frequency))
     } else {
       @holdings.at(frequency) == (old @holdings).at(frequency)
     }
@@ -66,7 +72,7 @@ pub fn Filing.add(edit self, bands: [Band], terms: Terms) {
 
 // Gives up the bands today. They stay in the filing, as lost slices.
 pub fn Filing.withdraw(edit self, bands: [Band], today: Date) {
-  claim @position == old @position
+  claim @position == old @position and @served == old @served
   claim every frequency: Mhz {
     @holdings.at(frequency)?.priority == (old @holdings).at(frequency)?.priority
   }
@@ -74,6 +80,9 @@ pub fn Filing.withdraw(edit self, bands: [Band], today: Date) {
   claim every frequency: Mhz {
     if covers(bands, frequency) {
       @held(frequency, today) is none
+        and if (old @holdings).at(frequency) is some(before) {
+          @holdings.at(frequency)?.stage == before.stage.withdrawn(today)
+        }
     } else {
       @holdings.at(frequency) == (old @holdings).at(frequency)
     }
@@ -88,7 +97,7 @@ pub fn Filing.withdraw(edit self, bands: [Band], today: Date) {
 
 // Records what satellites carry once all of today's have come and gone.
 pub fn Filing.serve(edit self, take served: List<Band>, terms: Terms) {
-  claim @position == old @position
+  claim @position == old @position and @served == old served
   claim every frequency: Mhz { @has(frequency) == (old self).has(frequency) }
   claim every frequency: Mhz {
     if (old @holdings).at(frequency) is some(before) {

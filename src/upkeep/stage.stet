@@ -25,6 +25,8 @@ pub fn Stage.new(terms: Terms) -> Stage {
 
 // Returns the stage on a later day, if no satellite comes or goes until the end of that day.
 pub fn Stage.on(self, day: Date) -> Stage {
+  claim never panics
+
   // Time alone loses a frequency only if it was waiting, and then on the day after its deadline.
   claim (result is :lost(_)) == (self is :lost(_) or (self is :waiting(due) and due.last_day < day))
   claim if self is :waiting(due) and result is :lost(loss) { loss.on == due.last_day.plus_days(1) }
@@ -42,6 +44,7 @@ pub fn Stage.on(self, day: Date) -> Stage {
 // Returns the stage once all of today's satellites have come and gone. `is_served` says whether
 // one that carries the frequency is then in place.
 pub fn Stage.after_moves(self, terms: Terms, is_served: Bool) -> Stage {
+  claim never panics
   claim if self is :lost(_) { result == self }
 
   // A frequency is lost only if no satellite came by the deadline, or the one that came left early.
@@ -52,8 +55,11 @@ pub fn Stage.after_moves(self, terms: Terms, is_served: Bool) -> Stage {
     :lost(_) => true
   }
 
-  // Nothing counts as in use without a satellite.
-  claim if result is :in_use | :settling(_, _) { is_served }
+  // One whose satellite left early is lost from that day, and not from its deadline.
+  claim if self is :settling(_, _) and result is :lost(loss) { loss.on == terms.today }
+
+  // Nothing counts as in use without a satellite, and nothing waits for one that's there.
+  claim result.fits(is_served)
 
   today = terms.today
   suspended = Stage.waiting(Deadline { duty: :resumption, last_day: terms.resume_by })
@@ -80,11 +86,22 @@ pub fn Stage.after_moves(self, terms: Terms, is_served: Bool) -> Stage {
 // Returns the stage once the frequency is given up. One that's already lost keeps its date and
 // cause.
 pub fn Stage.withdrawn(self, today: Date) -> Stage {
+  claim never panics
   claim result is :lost(_)
   claim if self is :lost(_) { result == self }
+  claim if @on(today) is not :lost(_) { result == :lost(Loss { on: today, cause: :withdrawn }) }
 
   current = @on(today)
   if current is :lost(_) { current } else { :lost(Loss { on: today, cause: :withdrawn }) }
+}
+
+// Says that the stage is one that a frequency can be in, given whether it has a satellite.
+pub spec fn Stage.fits(self, is_served: Bool) -> Bool {
+  match self {
+    :waiting(_) => not is_served
+    :settling(_, _) | :in_use => is_served
+    :lost(_) => true
+  }
 }
 
 fn Deadline.lapse(self, on: Date) -> Stage {
