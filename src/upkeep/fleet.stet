@@ -1,5 +1,5 @@
 // Where each satellite is, and which filings it serves there.
-import ./band { Band }
+import ./band { Band, Mhz, covers }
 import ./filing { Name }
 import ./history { Arrival, Problem }
 import ./orbit { Longitude, separation }
@@ -8,11 +8,35 @@ type Station { position: Longitude, filings: List<Name> }
 type Payload { satellite: Name, bands: List<Band> }
 
 pub type Fleet { by_satellite: Map<Name, Station>, by_filing: Map<Name, List<Payload>> }
+  // A satellite's station lists every filing that it serves, so leaving misses none.
+  claim every filing, payloads in @by_filing {
+    every payload in payloads {
+      @by_satellite.get(payload.satellite) is some(station) and station.filings.has(filing)
+    }
+  }
 
 pub fn Fleet.new() -> Fleet { Fleet { by_satellite: Map(), by_filing: Map() } }
 
+// Says whether the satellite is in place at the filing, and carries the frequency for it.
+pub spec fn Fleet.carries(self, satellite: Name, filing: Name, frequency: Mhz) -> Bool {
+  @by_filing.get(filing) is some(payloads) and any payload in payloads {
+    payload.satellite == satellite and covers(payload.bands, frequency)
+  }
+}
+
+pub spec fn Fleet.serves(self, filing: Name, frequency: Mhz) -> Bool {
+  any satellite: Name { @carries(satellite, filing, frequency) }
+}
+
 // `position` is that of the filing. A satellite may serve several, if they're all in one place.
 pub fn Fleet.arrive(edit self, arrival: Arrival, position: Longitude) {
+  claim if succeeds {
+    every name: Name, filing: Name, frequency: Mhz {
+      @carries(name, filing, frequency)
+        == ((old self).carries(name, filing, frequency) or arrival.brings(name, filing, frequency))
+    }
+  }
+
   satellite = arrival.satellite
   edit station = @by_satellite.get_or_insert(satellite, Station { position, filings: [] })
   if station.filings.has(arrival.filing) or separation(station.position, position) != 0 {
@@ -25,8 +49,30 @@ pub fn Fleet.arrive(edit self, arrival: Arrival, position: Longitude) {
 
 // Returns the filings that the satellite was serving.
 pub fn Fleet.leave(edit self, satellite: Name) -> List<Name> {
+  claim if succeeds {
+    every name: Name, filing: Name, frequency: Mhz {
+      @carries(name, filing, frequency)
+        == ((old self).carries(name, filing, frequency) and name != satellite)
+    }
+  }
+
+  claim if succeeds {
+    every filing: Name, frequency: Mhz {
+      if (old self).carries(satellite, filing, frequency) { result.has(filing) }
+    }
+  }
+
   station = @by_satellite.swap_remove(satellite) else fail Problem.not_in_place(satellite)
-  for filing in station.filings {
+  for at, filing in station.filings {
+    invariant every other: Name { @by_filing.has(other) == (old @by_filing).has(other) }
+    invariant every other, payloads in @by_filing {
+      every payload: Payload {
+        payloads.has(payload)
+          == ((old @by_filing)[other].has(payload)
+            and not (payload.satellite == satellite and station.filings[..at].has(other)))
+      }
+    }
+
     @by_filing[filing].retain(payload => payload.satellite != satellite)
   }
 
@@ -35,6 +81,8 @@ pub fn Fleet.leave(edit self, satellite: Name) -> List<Name> {
 
 // Returns the bands that satellites in place carry for the filing.
 pub fn Fleet.bands_for(self, filing: Name) -> List<Band> {
+  claim every frequency: Mhz { covers(result, frequency) == @serves(filing, frequency) }
+
   payloads = @by_filing.get(filing) else return []
   payloads.flat_map(payload => payload.bands)
 }

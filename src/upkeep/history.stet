@@ -69,6 +69,28 @@ pub spec fn Event.agrees(self, a: Name, b: Name, frequency: Mhz) -> Bool {
       or (agreement.filing == b and agreement.neighbor == a))
 }
 
+pub spec fn Event.is_move(self) -> Bool { self is :arrive(_) | :leave(_) }
+
+pub spec fn Arrival.brings(self, satellite: Name, name: Name, frequency: Mhz) -> Bool {
+  @satellite == satellite and @filing == name and covers(@bands, frequency)
+}
+
+// Says whether, at the end of the day, a satellite that carries the frequency has arrived at the
+// named filing and hasn't left since.
+pub spec fn is_served(history: [Event], name: Name, frequency: Mhz, day: Date) -> Bool {
+  any came, event in history {
+    event is :arrive(arrival)
+      and arrival.brings(arrival.satellite, name, frequency)
+      and arrival.date <= day
+      and not any went, other in history {
+        other is :leave(departure)
+          and departure.satellite == arrival.satellite
+          and departure.date <= day
+          and (arrival.date < departure.date or (arrival.date == departure.date and came < went))
+      }
+  }
+}
+
 pub type Problem =
   | unknown_filing(Name)
   | already_filed(Name)

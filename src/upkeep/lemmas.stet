@@ -44,3 +44,77 @@ proof fn protected_neighbors_have_agreed(register: Register, a: Name, b: Name, f
   report_lists_blockers(register, a, b, frequency)
   report_lists_blockers(register, b, a, frequency)
 }
+
+// Says that `done` has the indexes of just those events that take effect before this one.
+spec fn is_next(history: [Event], done: [Int], index: Int) -> Bool {
+  0 <= index < history.size
+    and every other: Int { done.has(other) == precedes(history, other, index) }
+}
+
+proof fn next_in_order(history: [Event], on: Date, order: [Int], at: Int) {
+  require every index in order { 0 <= index < history.size and history[index].date() <= on }
+  require every index, event in history {
+    if event.date() <= on { order.has(index) }
+  }
+
+  require every j in 0..order.size {
+    every i in 0..j { precedes(history, order[i], order[j]) }
+  }
+
+  require 0 <= at < order.size
+  claim is_next(history, order[..at], order[at])
+}
+
+// Says that the fleet is as the events in `done` leave it.
+spec fn Register.has_satellites_of(self, history: [Event], done: [Int]) -> Bool {
+  every satellite: Name, name: Name, frequency: Mhz {
+    @fleet.carries(satellite, name, frequency)
+      == is_carried(history, done, satellite, name, frequency)
+  }
+}
+
+spec fn is_carried(
+  history: [Event],
+  done: [Int],
+  satellite: Name,
+  name: Name,
+  frequency: Mhz,
+) -> Bool {
+  any came in done {
+    history.get(came) is some(:arrive(arrival))
+      and arrival.brings(satellite, name, frequency)
+      and not any went in done {
+        history.get(went) is some(:leave(departure))
+          and departure.satellite == satellite
+          and precedes(history, came, went)
+      }
+  }
+}
+
+proof fn satellites_follow(
+  before: Register,
+  after: Register,
+  history: [Event],
+  done: [Int],
+  index: Int,
+) {
+  require is_next(history, done, index)
+  require before.has_satellites_of(history, done) and after.is_moved_by(before, history[index])
+  claim after.has_satellites_of(history, done + [index])
+}
+
+proof fn fleet_serves_as_in_history(
+  register: Register,
+  history: [Event],
+  done: [Int],
+  name: Name,
+  frequency: Mhz,
+  day: Date,
+) {
+  require register.has_satellites_of(history, done)
+  require every index, event in history {
+    if event.is_move() { done.has(index) == (event.date() <= day) }
+  }
+
+  claim register.fleet.serves(name, frequency) == is_served(history, name, frequency, day)
+}

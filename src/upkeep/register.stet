@@ -6,7 +6,7 @@ import ./band { Band, Mhz, covers, edges_of }
 import ./deadlines { Terms }
 import ./filing { Filing, Holding, Name }
 import ./fleet { Fleet }
-import ./history { Agreement, Amendment, Arrival, Event, Problem, Refusal, Submission }
+import ./history { Agreement, Amendment, Arrival, Event, Problem, Refusal, Submission, is_served }
 import ./neighbor { Neighbor, assess }
 import ./orbit { Longitude, are_neighbors, contested_bands }
 import ./rules { Rules }
@@ -36,6 +36,12 @@ pub fn replay(rules: Rules, history: [Event], on: Date) -> Register {
     result.has_positions_of(history) and result.has_agreements_of(history)
   }
 
+  claim if succeeds {
+    every name: Name, frequency: Mhz {
+      result.is_served(name, frequency) == is_served(history, name, frequency, on)
+    }
+  }
+
   var register = Register { rules, on }
   order = in_order_of_effect(history, on)
   for at, index in order {
@@ -60,14 +66,33 @@ pub fn replay(rules: Rules, history: [Event], on: Date) -> Register {
       }
     }
 
+    invariant register.has_satellites_of(history, order[..at]) and register.is_up_to_date()
+
+    // Moves are only left unfinished in the middle of their turn.
+    invariant register.moved.is_empty()
+      or (0 < at < order.size
+        and history[order[at]].is_move()
+        and history[order[at]].date() == history[order[at - 1]].date())
+
+    spec before = register
     event = history[index]
     date = event.date()
     terms = rules.deadlines.terms(date)
       else fail Refusal { index, date, problem: :past_the_calendar }
     register.record(event, terms) catch problem { fail Refusal { index, date, problem } }
 
+    proof next_in_order(history, on, order, at)
+    proof satellites_follow(before, register, history, order[..at], index)
+    prove order[..at + 1] == order[..at] + [index]
+
     is_turn_over = at + 1 == order.size or history[order[at + 1]].turn() != event.turn()
     if is_turn_over { register.finish_moves(terms) }
+  }
+
+  prove every name: Name, frequency: Mhz {
+    register.is_served(name, frequency) == is_served(history, name, frequency, on)
+  } by {
+    fleet_serves_as_in_history(register, history, order, name, frequency, on)
   }
 
   register
@@ -105,6 +130,30 @@ spec fn Register.priority(self, name: Name, frequency: Mhz) -> Date? {
 }
 
 spec fn Register.position(self, name: Name) -> Longitude? { @filings.get(name)?.position }
+
+spec fn Register.is_served(self, name: Name, frequency: Mhz) -> Bool {
+  @filings.get(name) is some(filing) and covers(filing.served, frequency)
+}
+
+// Says that each filing knows what its satellites carry, unless they've just moved.
+spec fn Register.is_up_to_date(self) -> Bool {
+  every name: Name, frequency: Mhz {
+    (@moved.has(name) and @filings.has(name))
+      or @is_served(name, frequency) == @fleet.serves(name, frequency)
+  }
+}
+
+// Says that the fleet is as it was before, apart from what the event brings or takes away.
+spec fn Register.is_moved_by(self, before: Register, event: Event) -> Bool {
+  every satellite: Name, name: Name, frequency: Mhz {
+    was_carried = before.fleet.carries(satellite, name, frequency)
+    @fleet.carries(satellite, name, frequency) == match event {
+      :arrive(arrival) => was_carried or arrival.brings(satellite, name, frequency)
+      :leave(departure) => was_carried and departure.satellite != satellite
+      :file(_) | :amend(_) | :agree(_) => was_carried
+    }
+  }
+}
 
 // Says that whatever the event files takes today's date unless it was still held, and that no other
 // priority date changes.
@@ -214,10 +263,21 @@ fn in_order_of_effect(history: [Event], on: Date) -> List<Int> {
     if event.date() <= on { result.has(index) }
   }
 
+  claim every j in 0..result.size {
+    every i in 0..j { precedes(history, result[i], result[j]) }
+  }
+
   var indexes = List.filled_by(history.size, index => index)
   indexes.retain(index => history[index].date() <= on)
   indexes.sort_by(index => history[index].turn())
   indexes
+}
+
+// Says whether the event with the first index takes effect before the one with the second.
+spec fn precedes(history: [Event], first: Int, second: Int) -> Bool {
+  history.get(first) is some(a)
+    and history.get(second) is some(b)
+    and (a.turn() < b.turn() or (a.turn() == b.turn() and first < second))
 }
 
 fn Register.record(edit self, event: Event, terms: Terms) {
@@ -237,6 +297,10 @@ fn Register.record(edit self, event: Event, terms: Terms) {
           or (event.agrees(a, b, frequency) and since <= event.date()))
     }
   }
+
+  claim if succeeds { @is_moved_by(old self, event) }
+  claim if succeeds and (old self).is_up_to_date() { @is_up_to_date() }
+  claim if not event.is_move() { identical(@moved, old @moved) }
 
   match event {
     :file(submission) => @file(submission, terms)
@@ -288,12 +352,24 @@ fn Register.arrive(edit self, arrival: Arrival) {
 // Slices only see the outcome of a day's moves, so that a handover on one day leaves no gap.
 fn Register.finish_moves(edit self, terms: Terms) {
   claim @on == old @on and @rules == old @rules and identical(@agreements, old @agreements)
+  claim identical(@fleet, old @fleet) and @moved.is_empty()
+  claim if (old self).is_up_to_date() { @is_up_to_date() }
   claim every name: Name { @position(name) == (old self).position(name) }
   claim every name: Name, frequency: Mhz {
     @priority(name, frequency) == (old self).priority(name, frequency)
   }
 
-  for moved in replace(edit @moved, Set()) {
+  names = replace(edit @moved, Set())
+  for moved in names {
+    invariant every name: Name, frequency: Mhz {
+      @is_served(name, frequency)
+        == if names.has(name) and not _rest.has(name) {
+          @fleet.serves(name, frequency)
+        } else {
+          (old self).is_served(name, frequency)
+        }
+    }
+
     invariant every name: Name { @position(name) == (old self).position(name) }
     invariant every name: Name, frequency: Mhz {
       @priority(name, frequency) == (old self).priority(name, frequency)
