@@ -56,6 +56,10 @@ pub spec fn Event.files(self, name: Name, frequency: Mhz) -> Bool {
     or (self is :amend(amendment) and amendment.filing == name and covers(amendment.add, frequency))
 }
 
+pub spec fn Event.withdraws(self, name: Name, frequency: Mhz) -> Bool {
+  self is :amend(amendment) and amendment.filing == name and covers(amendment.withdraw, frequency)
+}
+
 // Says whether the event makes the named filing, at this position.
 pub spec fn Event.places(self, name: Name, position: Longitude) -> Bool {
   self is :file(submission) and submission.filing == name and submission.position == position

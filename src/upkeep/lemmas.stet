@@ -52,16 +52,7 @@ spec fn is_next(history: [Event], done: [Int], index: Int) -> Bool {
 }
 
 proof fn next_in_order(history: [Event], on: Date, order: [Int], at: Int) {
-  require every index in order { 0 <= index < history.size and history[index].date() <= on }
-  require every index, event in history {
-    if event.date() <= on { order.has(index) }
-  }
-
-  require every j in 0..order.size {
-    every i in 0..j { precedes(history, order[i], order[j]) }
-  }
-
-  require 0 <= at < order.size
+  require is_in_order_of_effect(history, on, order) and 0 <= at < order.size
   claim is_next(history, order[..at], order[at])
 }
 
@@ -112,9 +103,6 @@ proof fn fleet_serves_as_in_history(
   day: Date,
 ) {
   require register.has_satellites_of(history, done)
-  require every index, event in history {
-    if event.is_move() { done.has(index) == (event.date() <= day) }
-  }
-
+  require are_moves_done(history, done, day)
   claim register.fleet.serves(name, frequency) == is_served(history, name, frequency, day)
 }

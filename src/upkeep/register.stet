@@ -1,9 +1,9 @@
 // Replays a history, to find how every filing stands on a given day.
-part laws, lemmas
+part laws, lemmas, track, tracking
 
 import time { Date }
 import ./band { Band, Mhz, covers, edges_of }
-import ./deadlines { Terms }
+import ./deadlines { Deadlines, Terms }
 import ./filing { Filing, Holding, Name }
 import ./fleet { Fleet }
 import ./history { Agreement, Amendment, Arrival, Event, Problem, Refusal, Submission, is_served }
@@ -11,6 +11,7 @@ import ./neighbor { Neighbor, assess }
 import ./orbit { Longitude, are_neighbors, contested_bands }
 import ./rules { Rules }
 import ./spectrum { Spectrum, tabulate }
+import ./stage { Stage }
 import ./status { Status }
 
 pub type Register {
@@ -37,13 +38,12 @@ pub fn replay(rules: Rules, history: [Event], on: Date) -> Register {
   }
 
   claim if succeeds {
-    every name: Name, frequency: Mhz {
-      result.is_served(name, frequency) == is_served(history, name, frequency, on)
-    }
+    result.has_holdings_of(history) and has_terms(rules.deadlines, history, on)
   }
 
   var register = Register { rules, on }
   order = in_order_of_effect(history, on)
+  proof starts_on_track(register, history, order)
   for at, index in order {
     invariant every name: Name, frequency: Mhz {
       if register.priority(name, frequency) is some(date) {
@@ -68,6 +68,9 @@ pub fn replay(rules: Rules, history: [Event], on: Date) -> Register {
 
     invariant register.has_satellites_of(history, order[..at]) and register.is_up_to_date()
 
+    invariant register.is_on_track(history, next_date(history, order, at, on), order[..at])
+    invariant every done in order[..at] { rules.deadlines.terms(history[done].date()) is not none }
+
     // Moves are only left unfinished in the middle of their turn.
     invariant register.moved.is_empty()
       or (0 < at < order.size
@@ -83,18 +86,28 @@ pub fn replay(rules: Rules, history: [Event], on: Date) -> Register {
 
     proof next_in_order(history, on, order, at)
     proof satellites_follow(before, register, history, order[..at], index)
+    proof record_stays_on_track(before, register, history, order[..at], index, terms)
     prove order[..at + 1] == order[..at] + [index]
+    spec recorded = register
 
     is_turn_over = at + 1 == order.size or history[order[at + 1]].turn() != event.turn()
-    if is_turn_over { register.finish_moves(terms) }
+    if is_turn_over {
+      register.finish_moves(terms)
+      proof moves_are_done(history, on, order, at)
+      proof moves_stay_on_track(recorded, register, history, order[..at + 1], terms)
+    }
+
+    proof days_between(history, on, order, at)
+    proof time_stays_on_track(
+      register,
+      history,
+      order[..at + 1],
+      date,
+      next_date(history, order, at + 1, on),
+    )
   }
 
-  prove every name: Name, frequency: Mhz {
-    register.is_served(name, frequency) == is_served(history, name, frequency, on)
-  } by {
-    fleet_serves_as_in_history(register, history, order, name, frequency, on)
-  }
-
+  proof ends_on_track(register, history, order)
   register
 }
 
@@ -125,6 +138,20 @@ spec fn Register.has_agreements_of(self, history: [Event]) -> Bool {
   }
 }
 
+// Says that each frequency has the date and stage that following it a day at a time would give it.
+spec fn Register.has_holdings_of(self, history: [Event]) -> Bool {
+  every name: Name, frequency: Mhz {
+    aged(@holding(name, frequency), @on) == @track(history, name, frequency).on(@on)
+  }
+}
+
+// Says that no event up to that day has a deadline past the end of the calendar.
+spec fn has_terms(deadlines: Deadlines, history: [Event], on: Date) -> Bool {
+  every event in history {
+    if event.date() <= on { deadlines.terms(event.date()) is not none }
+  }
+}
+
 spec fn Register.priority(self, name: Name, frequency: Mhz) -> Date? {
   @holding(name, frequency)?.priority
 }
@@ -152,6 +179,30 @@ spec fn Register.is_moved_by(self, before: Register, event: Event) -> Bool {
       :leave(departure) => was_carried and departure.satellite != satellite
       :file(_) | :amend(_) | :agree(_) => was_carried
     }
+  }
+}
+
+// Says that the event has filed and withdrawn what it names, and changed no other holding.
+spec fn Register.is_amended_by(self, before: Register, event: Event, terms: Terms) -> Bool {
+  every name: Name, frequency: Mhz {
+    was = before.holding(name, frequency)
+    @holding(name, frequency)
+        == after_event(was, event, name, frequency, terms, before.is_served(name, frequency))
+      and not (event.files(name, frequency) and event.withdraws(name, frequency))
+      and if event is :file(made) { not before.filings.has(made.filing) } else { true }
+  }
+}
+
+// Says that the filings whose satellites had moved now show that, and no other holding has changed.
+spec fn Register.shows_moves_of(self, before: Register, terms: Terms) -> Bool {
+  every name: Name, frequency: Mhz {
+    was = before.holding(name, frequency)
+    @holding(name, frequency)
+      == if before.moved.has(name) {
+        served(was, terms, before.fleet.serves(name, frequency))
+      } else {
+        was
+      }
   }
 }
 
@@ -258,19 +309,20 @@ fn Register.agreements_between(self, a: Name, b: Name) -> [Agreement] {
 
 // Returns the indexes of the events up to that day.
 fn in_order_of_effect(history: [Event], on: Date) -> List<Int> {
-  claim every index in result { 0 <= index < history.size and history[index].date() <= on }
-  claim every index, event in history {
-    if event.date() <= on { result.has(index) }
-  }
-
-  claim every j in 0..result.size {
-    every i in 0..j { precedes(history, result[i], result[j]) }
-  }
+  claim is_in_order_of_effect(history, on, result)
 
   var indexes = List.filled_by(history.size, index => index)
   indexes.retain(index => history[index].date() <= on)
   indexes.sort_by(index => history[index].turn())
   indexes
+}
+
+spec fn is_in_order_of_effect(history: [Event], on: Date, order: [Int]) -> Bool {
+  (every index in order { 0 <= index < history.size and history[index].date() <= on })
+    and (every index, event in history { on < event.date() or order.has(index) })
+    and every j in 0..order.size {
+      every i in 0..j { precedes(history, order[i], order[j]) }
+    }
 }
 
 // Says whether the event with the first index takes effect before the one with the second.
@@ -298,6 +350,7 @@ fn Register.record(edit self, event: Event, terms: Terms) {
     }
   }
 
+  claim if succeeds { @is_amended_by(old self, event, terms) }
   claim if succeeds { @is_moved_by(old self, event) }
   claim if succeeds and (old self).is_up_to_date() { @is_up_to_date() }
   claim if not event.is_move() { identical(@moved, old @moved) }
@@ -353,6 +406,7 @@ fn Register.arrive(edit self, arrival: Arrival) {
 fn Register.finish_moves(edit self, terms: Terms) {
   claim @on == old @on and @rules == old @rules and identical(@agreements, old @agreements)
   claim identical(@fleet, old @fleet) and @moved.is_empty()
+  claim @shows_moves_of(old self, terms)
   claim if (old self).is_up_to_date() { @is_up_to_date() }
   claim every name: Name { @position(name) == (old self).position(name) }
   claim every name: Name, frequency: Mhz {
@@ -361,6 +415,16 @@ fn Register.finish_moves(edit self, terms: Terms) {
 
   names = replace(edit @moved, Set())
   for moved in names {
+    invariant every name: Name, frequency: Mhz {
+      was = (old self).holding(name, frequency)
+      @holding(name, frequency)
+        == if names.has(name) and not _rest.has(name) {
+          served(was, terms, @fleet.serves(name, frequency))
+        } else {
+          was
+        }
+    }
+
     invariant every name: Name, frequency: Mhz {
       @is_served(name, frequency)
         == if names.has(name) and not _rest.has(name) {

@@ -1,0 +1,115 @@
+// Follows one frequency of one filing through a history, a day at a time. `replay` is proved to
+// agree with this, which lets the laws compare the reports of different days. Nothing here runs.
+part of register
+
+spec data Track { deadlines: Deadlines, history: List<Event>, name: Name, frequency: Mhz }
+
+spec fn Register.track(self, history: [Event], name: Name, frequency: Mhz) -> Track {
+  Track { deadlines: @rules.deadlines, history, name, frequency }
+}
+
+// Returns the holding at the end of the day.
+spec fn Track.on(self, day: Date) -> Holding? {
+  decreases day.day_number() - first_day.day_number()
+
+  before = if day.plus_days(-1) is some(eve) { @on(eve) } else { none }
+  @amended(@moved(before, day), day, range_list(0, @history.size))
+}
+
+const first_day = Date { year: 0, month: 1, day: 1 }
+
+spec fn Track.is_served(self, day: Date) -> Bool { is_served(@history, @name, @frequency, day) }
+
+// Returns the holding once the day's satellites have come and gone. On a day that's too late to
+// have terms, nothing moves, since a history with such an event is refused.
+spec fn Track.moved(self, before: Holding?, day: Date) -> Holding? {
+  terms = @deadlines.terms(day) else return aged(before, day)
+  served(before, terms, @is_served(day))
+}
+
+// Returns the holding once it's been filed or withdrawn by those of the day's events that are
+// in `done`.
+spec fn Track.amended(self, before: Holding?, day: Date, done: [Int]) -> Holding? {
+  terms = @deadlines.terms(day) else return before
+  is_afresh = @is_filed_again(day, done) or (@is_filed(day, done) and not is_held(before, day))
+  filed = if is_afresh { some(fresh(terms, @is_served(day))) } else { before }
+  if @ends_withdrawn(day, done) { withdrawn(filed, day) } else { filed }
+}
+
+spec fn Track.is_filed(self, day: Date, done: [Int]) -> Bool {
+  any index in done { @files(index, day) }
+}
+
+// Says that it's withdrawn and then filed again, on the one day.
+spec fn Track.is_filed_again(self, day: Date, done: [Int]) -> Bool {
+  any first in done {
+    @withdraws(first, day)
+      and any second in done { @files(second, day) and precedes(@history, first, second) }
+  }
+}
+
+spec fn Track.ends_withdrawn(self, day: Date, done: [Int]) -> Bool {
+  any first in done {
+    @withdraws(first, day)
+      and not any second in done { @files(second, day) and precedes(@history, first, second) }
+  }
+}
+
+spec fn Track.files(self, index: Int, day: Date) -> Bool {
+  @history.get(index) is some(event) and event.date() == day and event.files(@name, @frequency)
+}
+
+spec fn Track.withdraws(self, index: Int, day: Date) -> Bool {
+  @history.get(index) is some(event) and event.date() == day and event.withdraws(@name, @frequency)
+}
+
+// Returns the holding once the event has filed or withdrawn it, if it does either.
+spec fn Track.after(
+  self,
+  before: Holding?,
+  event: Event,
+  terms: Terms,
+  has_satellite: Bool,
+) -> Holding? {
+  after_event(before, event, @name, @frequency, terms, has_satellite)
+}
+
+spec fn after_event(
+  before: Holding?,
+  event: Event,
+  name: Name,
+  frequency: Mhz,
+  terms: Terms,
+  has_satellite: Bool,
+) -> Holding? {
+  if event.withdraws(name, frequency) { return withdrawn(before, terms.today) }
+  if event.files(name, frequency) and not is_held(before, terms.today) {
+    return fresh(terms, has_satellite)
+  }
+
+  before
+}
+
+spec fn is_held(holding: Holding?, day: Date) -> Bool {
+  holding is some(filed) and filed.stage.on(day) is not :lost(_)
+}
+
+spec fn fresh(terms: Terms, has_satellite: Bool) -> Holding {
+  Holding { priority: terms.today, stage: Stage.new(terms).after_moves(terms, has_satellite) }
+}
+
+// Returns the holding on a later day, if nothing happens to it until then.
+spec fn aged(before: Holding?, day: Date) -> Holding? {
+  holding = try before
+  Holding { ..holding, stage: holding.stage.on(day) }
+}
+
+spec fn served(before: Holding?, terms: Terms, has_satellite: Bool) -> Holding? {
+  holding = try before
+  Holding { ..holding, stage: holding.stage.after_moves(terms, has_satellite) }
+}
+
+spec fn withdrawn(before: Holding?, day: Date) -> Holding? {
+  holding = try before
+  Holding { ..holding, stage: holding.stage.withdrawn(day) }
+}

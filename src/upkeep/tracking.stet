@@ -1,0 +1,320 @@
+// Shows that each step of `replay` keeps the register in step with every Track. Nothing here runs.
+part of register
+
+// Says that the holding is the track's partway through the day, with the events in `done` applied.
+// A register leaves a stage as it is until something happens, so it's first brought up to the day.
+spec fn Track.is_at(self, holding: Holding?, day: Date, done: [Int]) -> Bool {
+  @moved(holding, day) == @amended(@moved(@before(day), day), day, done)
+}
+
+spec fn Track.before(self, day: Date) -> Holding? { @on(try day.plus_days(-1)) }
+
+spec fn Register.is_on_track(self, history: [Event], day: Date, done: [Int]) -> Bool {
+  every name: Name, frequency: Mhz {
+    @track(history, name, frequency).is_at(@holding(name, frequency), day, done)
+  }
+}
+
+spec fn fits(holding: Holding?, has_satellite: Bool) -> Bool {
+  if holding is some(filed) { filed.stage.fits(has_satellite) } else { true }
+}
+
+// Says that `done` has the indexes of just the events up to the end of the day.
+spec fn is_through(history: [Event], done: [Int], day: Date) -> Bool {
+  every index, event in history { done.has(index) == (event.date() <= day) }
+}
+
+proof fn nothing_before_the_first_event(track: Track, day: Date) {
+  decreases day.day_number() - first_day.day_number()
+  require every event in track.history { day < event.date() }
+  claim track.on(day) is none
+
+  if day.plus_days(-1) is some(eve) { nothing_before_the_first_event(track, eve) }
+}
+
+proof fn starts_on_track(register: Register, history: [Event], order: [Int]) {
+  require register.filings.is_empty() and is_in_order_of_effect(history, register.on, order)
+
+  spec day = next_date(history, order, 0, register.on)
+  claim register.is_on_track(history, day, [])
+
+  prove every event in history { day <= event.date() }
+  prove every name: Name, frequency: Mhz {
+    register.track(history, name, frequency).is_at(none, day, [])
+  } by {
+    if day.plus_days(-1) is some(eve) {
+      nothing_before_the_first_event(register.track(history, name, frequency), eve)
+    }
+  }
+}
+
+// A track describes a day's amendments as a whole, which comes to the same as applying each in
+// turn.
+proof fn amended_by_one_more(track: Track, start: Holding?, terms: Terms, done: [Int], index: Int) {
+  require is_next(track.history, done, index)
+
+  spec event = track.history[index]
+  spec day = terms.today
+
+  require event.date() == day and track.deadlines.terms(day) == terms
+  require not (event.files(track.name, track.frequency)
+    and event.withdraws(track.name, track.frequency))
+
+  claim track.amended(start, day, done + [index])
+    == track.after(track.amended(start, day, done), event, terms, track.is_served(day))
+
+  spec more = done + [index]
+  spec files = track.files(index, day)
+  prove track.is_filed(day, more) == (track.is_filed(day, done) or files)
+  prove track.is_filed_again(day, more)
+    == (track.is_filed_again(day, done) or (files and track.ends_withdrawn(day, done)))
+  prove track.ends_withdrawn(day, more)
+    == (track.withdraws(index, day) or (track.ends_withdrawn(day, done) and not files))
+}
+
+proof fn moves_count_once(holding: Holding?, terms: Terms, has_satellite: Bool) {
+  claim served(served(holding, terms, has_satellite), terms, has_satellite)
+    == served(holding, terms, has_satellite)
+}
+
+// This is why a register can skip the filings whose satellites haven't moved.
+proof fn only_time_passes(track: Track, holding: Holding?, day: Date) {
+  require fits(holding, track.is_served(day))
+  claim track.moved(holding, day) == aged(holding, day)
+}
+
+proof fn event_stays_on_track(
+  track: Track,
+  holding: Holding?,
+  terms: Terms,
+  has_satellite: Bool,
+  done: [Int],
+  index: Int,
+) {
+  require is_next(track.history, done, index)
+
+  spec event = track.history[index]
+  spec day = terms.today
+
+  require event.date() == day and track.deadlines.terms(day) == terms
+  require not (event.files(track.name, track.frequency)
+    and event.withdraws(track.name, track.frequency))
+  require if event is :file(_) and event.files(track.name, track.frequency) {
+    holding is none and not has_satellite
+  }
+
+  require if event is :amend(_) {
+    has_satellite == track.is_served(day) and fits(holding, has_satellite)
+  }
+
+  require track.is_at(holding, day, done)
+
+  claim track.is_at(track.after(holding, event, terms, has_satellite), day, done + [index])
+
+  amended_by_one_more(track, track.moved(track.before(day), day), terms, done, index)
+  prove track.moved(track.after(holding, event, terms, has_satellite), day)
+    == track.after(track.moved(holding, day), event, terms, track.is_served(day))
+}
+
+proof fn day_ends_on_track(track: Track, holding: Holding?, day: Date, done: [Int]) {
+  require is_through(track.history, done, day) and track.is_at(holding, day, done)
+  require fits(holding, track.is_served(day))
+  claim track.on(day) == aged(holding, day)
+
+  spec all = range_list(0, track.history.size)
+  prove every index: Int {
+    if track.files(index, day) or track.withdraws(index, day) { done.has(index) and all.has(index) }
+  }
+
+  prove track.is_filed(day, done) == track.is_filed(day, all)
+  prove track.is_filed_again(day, done) == track.is_filed_again(day, all)
+  prove track.ends_withdrawn(day, done) == track.ends_withdrawn(day, all)
+  only_time_passes(track, holding, day)
+}
+
+proof fn aging_changes_nothing(track: Track, holding: Holding?, eve: Date, day: Date) {
+  require eve < day
+  claim track.moved(aged(holding, eve), day) == track.moved(holding, day)
+}
+
+// This is why it can skip the days that have no events.
+proof fn quiet_days_stay_on_track(
+  track: Track,
+  holding: Holding?,
+  day: Date,
+  later: Date,
+  done: [Int],
+) {
+  decreases later.day_number() - day.day_number()
+  require is_through(track.history, done, day) and track.is_at(holding, day, done)
+  require fits(holding, track.is_served(day))
+  require day < later and every event in track.history { not (day < event.date() < later) }
+  claim track.is_at(holding, later, done)
+
+  if later.plus_days(-1) is some(eve) {
+    if day < eve { quiet_days_stay_on_track(track, holding, day, eve, done) }
+    prove track.is_served(eve) == track.is_served(day)
+    day_ends_on_track(track, holding, eve, done)
+    aging_changes_nothing(track, holding, eve, later)
+    prove every index in done {
+      not track.files(index, later) and not track.withdraws(index, later)
+    }
+  }
+}
+
+// Returns the date of the event at this place in the order, or the report's day after the last one.
+spec fn next_date(history: [Event], order: [Int], at: Int, on: Date) -> Date {
+  index = order.get(at) else return on
+  history.get(index)?.date() else on
+}
+
+// Says that `done` has every arrival and departure up to the end of the day, and no later one.
+spec fn are_moves_done(history: [Event], done: [Int], day: Date) -> Bool {
+  every index, event in history {
+    if event.is_move() { done.has(index) == (event.date() <= day) }
+  }
+}
+
+proof fn moves_are_done(history: [Event], on: Date, order: [Int], at: Int) {
+  require is_in_order_of_effect(history, on, order) and 0 <= at < order.size
+  require at + 1 == order.size or history[order[at + 1]].turn() != history[order[at]].turn()
+  claim if history[order[at]].is_move() {
+    are_moves_done(history, order[..at + 1], history[order[at]].date())
+  }
+
+  if at + 1 < order.size { next_in_order(history, on, order, at + 1) }
+}
+
+// If the next event is on a later day, this day is over, and nothing happens in between.
+proof fn days_between(history: [Event], on: Date, order: [Int], at: Int) {
+  require is_in_order_of_effect(history, on, order) and 0 <= at < order.size
+
+  spec day = history[order[at]].date()
+  spec later = next_date(history, order, at + 1, on)
+  claim day <= later
+  claim if day < later {
+    is_through(history, order[..at + 1], day)
+      and every event in history { not (day < event.date() < later) }
+  }
+
+  if at + 1 < order.size { next_in_order(history, on, order, at + 1) }
+}
+
+proof fn filing_is_served_as_in_history(
+  register: Register,
+  history: [Event],
+  done: [Int],
+  name: Name,
+  frequency: Mhz,
+  day: Date,
+) {
+  require register.has_satellites_of(history, done) and are_moves_done(history, done, day)
+  require register.is_up_to_date() and register.moved.is_empty()
+  claim register.is_served(name, frequency) == is_served(history, name, frequency, day)
+  claim fits(register.holding(name, frequency), is_served(history, name, frequency, day))
+
+  fleet_serves_as_in_history(register, history, done, name, frequency, day)
+}
+
+proof fn record_stays_on_track(
+  before: Register,
+  after: Register,
+  history: [Event],
+  done: [Int],
+  index: Int,
+  terms: Terms,
+) {
+  require is_next(history, done, index)
+
+  spec event = history[index]
+  spec day = terms.today
+
+  require event.date() == day and before.rules.deadlines.terms(day) == terms
+  require before.has_satellites_of(history, done) and before.is_up_to_date()
+  require before.moved.is_empty() or event.is_move()
+  require after.rules == before.rules and after.is_amended_by(before, event, terms)
+  require before.is_on_track(history, day, done)
+
+  claim after.is_on_track(history, day, done + [index])
+
+  prove if event is :amend(_) { are_moves_done(history, done, day) }
+  prove every name: Name, frequency: Mhz {
+    before.track(history, name, frequency)
+      .is_at(after.holding(name, frequency), day, done + [index])
+  } by {
+    if event is :amend(_) {
+      filing_is_served_as_in_history(before, history, done, name, frequency, day)
+    }
+
+    track = before.track(history, name, frequency)
+    holding = before.holding(name, frequency)
+    event_stays_on_track(track, holding, terms, before.is_served(name, frequency), done, index)
+  }
+}
+
+proof fn moves_stay_on_track(
+  before: Register,
+  after: Register,
+  history: [Event],
+  done: [Int],
+  terms: Terms,
+) {
+  spec day = terms.today
+
+  require before.rules.deadlines.terms(day) == terms and before.has_satellites_of(history, done)
+  require before.moved.is_empty() or are_moves_done(history, done, day)
+  require after.rules == before.rules and after.shows_moves_of(before, terms)
+  require before.is_on_track(history, day, done)
+
+  claim after.is_on_track(history, day, done)
+
+  prove every name: Name, frequency: Mhz {
+    before.track(history, name, frequency).is_at(after.holding(name, frequency), day, done)
+  } by {
+    if before.moved.has(name) {
+      fleet_serves_as_in_history(before, history, done, name, frequency, day)
+      moves_count_once(before.holding(name, frequency), terms, before.fleet.serves(name, frequency))
+    }
+  }
+}
+
+proof fn time_stays_on_track(
+  register: Register,
+  history: [Event],
+  done: [Int],
+  day: Date,
+  later: Date,
+) {
+  require register.has_satellites_of(history, done) and register.is_up_to_date()
+  require day == later
+    or (day < later and register.moved.is_empty() and is_through(history, done, day))
+  require every event in history { not (day < event.date() < later) }
+  require register.is_on_track(history, day, done)
+  claim register.is_on_track(history, later, done)
+
+  if day < later {
+    prove every name: Name, frequency: Mhz {
+      register.track(history, name, frequency).is_at(register.holding(name, frequency), later, done)
+    } by {
+      filing_is_served_as_in_history(register, history, done, name, frequency, day)
+      track = register.track(history, name, frequency)
+      quiet_days_stay_on_track(track, register.holding(name, frequency), day, later, done)
+    }
+  }
+}
+
+proof fn ends_on_track(register: Register, history: [Event], done: [Int]) {
+  require register.has_satellites_of(history, done) and is_through(history, done, register.on)
+  require register.is_up_to_date() and register.moved.is_empty()
+  require register.is_on_track(history, register.on, done)
+  claim register.has_holdings_of(history)
+
+  prove every name: Name, frequency: Mhz {
+    aged(register.holding(name, frequency), register.on)
+      == register.track(history, name, frequency).on(register.on)
+  } by {
+    filing_is_served_as_in_history(register, history, done, name, frequency, register.on)
+    track = register.track(history, name, frequency)
+    day_ends_on_track(track, register.holding(name, frequency), register.on, done)
+  }
+}
