@@ -1,5 +1,5 @@
 // Replays a history, to find how every filing stands on a given day.
-part laws, lemmas, track, tracking
+part laws, track, proofs/register, proofs/track
 
 import time { Date }
 import ./band { Band, Mhz, covers, edges_of }
