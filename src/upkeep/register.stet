@@ -1,5 +1,5 @@
 // Replays a history, to find how every filing stands on a given day.
-part laws, track, proofs/register, proofs/track
+part laws, lifetime, track, proofs/lifetime, proofs/register, proofs/track
 
 import time { Date }
 import ./band { Band, Mhz, covers, edges_of }

@@ -1,0 +1,95 @@
+// Shows the laws in lifetime.stet, by going through a Track's days. Nothing here runs.
+part of register
+
+// Says that the status is the one that a report gives for this holding on that day.
+spec fn shows(reported: Status?, tracked: Holding?, day: Date) -> Bool {
+  holding = tracked else return reported is none
+  status = reported else return false
+  status == Status.new(holding, status.coordinate_with, day)
+    and holding.stage.on(day) == holding.stage
+    and (holding.stage is not :lost(_) or status.coordinate_with.is_empty())
+}
+
+proof fn report_follows_track(register: Register, events: [Event], name: Name, frequency: Mhz) {
+  require register.has_holdings_of(events)
+
+  spec tracked = register.track(events, name, frequency).on(register.on)
+  claim shows(register.report(name)?.at(frequency), tracked, register.on)
+
+  prove tracked == aged(register.holding(name, frequency), register.on)
+  if register.report(name)?.at(frequency) is some(status) and status.coordinate_with.size > 0 {
+    prove register.must_coordinate(name, status.coordinate_with[0], frequency)
+  }
+}
+
+// Restates a day's step in terms of the events themselves.
+proof fn amended_by_events(track: Track, before: Holding?, day: Date) {
+  require has_terms(track.deadlines, track.history, day)
+
+  spec after = track.amended(before, day, range_list(0, track.history.size))
+  spec is_filed = track.is_filed_on(day)
+  spec is_withdrawn = track.is_withdrawn_on(day)
+  claim if track.deadlines.terms(day) is some(terms) {
+    afresh = some(fresh(terms, track.is_served(day)))
+    if not is_withdrawn {
+      after == if is_filed and not is_held(before, day) { afresh } else { before }
+    } else if not is_filed {
+      after == withdrawn(before, day)
+    } else {
+      after == afresh
+        or after == withdrawn(afresh, day)
+        or (is_held(before, day) and after == withdrawn(before, day))
+    }
+  } else {
+    after == before and not is_filed and not is_withdrawn
+  }
+
+  spec all = range_list(0, track.history.size)
+  prove every index, event in track.history {
+    all.has(index)
+      and track.files(index, day)
+        == (event.files(track.name, track.frequency) and event.date() == day)
+      and track.withdraws(index, day)
+        == (event.withdraws(track.name, track.frequency) and event.date() == day)
+  }
+
+  prove track.is_filed(day, all) == is_filed
+  prove (track.is_filed_again(day, all) or track.ends_withdrawn(day, all)) == is_withdrawn
+  prove if track.is_filed_again(day, all) { is_filed }
+}
+
+proof fn one_day_on(track: Track, eve: Date, day: Date) {
+  require eve.plus_days(1) == day
+  claim track.on(day)
+    == track.amended(track.moved(track.on(eve), day), day, range_list(0, track.history.size))
+  claim eve < day and every other: Date { (other < day) == (other <= eve) }
+
+  prove day.plus_days(-1) == eve
+}
+
+proof fn track_stays_lost(track: Track, earlier: Date, later: Date) {
+  decreases later.day_number() - earlier.day_number()
+  require earlier <= later and has_terms(track.deadlines, track.history, later)
+  claim if track.on(earlier) is some(was) and was.stage is :lost(_) {
+    track.on(later) is some(now)
+      and if track.is_filed_between(earlier, later) { earlier < now.priority } else { now == was }
+  }
+
+  if earlier < later and later.plus_days(-1) is some(eve) {
+    one_day_on(track, eve, later)
+    track_stays_lost(track, earlier, eve)
+    amended_by_events(track, track.moved(track.on(eve), later), later)
+    prove track.is_filed_between(earlier, later)
+      == (track.is_filed_between(earlier, eve) or track.is_filed_on(later))
+  }
+}
+
+proof fn status_lasts_a_day(track: Track, eve: Date, day: Date, was: Status, now: Status?) {
+  require eve.plus_days(1) == day and has_terms(track.deadlines, track.history, day)
+  require shows(was, track.on(eve), eve) and shows(now, track.on(day), day)
+  require was.standing is not :lost(_) and was.priority <= eve
+  claim now is some(status) and track.may_follow(was, status, day)
+
+  one_day_on(track, eve, day)
+  amended_by_events(track, track.moved(track.on(eve), day), day)
+}
