@@ -1,5 +1,6 @@
 // Replays a history, to find how every filing stands on a given day.
-part laws, lifetime, track, proofs/lifetime, proofs/register, proofs/track
+part laws, lifetime, standing, track
+part proofs/lifetime, proofs/register, proofs/standing, proofs/track
 
 import time { Date }
 import ./band { Band, Mhz, covers, edges_of }
@@ -11,8 +12,8 @@ import ./neighbor { Neighbor, assess }
 import ./orbit { Longitude, are_neighbors, contested_bands }
 import ./rules { Rules }
 import ./spectrum { Spectrum, tabulate }
-import ./stage { Stage }
-import ./status { Status }
+import ./stage { Cause, Deadline, Duty, Loss, Stage }
+import ./status { Action, Status }
 
 pub type Register {
   pub readonly rules: Rules,

@@ -1,0 +1,197 @@
+// Shows the laws in standing.stet, by going through a Track's days. Nothing here runs.
+part of register
+
+// Says that the history accounts for the holding at the end of the day.
+spec fn Track.explains(self, tracked: Holding?, day: Date) -> Bool {
+  holding = tracked else return true
+  priority = holding.priority
+  priority <= day and match holding.stage {
+    :waiting(deadline) => day <= deadline.last_day
+      and not @is_served(day)
+      and @is_deadline(priority, deadline, day.day_number())
+    :settling(deadline, through) => @is_staying(priority, deadline, through, day)
+      and @is_deadline(priority, deadline, day.day_number())
+    :in_use => @has_stayed(priority, day.day_number())
+    :lost(loss) => priority <= loss.on <= day and @explains_loss(priority, loss)
+  }
+}
+
+proof fn track_is_explained(track: Track, day: Date) {
+  decreases day.day_number() - first_day.day_number()
+  require has_terms(track.deadlines, track.history, day)
+  claim track.explains(track.on(day), day)
+  claim if track.on(day) is some(holding) and holding.stage is :waiting(_) | :settling(_, _) {
+    not track.has_stayed(holding.priority, day.day_number())
+  }
+
+  if day.plus_days(-1) is some(eve) {
+    one_day_on(track, eve, day)
+    track_is_explained(track, eve)
+    if track.on(eve) is some(holding) { moves_are_explained(track, holding, eve, day) }
+    amendments_are_explained(track, track.moved(track.on(eve), day), day)
+  } else {
+    amendments_are_explained(track, none, day)
+  }
+}
+
+proof fn amendments_are_explained(track: Track, before: Holding?, day: Date) {
+  require has_terms(track.deadlines, track.history, day) and track.explains(before, day)
+  claim track.explains(track.amended(before, day, range_list(0, track.history.size)), day)
+
+  amended_by_events(track, before, day)
+  if track.deadlines.terms(day) is some(terms) {
+    fresh_is_explained(track, terms)
+    if track.is_withdrawn_on(day) {
+      withdrawal_is_explained(track, before, day)
+      withdrawal_is_explained(track, fresh(terms, track.is_served(day)), day)
+    }
+  }
+}
+
+proof fn fresh_is_explained(track: Track, terms: Terms) {
+  spec day = terms.today
+
+  require track.deadlines.terms(day) == terms
+
+  claim track.explains(fresh(terms, track.is_served(day)), day)
+
+  only_day(track, day)
+}
+
+proof fn withdrawal_is_explained(track: Track, before: Holding?, day: Date) {
+  require track.is_withdrawn_on(day) and track.explains(before, day)
+  claim track.explains(withdrawn(before, day), day)
+}
+
+proof fn only_day(track: Track, day: Date) {
+  claim track.is_served_throughout(day.day_number(), day.day_number()) == track.is_served(day)
+  claim every other: Date { (other.day_number() == day.day_number()) == (other == day) }
+}
+
+proof fn deadline_lasts(track: Track, priority: Date, deadline: Deadline, today: Int) {
+  require track.is_deadline(priority, deadline, today - 1) and not track.has_stayed(priority, today)
+  claim track.is_deadline(priority, deadline, today)
+
+  prove every first: Int {
+    if track.was_used_between(priority, first, today) {
+      track.was_used_between(priority, first, today - 1)
+    }
+  }
+}
+
+proof fn moves_are_explained(track: Track, holding: Holding, eve: Date, day: Date) {
+  require eve.plus_days(1) == day and has_terms(track.deadlines, track.history, day)
+  require track.explains(holding, eve)
+  claim track.explains(track.moved(holding, day), day)
+
+  prove day.day_number() == eve.day_number() + 1 and eve < day
+
+  if track.deadlines.terms(day) is none {
+    prove every event in track.history { (event.date() <= day) == (event.date() <= eve) }
+    prove track.is_served(day) == track.is_served(eve)
+  }
+
+  match holding.stage {
+    :waiting(deadline) => waiting_is_explained(track, holding.priority, deadline, eve, day)
+    :settling(deadline, through) =>
+      settling_is_explained(track, holding.priority, deadline, through, eve, day)
+    :in_use => use_is_explained(track, holding.priority, eve, day)
+    :lost(_) => {}
+  }
+}
+
+// Says that `day` follows `eve`, and that nothing moves on it if it's too late to have terms.
+spec fn Track.steps(self, eve: Date, day: Date) -> Bool {
+  day.day_number() == eve.day_number() + 1
+    and (@deadlines.terms(day) is not none or @is_served(day) == @is_served(eve))
+}
+
+proof fn waiting_is_explained(
+  track: Track,
+  priority: Date,
+  deadline: Deadline,
+  eve: Date,
+  day: Date,
+) {
+  spec holding = Holding { priority, stage: :waiting(deadline) }
+
+  require track.steps(eve, day) and track.explains(holding, eve)
+
+  claim track.explains(track.moved(holding, day), day)
+
+  only_day(track, eve)
+  only_day(track, day)
+  if deadline.last_day < day {
+    prove deadline.last_day == eve and eve.plus_days(1) == day
+    lapse_is_explained(track, priority, deadline, day)
+  } else if not track.is_served(day) or track.deadlines.continuous_use_days > 1 {
+    deadline_lasts(track, priority, deadline, day.day_number())
+  }
+}
+
+proof fn settling_is_explained(
+  track: Track,
+  priority: Date,
+  deadline: Deadline,
+  through: Date,
+  eve: Date,
+  day: Date,
+) {
+  spec holding = Holding { priority, stage: :settling(deadline, through) }
+
+  require track.steps(eve, day) and track.explains(holding, eve)
+
+  claim track.explains(track.moved(holding, day), day)
+
+  only_day(track, eve)
+  only_day(track, day)
+  prove track.is_served(eve) and day <= through
+  if not track.is_served(day) and deadline.last_day < day {
+    prove track.is_served(deadline.last_day)
+    lapse_is_explained(track, priority, deadline, day)
+  } else if not track.is_served(day) or day < through {
+    deadline_lasts(track, priority, deadline, day.day_number())
+  }
+}
+
+proof fn lapse_is_explained(track: Track, priority: Date, deadline: Deadline, day: Date) {
+  spec due = deadline.last_day.day_number()
+  spec last_held = day.day_number() - 1
+
+  require track.is_deadline(priority, deadline, last_held)
+  require if track.is_served(deadline.last_day) {
+    due <= last_held and track.is_served_throughout(due, last_held) and not track.is_served(day)
+  } else {
+    due == last_held
+  }
+
+  spec cause = if deadline.duty is :first_use { Cause.never_used } else { :not_resumed }
+  claim track.explains_loss(priority, Loss { on: day, cause })
+}
+
+proof fn use_is_explained(track: Track, priority: Date, eve: Date, day: Date) {
+  spec holding = Holding { priority, stage: :in_use }
+
+  require track.steps(eve, day) and track.explains(holding, eve)
+
+  claim track.explains(track.moved(holding, day), day)
+
+  only_day(track, eve)
+  only_day(track, day)
+  prove track.is_served(eve)
+  if not track.is_served(day) and track.deadlines.terms(day) is some(terms) {
+    prove not track.was_used_between(priority, day.day_number(), day.day_number())
+    prove track.is_deadline(
+      priority,
+      Deadline { duty: :resumption, last_day: terms.resume_by },
+      day.day_number(),
+    )
+  }
+}
+
+proof fn status_is_called_for(track: Track, holding: Holding, status: Status, day: Date) {
+  require shows(status, holding, day) and track.explains(holding, day)
+  claim status.standing is :lost(_) or track.calls_for(status, day)
+
+  if holding.stage is :settling(deadline, _) { prove track.is_under(status, deadline, day) }
+}
