@@ -1,0 +1,130 @@
+// Checks which histories are refused against a plain reading of NOTES.md. Events are drawn from so
+// few names and channels that most of them touch each other.
+import random
+import ./helpers { agree, amend, arrive, day, file, leave, mhz, usual_rules }
+import ./history { Event, Problem, Refusal }
+import ./orbit { Longitude }
+import ./register { replay }
+
+// A and B are in one place, and C is in another.
+table Network | east: Int | position: Longitude {
+  a           | 180       | 180
+  b           | 180       | -180
+  c           | 10        | 10
+}
+
+// No spacing rule covers the last channel.
+table Channel | band: Str {
+  low         | "180-190"
+  high        | "190-200"
+  unruled     | "200-210"
+}
+
+type Satellite = one | two
+
+type Step =
+  | file(Network, Channel)
+  | amend(Network, add: Channel, withdraw: Channel?)
+  | agree(Network, Network)
+  | arrive(Satellite, Network)
+  | leave(Satellite)
+
+fn Step.event(self, date: Str) -> Event {
+  match self {
+    :file(network, channel) => file(date, network.name, network.position, channel.band)
+    :amend(network, add, withdraw) => amend(date, network.name, add.band, withdraw?.band else "")
+    :agree(network, other) => agree(date, network.name, other.name)
+    :arrive(satellite, network) => arrive(date, satellite.name, network.name, "180-210")
+    :leave(satellite) => leave(date, satellite.name)
+  }
+}
+
+type World { filed: List<(Network, Channel)> = [], in_place: List<(Satellite, Network)> = [] }
+
+fn World.has(self, network: Network) -> Bool { @filed.any(((other, _)) => other == network) }
+
+fn World.allows(self, step: Step) -> Bool {
+  match step {
+    :file(network, channel) => not @has(network) and channel != :unruled
+    :amend(network, add, withdraw) => @has(network)
+      and add != :unruled
+      and if withdraw is some(gone) { gone != add and @filed.has((network, gone)) } else { true }
+    :agree(network, other) => network != other and @has(network) and @has(other)
+    :arrive(satellite, network) => @has(network) and @in_place.all(((name, at)) => {
+      name != satellite or (at != network and at.east == network.east)
+    })
+    :leave(satellite) => @in_place.any(((name, _)) => name == satellite)
+  }
+}
+
+fn World.apply(edit self, step: Step) {
+  match step {
+    :file(network, channel) | :amend(network, channel, _) => @filed.push((network, channel))
+    :agree(_, _) => {}
+    :arrive(satellite, network) => @in_place.push((satellite, network))
+    :leave(satellite) => @in_place.retain(((name, _)) => name != satellite)
+  }
+}
+
+fn every_step() -> List<Step> {
+  var steps: List<Step> = Satellite.all.map(satellite => Step.leave(satellite))
+  for network in Network.all {
+    for channel in Channel.all {
+      steps.push(:file(network, channel))
+      steps.push(:amend(network, channel, none))
+      for gone in Channel.all { steps.push(:amend(network, channel, gone)) }
+    }
+
+    for other in Network.all { steps.push(:agree(network, other)) }
+    for satellite in Satellite.all { steps.push(:arrive(satellite, network)) }
+  }
+
+  steps
+}
+
+// A step is taken each year, so slices also lapse along the way.
+test "after any valid history, just the events that can't happen next are refused" (seed: u32) {
+  var rng = random.new(seed), world = World {}, history = List<Event>()
+  for year in 2000..2012 {
+    date = "{year}-01-01"
+    for step in every_step() {
+      expected = if world.allows(step) { none } else { some(history.size) }
+      expect refused_index(history + [step.event(date)], date) == expected
+    }
+
+    allowed = every_step().filter(step => world.allows(step))
+    step = allowed[rng.below(allowed.size)]
+    world.apply(step)
+    history.push(step.event(date))
+  }
+}
+
+fn refused_index(history: [Event], date: Str) -> Int? {
+  _ = replay(usual_rules(), history, day(date)) catch refusal { return refusal.index }
+  none
+}
+
+test "a mistake after the report's day is ignored, and the earliest of several is named" {
+  history = [
+    leave("2022-01-01", "one"),
+    file("2020-01-01", "A", 10, "10-20"),
+    agree("2021-01-01", "A", "A"),
+  ]
+  expect refused_index(history, "2020-12-31") is none
+  expect refused_index(history, each("2021-01-01", "2022-01-01")) == 2
+}
+
+fn reason(problem: Problem) -> Text {
+  refusal = Refusal { index: 0, date: day("2020-01-01"), problem }
+  "{refusal}".trim_prefix("event [0] on 2020-01-01: ")
+}
+
+test reason {
+  :already_filed("A")              => "A has already been filed"
+  :never_filed(mhz("1-2"))         => "1-2 MHz can't be withdrawn, as it was never filed"
+  :added_and_withdrawn(mhz("1-2")) => "1-2 MHz is both added and withdrawn"
+  :agrees_with_itself("A")         => "A can't agree with itself"
+  :still_in_place("one", "A")      => "one hasn't left A"
+  :not_in_place("one")             => "one can't leave, as it isn't in place"
+  :past_the_calendar               => "its deadlines would fall after the year 9999"
+}
