@@ -21,6 +21,22 @@ pub proof fn slices_cover_what_was_filed(
   }
 }
 
+// No frequency is reported on without a spacing rule, so none is protected for lack of one.
+pub proof fn every_slice_has_a_spacing_rule(
+  office_rules: Rules,
+  events: [Event],
+  on: Date,
+  name: Name,
+  frequency: Mhz,
+) {
+  claim if replay(office_rules, events, on) returns register
+      and register.report(name)?.at(frequency) is not none {
+    office_rules.cover(frequency)
+  }
+
+  slices_cover_what_was_filed(office_rules, events, on, name, frequency)
+}
+
 // A slice that's reported as lost blocks nobody in that day's reports.
 pub proof fn lost_slices_block_nobody(register: Register, lost: Name, other: Name, frequency: Mhz) {
   claim if register.report(lost)?.at(frequency) is some(gone)

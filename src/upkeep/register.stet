@@ -42,6 +42,10 @@ pub fn replay(rules: Rules, history: [Event], on: Date) -> Register {
     result.has_holdings_of(history) and has_terms(rules.deadlines, history, on)
   }
 
+  claim if succeeds {
+    every event in history { on < event.date() or rules.allow(event) }
+  }
+
   var register = Register { rules, on }
   order = in_order_of_effect(history, on)
   proof starts_on_track(register, history, order)
@@ -71,6 +75,7 @@ pub fn replay(rules: Rules, history: [Event], on: Date) -> Register {
 
     invariant register.is_on_track(history, next_date(history, order, at, on), order[..at])
     invariant every done in order[..at] { rules.deadlines.terms(history[done].date()) is not none }
+    invariant every done in order[..at] { rules.allow(history[done]) }
 
     // Moves are only left unfinished in the middle of their turn.
     invariant register.moved.is_empty()
@@ -352,7 +357,7 @@ fn Register.record(edit self, event: Event, terms: Terms) {
   }
 
   claim if succeeds { @is_amended_by(old self, event, terms) }
-  claim if succeeds { @is_moved_by(old self, event) }
+  claim if succeeds { @is_moved_by(old self, event) and @rules.allow(event) }
   claim if succeeds and (old self).is_up_to_date() { @is_up_to_date() }
   claim if not event.is_move() { identical(@moved, old @moved) }
 
@@ -446,6 +451,8 @@ fn Register.finish_moves(edit self, terms: Terms) {
 
 // With no rule, a frequency would have no neighbors, and could be wrongly reported as protected.
 fn check_spacing_covers(rules: Rules, bands: [Band]) {
+  claim succeeds == every frequency: Mhz { rules.cover(frequency) or not covers(bands, frequency) }
+
   ruled = rules.spacing.map(rule => rule.band)
   if first_gap(bands, ruled) is some(gap) { fail Problem.no_spacing_rule(gap) }
 }
@@ -469,6 +476,12 @@ fn check_withdrawal(filing: Filing, amendment: Amendment) {
 
 // Returns the lowest part of `wanted` that isn't in `allowed`.
 fn first_gap(wanted: [Band], allowed: [Band]) -> Band? {
+  claim if result is some(gap) {
+    covers(wanted, gap.low) and not covers(allowed, gap.low)
+  } else {
+    every frequency: Mhz { covers(allowed, frequency) or not covers(wanted, frequency) }
+  }
+
   gaps = tabulate(edges_of(wanted) + edges_of(allowed), frequency => {
     if covers(wanted, frequency) and not covers(allowed, frequency) { some(true) } else { none }
   })
