@@ -103,6 +103,15 @@ pub proof fn protection_is_exclusive(
   if replay(office_rules, events, on) returns register {
     neighbors_are_as_filed(register, events, a, b, frequency)
     protected_neighbors_have_agreed(register, a, b, frequency)
+
+    // Naming the later priority date saves the prover a long search.
+    if register.report(a)?.at(frequency) is some(first)
+        and register.report(b)?.at(frequency) is some(second) {
+      later = if first.priority < second.priority { second.priority } else { first.priority }
+      prove register.have_agreed(a, b, frequency, later) == any event in events {
+        event.agrees(a, b, frequency) and later <= event.date() <= on
+      }
+    }
   }
 }
 

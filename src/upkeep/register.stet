@@ -71,6 +71,8 @@ pub fn replay(rules: Rules, history: [Event], on: Date) -> Register {
       }
     }
 
+    // The fleet and the slices are as the events so far leave them. proofs/track.stet has a lemma
+    // for each step below.
     invariant register.has_satellites_of(history, order[..at]) and register.is_up_to_date()
 
     invariant register.is_on_track(history, next_date(history, order, at, on), order[..at])

@@ -53,9 +53,7 @@ proof fn amended_by_events(track: Track, before: Holding?, day: Date) {
         == (event.withdraws(track.name, track.frequency) and event.date() == day)
   }
 
-  prove track.is_filed(day, all) == is_filed
   prove (track.is_filed_again(day, all) or track.ends_withdrawn(day, all)) == is_withdrawn
-  prove if track.is_filed_again(day, all) { is_filed }
 }
 
 proof fn one_day_on(track: Track, eve: Date, day: Date) {

@@ -38,13 +38,11 @@ proof fn amendments_are_explained(track: Track, before: Holding?, day: Date) {
   require has_terms(track.deadlines, track.history, day) and track.explains(before, day)
   claim track.explains(track.amended(before, day, range_list(0, track.history.size)), day)
 
+  // The holding is left as it was, filed afresh or withdrawn.
   amended_by_events(track, before, day)
   if track.deadlines.terms(day) is some(terms) {
     fresh_is_explained(track, terms)
-    if track.is_withdrawn_on(day) {
-      withdrawal_is_explained(track, before, day)
-      withdrawal_is_explained(track, fresh(terms, track.is_served(day)), day)
-    }
+    if track.is_withdrawn_on(day) { withdrawal_is_explained(track, before, day) }
   }
 }
 
@@ -54,8 +52,6 @@ proof fn fresh_is_explained(track: Track, terms: Terms) {
   require track.deadlines.terms(day) == terms
 
   claim track.explains(fresh(terms, track.is_served(day)), day)
-
-  only_day(track, day)
 }
 
 proof fn withdrawal_is_explained(track: Track, before: Holding?, day: Date) {
@@ -71,12 +67,6 @@ proof fn only_day(track: Track, day: Date) {
 proof fn deadline_lasts(track: Track, priority: Date, deadline: Deadline, today: Int) {
   require track.is_deadline(priority, deadline, today - 1) and not track.has_stayed(priority, today)
   claim track.is_deadline(priority, deadline, today)
-
-  prove every first: Int {
-    if track.was_used_between(priority, first, today) {
-      track.was_used_between(priority, first, today - 1)
-    }
-  }
 }
 
 proof fn moves_are_explained(track: Track, holding: Holding, eve: Date, day: Date) {
@@ -143,7 +133,6 @@ proof fn settling_is_explained(
 
   claim track.explains(track.moved(holding, day), day)
 
-  only_day(track, eve)
   only_day(track, day)
   prove track.is_served(eve) and day <= through
   if not track.is_served(day) and deadline.last_day < day {
@@ -175,23 +164,9 @@ proof fn use_is_explained(track: Track, priority: Date, eve: Date, day: Date) {
   require track.steps(eve, day) and track.explains(holding, eve)
 
   claim track.explains(track.moved(holding, day), day)
-
-  only_day(track, eve)
-  only_day(track, day)
-  prove track.is_served(eve)
-  if not track.is_served(day) and track.deadlines.terms(day) is some(terms) {
-    prove not track.was_used_between(priority, day.day_number(), day.day_number())
-    prove track.is_deadline(
-      priority,
-      Deadline { duty: :resumption, last_day: terms.resume_by },
-      day.day_number(),
-    )
-  }
 }
 
 proof fn status_is_called_for(track: Track, holding: Holding, status: Status, day: Date) {
   require shows(status, holding, day) and track.explains(holding, day)
   claim status.standing is :lost(_) or track.calls_for(status, day)
-
-  if holding.stage is :settling(deadline, _) { prove track.is_under(status, deadline, day) }
 }

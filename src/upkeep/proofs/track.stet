@@ -181,8 +181,6 @@ proof fn moves_are_done(history: [Event], on: Date, order: [Int], at: Int) {
   claim if history[order[at]].is_move() {
     are_moves_done(history, order[..at + 1], history[order[at]].date())
   }
-
-  if at + 1 < order.size { next_in_order(history, on, order, at + 1) }
 }
 
 // If the next event is on a later day, this day is over, and nothing happens in between.
@@ -196,8 +194,6 @@ proof fn days_between(history: [Event], on: Date, order: [Int], at: Int) {
     is_through(history, order[..at + 1], day)
       and every event in history { not (day < event.date() < later) }
   }
-
-  if at + 1 < order.size { next_in_order(history, on, order, at + 1) }
 }
 
 proof fn filing_is_served_as_in_history(
