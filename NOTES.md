@@ -28,6 +28,7 @@
 - A satellite that arrives by the deadline may finish its stay after it. If it leaves too soon, the
   old deadline applies again, and if that has passed, the slice lapses on the day that it leaves.
 - Suspension begins by itself when a slice in use loses its last satellite. No notice is needed.
+  Its deadline replaces the one for first use, even if it's the sooner of the two.
 - A satellite serves only the filings that it has arrived at. They have to share one position, and it
   leaves them all at once.
 - If a satellite already carries a frequency that an amendment adds, its stay counts from the amendment.

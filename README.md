@@ -75,23 +75,51 @@ and import its upkeep.stet. Rules and events are plain records, so they needn't 
     }
 
 ## What's proved, and what's tested
-These are proved of the library, for any history that it accepts:
-- A filing's slices never overlap, and cover exactly what was filed or added by the report's day.
-- Frequencies that an event files take its date, unless they're still held. No event changes any
-  other priority date.
-- A slice that's reported as lost blocks nobody. One that's waiting for a satellite is held through
-  its deadline, and lost from the next day.
-- A held slice lists exactly the neighbors that hold the frequency from the same date or earlier,
-  apart from those with a recorded agreement that covers it.
-- Two neighbors are never both protected on one frequency without a recorded agreement about it.
-- When satellites move, a frequency is lost only if none came by its deadline, or the one that came
-  left too soon and after that deadline. Neither a move nor time brings a lost one back.
+These are proved of the library's reports, for any rules and any history that it accepts. A rule that
+compares two days' reports is for the days on which the history is accepted.
 
-These are only tested: which histories are refused, the order in which events apply, recording
-agreements, which satellites serve a slice, working out the deadlines' dates, the choice of pending or
-suspended and of the next action, joining equal slices, reading JSON, and the command. Besides the
-examples in the tests, whole reports on random histories are compared with a model that follows
-each channel a day at a time.
+**Slices and coordination** ([laws.stet](src/upkeep/laws.stet))
+- A filing's slices never overlap, and cover exactly what was filed or added by the report's day.
+  Each has the date of an event that filed it, and a spacing rule that covers it.
+- A held slice lists exactly the neighbors that hold the frequency from the same date or earlier,
+  apart from those with which the history has an agreement about it, made on or after the slice's
+  priority date. A slice that's reported as lost blocks nobody.
+- Two neighbors are never both protected on one frequency, unless the history has an agreement about
+  it that was made once both had their priority dates, and by the report's day.
+
+**From one report to another** ([lifetime.stet](src/upkeep/lifetime.stet))
+- From one day to the next, a held slice stays held under the same priority date, even if an amendment
+  adds it again. The only exceptions are that it's withdrawn, that the deadline in its next action
+  passes, or that it has no satellite when it was told to keep one in place.
+- A withdrawal or a passed deadline always ends it. A slice that ends is lost from that very day, or
+  else was filed again on that day and has its date.
+- A lost slice stays lost, with the same dates and cause, until it's filed again. It then has a
+  newer priority date.
+
+**Standings and dates** ([standing.stet](src/upkeep/standing.stet))
+- A held slice is protected just if nobody is left to coordinate with, and on each of the last
+  `continuous_use_days` a satellite that carries it had arrived and hadn't left. Days before its
+  priority date don't count.
+- A held slice's next action, the date in that action, and the choice of pending or suspended are
+  those that the rules and the history call for.
+- A withdrawn slice is lost from the date of an amendment that withdrew it. One that lapsed is lost
+  from the day after a deadline at which it had no satellite, or else from the day that a stay was
+  cut short after that deadline.
+
+**Where the proofs stop.** They start from rules and events that have been read, and end at a
+report's values. They're about calls that return, so they don't rule out a panic, and they don't say
+that a valid history is accepted. They share the code's definitions of a band's edges and an event's
+date, and rely on Stet's own calendar.
+
+**These are only tested:** which histories are refused and with what message, joining equal slices,
+the order of filings in a list, reading JSON, and all of the command, with its table, options and exit
+codes. Besides the examples in the tests, whole reports on random histories are compared with a model
+that follows each channel a day at a time, under random periods and spacing. Refusals are compared
+with a second model.
+
+**These are checked at run time,** as each value is read or built: a band rises, a position and a
+spacing are in range, a period is at least 1, a name isn't blank, and a filing, an arrival or an
+agreement has at least one band.
 
 A register of 5,000 filings and 140,000 events takes about 4 seconds and 180 MB if its bands follow
 a common channel plan (test/large.py), and about 18 seconds if they don't.

@@ -58,6 +58,16 @@ test "a slice is suspended only when its last satellite leaves" {
     == ["10-20 2020-01-01 resumption by 2026-01-01", "20-40 2020-01-01 in use"]
 }
 
+test "a suspension's deadline replaces the one for first use, even if it's sooner" {
+  history = [
+    file("2020-01-01", "A", 10, "10-20"),
+    arrive("2020-01-01", "one", "A", "10-20"),
+    leave("2021-01-01", "one"),
+  ]
+
+  expect slices(history, "2024-01-02") == ["10-20 2020-01-01 not_resumed 2024-01-02"]
+}
+
 test "a handover on one day leaves no gap, whichever is listed first" {
   start = [file("2020-01-01", "A", 10, "10-20"), arrive("2021-01-01", "old", "A", "10-20")]
   handover = [leave("2021-02-01", "old"), arrive("2021-02-01", "new", "A", "10-20")]
