@@ -89,10 +89,10 @@ compares two days' reports is for the days on which the history is accepted.
 
 **From one report to another** ([lifetime.stet](src/upkeep/lifetime.stet))
 - From one day to the next, a held slice stays held under the same priority date, even if an amendment
-  adds it again. The only exceptions are that it's withdrawn, that the deadline in its next action
-  passes, or that it has no satellite when it was told to keep one in place.
-- A withdrawal or a passed deadline always ends it. A slice that ends is lost from that very day, or
-  else was filed again on that day and has its date.
+  adds it again. It can only end if it's withdrawn, if the date that the report gave for bringing it
+  into use or resuming has passed, or if it has no satellite when it was told to keep one in place.
+- The first two always end it. A slice that ends is lost from that very day, or else was filed again
+  on that day and has its date.
 - A lost slice stays lost, with the same dates and cause, until it's filed again. It then has a
   newer priority date.
 
