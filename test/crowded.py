@@ -1,0 +1,59 @@
+#!/usr/bin/env python3
+"""Checks that lapsed neighbors in a crowded arc don't slow a report down. It runs two histories of
+one size that give the same report. In one the neighbors all use the same channels, and in the other
+each has its own."""
+import json
+import os
+import resource
+import subprocess
+
+NEIGHBORS = 2000
+CHANNELS_EACH = 8
+WHOLE_BAND = ["0-40000"]
+OURS = [f"OURS{number}" for number in range(5)]
+
+
+def file(date, name, bands):
+    return {"date": date, "event": "file", "filing": name, "position": 0, "bands": bands}
+
+
+def channels(plan):
+    first = plan * CHANNELS_EACH
+    return [f"{2 * number}-{2 * number + 1}" for number in range(first, first + CHANNELS_EACH)]
+
+
+def lapsed(name, bands):
+    return [file("2000-01-01", name, bands)]
+
+
+def cpu_seconds():
+    usage = resource.getrusage(resource.RUSAGE_CHILDREN)
+    return usage.ru_utime + usage.ru_stime
+
+
+def report(neighbor_events, plans):
+    """Returns the report on our filings, and the seconds that it took."""
+    history = [file("2020-01-01", name, WHOLE_BAND) for name in OURS]
+    for number in range(NEIGHBORS):
+        history += neighbor_events(f"N{number}", channels(number % plans))
+    with open("history.json", "w") as out:
+        json.dump(history, out)
+
+    command = [os.environ["PROGRAM"], "rules.json", "history.json", "--on", "2022-01-01", "--json"]
+    for name in OURS:
+        command += ["--filing", name]
+    started = cpu_seconds()
+    rows = json.loads(subprocess.run(command, check=True, stdout=subprocess.PIPE).stdout)
+    return rows, cpu_seconds() - started
+
+
+with open("rules.json", "w") as out:
+    deadlines = {"first_use_months": 84, "suspension_months": 36, "continuous_use_days": 90}
+    spacing = [{"band": WHOLE_BAND[0], "within_degrees": 2}]
+    json.dump({"deadlines": deadlines, "spacing": spacing}, out)
+
+expected, usual_seconds = report(lapsed, plans=1)
+rows, seconds = report(lapsed, plans=NEIGHBORS)
+print(f"{usual_seconds:.2f} s on one plan, {seconds:.2f} s on many")
+assert rows == expected and len(rows) == len(OURS)
+assert seconds < 5 * usual_seconds + 0.2
