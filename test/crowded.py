@@ -1,7 +1,7 @@
 #!/usr/bin/env python3
-"""Checks that lapsed neighbors in a crowded arc don't slow a report down. It runs two histories of
-one size that give the same report. In one the neighbors all use the same channels, and in the other
-each has its own."""
+"""Checks that a report in a crowded arc isn't slowed by band edges that make no difference to it.
+For each way that this can come about, it runs two histories of one size that give the same report.
+In one the neighbors all use the same channels, and in the other each has its own."""
 import json
 import os
 import resource
@@ -13,8 +13,12 @@ WHOLE_BAND = ["0-40000"]
 OURS = [f"OURS{number}" for number in range(5)]
 
 
-def file(date, name, bands):
-    return {"date": date, "event": "file", "filing": name, "position": 0, "bands": bands}
+def file(date, name, bands, position=0):
+    return {"date": date, "event": "file", "filing": name, "position": position, "bands": bands}
+
+
+def event(kind, name, **fields):
+    return {"date": "2021-01-01", "event": kind, "filing": name, **fields}
 
 
 def channels(plan):
@@ -24,6 +28,37 @@ def channels(plan):
 
 def lapsed(name, bands):
     return [file("2000-01-01", name, bands)]
+
+
+def withdrawn(name, bands):
+    return [file("2019-01-01", name, bands), event("amend", name, withdraw=bands)]
+
+
+def filed_later(name, bands):
+    return [file("2021-01-01", name, bands)]
+
+
+def close_only_in_another_band(name, bands):
+    return [file("2019-01-01", name, bands, position=5)]
+
+
+def agreed(name, bands):
+    agreements = [event("agree", name, neighbor=ours, bands=bands) for ours in OURS]
+    return [file("2019-01-01", name, bands)] + agreements
+
+
+def blocking_all_and_using_some(name, bands):
+    return [file("2019-01-01", name, WHOLE_BAND), event("arrive", name, satellite=name, bands=bands)]
+
+
+KINDS = [
+    lapsed,
+    withdrawn,
+    filed_later,
+    close_only_in_another_band,
+    agreed,
+    blocking_all_and_using_some,
+]
 
 
 def cpu_seconds():
@@ -49,11 +84,19 @@ def report(neighbor_events, plans):
 
 with open("rules.json", "w") as out:
     deadlines = {"first_use_months": 84, "suspension_months": 36, "continuous_use_days": 90}
-    spacing = [{"band": WHOLE_BAND[0], "within_degrees": 2}]
+    spacing = [
+        {"band": WHOLE_BAND[0], "within_degrees": 2},
+        {"band": "40000-50000", "within_degrees": 7},
+    ]
     json.dump({"deadlines": deadlines, "spacing": spacing}, out)
 
-expected, usual_seconds = report(lapsed, plans=1)
-rows, seconds = report(lapsed, plans=NEIGHBORS)
-print(f"{usual_seconds:.2f} s on one plan, {seconds:.2f} s on many")
-assert rows == expected and len(rows) == len(OURS)
-assert seconds < 5 * usual_seconds + 0.2
+slow = []
+for kind in KINDS:
+    expected, usual_seconds = report(kind, plans=1)
+    rows, seconds = report(kind, plans=NEIGHBORS)
+    print(f"{kind.__name__}: {usual_seconds:.2f} s on one plan, {seconds:.2f} s on many")
+    assert rows == expected and len(rows) == len(OURS)
+    if seconds > 5 * usual_seconds + 0.2:
+        slow.append(kind.__name__)
+
+assert not slow, slow
