@@ -121,5 +121,7 @@ with a second model.
 spacing are in range, a period is at least 1, a name isn't blank, and a filing, an arrival or an
 agreement has at least one band.
 
-A register of 5,000 filings and 140,000 events takes about 4 seconds and 180 MB if its bands follow
-a common channel plan (test/large.py), and about 18 seconds if they don't.
+A register of 5,000 filings and 140,000 events takes about 2 seconds and 160 MB if its bands follow
+a common channel plan (test/large.py). If they don't, its report is far longer, at 170 MB of JSON,
+and it takes about 3 seconds and 1.1 GB. Time grows with the square of the number of filings, and of
+the slices in one filing.

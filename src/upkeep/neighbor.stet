@@ -52,81 +52,113 @@ pub spec fn Neighbor.treats_alike(self, a: Mhz, b: Mhz) -> Bool {
   every priority: Date, day: Date { @blocks(a, priority, day) == @blocks(b, priority, day) }
 }
 
+// Returns the parts of a filing that the neighbor blocks, given the dates of what the filing holds.
+fn Neighbor.blocked_parts(self, priorities: Spectrum<Date>, day: Date) -> Spectrum<Bool> {
+  claim every frequency: Mhz {
+    (result.at(frequency) is not none)
+      == (priorities.at(frequency) is some(priority) and @blocks(frequency, priority, day))
+  }
+
+  tabulate(priorities.edges() + @edges(), frequency => {
+    if @blocks(frequency, try priorities.at(frequency), day) { some(true) } else { none }
+  })
+}
+
+// A neighbor that's still to be coordinated with, on the frequencies that `parts` has.
+type Blocker { name: Name, parts: Spectrum<Bool> }
+
 // Splits the filing wherever its own history differs, or the neighbors that block it do.
 pub fn assess(filing: Filing, neighbors: [Neighbor], day: Date) -> Spectrum<Status> {
   claim every frequency: Mhz {
-    result.at(frequency) == status_at(filing, neighbors, frequency, day)
+    if filing.holdings.at(frequency) is some(holding) {
+      result.at(frequency) is some(status)
+        and status.coordinate_with == blocking_names(filing, neighbors, frequency, day)
+        and status == Status.new(holding, status.coordinate_with, day)
+    } else {
+      result.at(frequency) is none
+    }
   }
 
+  // Every blocker is asked about every edge, so only those at which the report changes are used. A
+  // crowded arc may have thousands of others.
+  blockers = find_blockers(filing, neighbors, day)
   var edges = filing.holdings.edges()
-  for at, neighbor in neighbors {
+  for at, blocker in blockers {
     invariant every a: Mhz, b: Mhz {
       if are_together(edges, a, b) {
         filing.holdings.at(a) == filing.holdings.at(b)
-          and every done in neighbors[..at] { done.treats_alike(a, b) }
+          and every done in blockers[..at] { done.parts.at(a) == done.parts.at(b) }
       }
     }
 
-    edges += neighbor.edges()
+    edges += blocker.parts.edges()
   }
 
   prove every a: Mhz, b: Mhz {
-    if are_together(edges, a, b) {
-      status_at(filing, neighbors, a, day) == status_at(filing, neighbors, b, day)
-    }
+    if are_together(edges, a, b) { names_at(blockers, a) == names_at(blockers, b) }
   } by {
-    same_status(filing, neighbors, a, b, day)
+    same_names(blockers, a, b)
   }
 
-  tabulate(edges, frequency => status_at(filing, neighbors, frequency, day))
+  tabulate(edges, frequency => {
+    Status.new(try filing.holdings.at(frequency), list_names(blockers, frequency), day)
+  })
 }
 
-// Returns none for a frequency that was never filed. A lost one has nobody to coordinate with.
-pub fn status_at(filing: Filing, neighbors: [Neighbor], frequency: Mhz, day: Date) -> Status? {
-  holding = try filing.holdings.at(frequency)
-  if filing.held(frequency, day) is none { return Status.new(holding, [], day) }
-  Status.new(holding, find_blockers(neighbors, frequency, holding.priority, day), day)
+fn find_blockers(filing: Filing, neighbors: [Neighbor], day: Date) -> List<Blocker> {
+  claim every frequency: Mhz {
+    names_at(result, frequency) == blocking_names(filing, neighbors, frequency, day)
+  }
+
+  priorities = tabulate(filing.holdings.edges(), frequency => filing.held(frequency, day)?.priority)
+  var blockers = List<Blocker>()
+  for at, neighbor in neighbors {
+    invariant every frequency: Mhz {
+      names_at(blockers, frequency) == blocking_names(filing, neighbors[..at], frequency, day)
+    }
+
+    parts = neighbor.blocked_parts(priorities, day)
+    if not parts.slices.is_empty() { blockers.push(Blocker { name: neighbor.name, parts }) }
+  }
+
+  blockers
 }
 
-// This is a loop because `filter` would copy each Neighbor that it keeps.
-fn find_blockers(neighbors: [Neighbor], frequency: Mhz, priority: Date, day: Date) -> List<Name> {
-  claim result == blocking_names(neighbors, frequency, priority, day)
+fn list_names(blockers: [Blocker], frequency: Mhz) -> List<Name> {
+  claim result == names_at(blockers, frequency)
 
   var names = List<Name>()
-  for neighbor in neighbors {
-    if neighbor.blocks(frequency, priority, day) { names.push(neighbor.name) }
+  for blocker in blockers {
+    if blocker.parts.at(frequency) is not none { names.push(blocker.name) }
   }
 
   names
 }
 
-spec fn blocking_names(neighbors: [Neighbor], frequency: Mhz, priority: Date, day: Date) -> [Name] {
+// A frequency that's lost has nobody to coordinate with.
+spec fn blocking_names(filing: Filing, neighbors: [Neighbor], frequency: Mhz, day: Date) -> [Name] {
   claim every name: Name {
-    result.has(name) == any neighbor in neighbors {
-      neighbor.name == name and neighbor.blocks(frequency, priority, day)
-    }
+    result.has(name)
+      == (filing.held(frequency, day) is some(ours) and any neighbor in neighbors {
+        neighbor.name == name and neighbor.blocks(frequency, ours.priority, day)
+      })
   }
 
+  ours = filing.held(frequency, day) else return []
   last = neighbors.last() else return []
-  rest = blocking_names(neighbors[..neighbors.size - 1], frequency, priority, day)
-  if last.blocks(frequency, priority, day) { rest + [last.name] } else { rest }
+  rest = blocking_names(filing, neighbors[..neighbors.size - 1], frequency, day)
+  if last.blocks(frequency, ours.priority, day) { rest + [last.name] } else { rest }
 }
 
-proof fn same_blockers(neighbors: [Neighbor], a: Mhz, b: Mhz, priority: Date, day: Date) {
-  require every neighbor in neighbors { neighbor.treats_alike(a, b) }
-  claim blocking_names(neighbors, a, priority, day) == blocking_names(neighbors, b, priority, day)
-
-  if neighbors.size > 0 {
-    same_blockers(neighbors[..neighbors.size - 1], a, b, priority, day)
-  }
+spec fn names_at(blockers: [Blocker], frequency: Mhz) -> [Name] {
+  last = blockers.last() else return []
+  rest = names_at(blockers[..blockers.size - 1], frequency)
+  if last.parts.at(frequency) is not none { rest + [last.name] } else { rest }
 }
 
-proof fn same_status(filing: Filing, neighbors: [Neighbor], a: Mhz, b: Mhz, day: Date) {
-  require filing.holdings.at(a) == filing.holdings.at(b)
-  require every neighbor in neighbors { neighbor.treats_alike(a, b) }
-  claim status_at(filing, neighbors, a, day) == status_at(filing, neighbors, b, day)
+proof fn same_names(blockers: [Blocker], a: Mhz, b: Mhz) {
+  require every blocker in blockers { blocker.parts.at(a) == blocker.parts.at(b) }
+  claim names_at(blockers, a) == names_at(blockers, b)
 
-  if filing.holdings.at(a) is some(holding) {
-    same_blockers(neighbors, a, b, holding.priority, day)
-  }
+  if blockers.size > 0 { same_names(blockers[..blockers.size - 1], a, b) }
 }
