@@ -79,6 +79,7 @@ These are proved of the library's reports, for any rules and any history that it
 compares two days' reports is for the days on which the history is accepted.
 
 **Slices and coordination** ([laws.stet](src/upkeep/laws.stet))
+- The register names just the filings that had been made by its day, and has a report on each.
 - A filing's slices never overlap, and cover exactly what was filed or added by the report's day.
   Each has the date of an event that filed it, and a spacing rule that covers it.
 - A held slice lists exactly the neighbors that hold the frequency from the same date or earlier,

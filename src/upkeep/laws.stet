@@ -1,6 +1,16 @@
 // What a reader of reports can rely on. Nothing here runs.
 part of register
 
+// The register names just the filings that had been made by its day, and has a report on each.
+pub proof fn every_filing_is_listed(office_rules: Rules, events: [Event], on: Date, name: Name) {
+  claim if replay(office_rules, events, on) returns register {
+    register.names().has(name) == (register.report(name) is not none)
+      and register.names().has(name) == any event in events {
+        event is :file(made) and made.filing == name and made.date <= on
+      }
+  }
+}
+
 // A filing's slices cover exactly the frequencies that it had filed or added by the report's day,
 // and each has the date of an event that filed it. A Spectrum's slices never overlap.
 pub proof fn slices_cover_what_was_filed(
