@@ -85,6 +85,7 @@ compares two days' reports is for the days on which the history is accepted.
 - A held slice lists exactly the neighbors that hold the frequency from the same date or earlier,
   apart from those with which the history has an agreement about it, made on or after the slice's
   priority date. A slice that's reported as lost blocks nobody.
+- An agreement that names no bands is about every frequency.
 - Two neighbors are never both protected on one frequency, unless the history has an agreement about
   it that was made once both had their priority dates, and by the report's day.
 

@@ -115,6 +115,14 @@ test "JSON has every filing to coordinate with, and follows the same options" wi
   })
 }
 
+test "an agreement with no bands covers all that the two share" with scenarios {
+  with_tool(() => {
+    write_file("history", example_history.replace(`, "bands": ["10950-11100"]`, ""))
+    expect listed("--filing AURORA")
+      == ["AURORA 3700-4000", "AURORA 4000-4200", "AURORA 10950-11700", "AURORA 11700-11900"]
+  })
+}
+
 table Mistake | file: Str | right: Str        | wrong: Str   | message: Str {
   no_period   | "rules"   | "90"              | "0"          | `"deadlines.continuous_use_days": must be at least 1`
   misspelled  | "history" | `"add"`           | `"ad"`       | `"[4]": line 6: ad isn't allowed here. Did you mean add?`

@@ -86,6 +86,15 @@ pub proof fn lists_who_is_left_to_coordinate_with(
   }
 }
 
+// An agreement that names no bands is about every frequency that can be filed.
+pub proof fn agreements_cover_all_by_default(date: Date, a: Name, b: Name, filed: Band) {
+  claim every frequency: Mhz {
+    if filed.has(frequency) {
+      Event.agree(Agreement { date, filing: a, neighbor: b }).agrees(a, b, frequency)
+    }
+  }
+}
+
 // Two neighbors are never both protected on one frequency, unless the history has an agreement
 // about it that they made once both had their priority dates, and by the report's day.
 pub proof fn protection_is_exclusive(
