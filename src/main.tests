@@ -1,4 +1,5 @@
 // These tests run the real main on a simulated machine.
+import json
 import time
 import server/scenarios { CommandResult, run_command, start_command, write_file }
 
@@ -115,6 +116,27 @@ test "JSON has every filing to coordinate with, and follows the same options" wi
   })
 }
 
+test "JSON has a name for every standing, cause and action" with scenarios {
+  with_tool(() => {
+    write_file("history", busy_history)
+    rows = json.parse(run_command("rules history --on 2020-12-31 --filing C --json").stdout)
+    expect rows.root().items().map(row => "{row.at("standing").json()} {row.at("next").json()}")
+      == [
+        `{"lost":{"on":"2020-01-02","cause":"never_used"}} "file_again"`,
+        `{"lost":{"on":"2014-01-01","cause":"withdrawn"}} "nothing"`,
+        `"suspended" {"resume_use":"2022-03-01"}`,
+        `"protected" "nothing"`,
+        `"pending" "coordinate"`,
+        `"pending" {"coordinate_and_use":"2025-01-01"}`,
+        `"pending" {"bring_into_use":"2025-01-01"}`,
+        `"pending" {"keep_in_place":"2021-02-28"}`,
+      ]
+
+    expect run_command("rules history --on 2022-03-02 --filing C --json").stdout
+      .contains(`{"lost":{"on":"2022-03-02","cause":"not_resumed"}}`)
+  })
+}
+
 test "an agreement with no bands covers all that the two share" with scenarios {
   with_tool(() => {
     write_file("history", example_history.replace(`, "bands": ["10950-11100"]`, ""))
@@ -125,6 +147,7 @@ test "an agreement with no bands covers all that the two share" with scenarios {
 
 table Mistake | file: Str | right: Str        | wrong: Str   | message: Str {
   no_period   | "rules"   | "90"              | "0"          | `"deadlines.continuous_use_days": must be at least 1`
+  too_wide    | "rules"   | ": 7}"            | ": 181}"     | `"spacing[0].within_degrees": must be 0 to 180`
   misspelled  | "history" | `"add"`           | `"ad"`       | `"[4]": line 6: ad isn't allowed here. Did you mean add?`
   backwards   | "history" | "3700-4200"       | "4200-3700"  | `"[2].bands[0]": must be a rising range in MHz, such as 3700-4200`
   no_bands    | "history" | `["11700-12200"]` | "[]"         | `"[3].bands": needs at least one band`
