@@ -108,13 +108,16 @@ compares two days' reports is for the days on which the history is accepted.
   from the day after a deadline at which it had no satellite, or else from the day that a stay was
   cut short after that deadline.
 
+**No crash.** `replay` and `report` never panic, whatever the rules and the history, as long as memory
+lasts.
+
 **Where the proofs stop.** They start from rules and events that have been read, and end at a
-report's values. They're about calls that return, so they don't rule out a panic, and they don't say
-that a valid history is accepted. They share the code's definitions of a band's edges and an event's
-date, and rely on Stet's own calendar.
+report's values. They don't say that a valid history is accepted, that a call ends, or that a list
+names each filing only once. They share the code's definitions of which frequencies a list of bands
+has and of an event's date, and rely on Stet's own library, such as its calendar.
 
 **These are only tested:** which histories are refused and with what message, joining equal slices,
-the order of filings in a list, reading JSON, and all of the command, with its table, options and exit
+the order of filings in a list, reading and writing JSON, and all of the command, with its table, options and exit
 codes. Besides the examples in the tests, whole reports on random histories are compared with a model
 that follows each channel a day at a time, under random periods and spacing. Refusals are compared
 with a second model.

@@ -15,7 +15,19 @@ pub type Fleet { by_satellite: Map<Name, Station>, by_filing: Map<Name, List<Pay
     }
   }
 
-pub fn Fleet.new() -> Fleet { Fleet { by_satellite: Map(), by_filing: Map() } }
+  // It lists at least one, and only filings at which a satellite has arrived.
+  claim every _, station in @by_satellite {
+    not station.filings.is_empty() and every filing in station.filings { @has_visited(filing) }
+  }
+
+pub fn Fleet.new() -> Fleet {
+  claim every filing: Name { not result.has_visited(filing) }
+
+  Fleet { by_satellite: Map(), by_filing: Map() }
+}
+
+// Says whether any satellite has ever arrived at the filing.
+pub spec fn Fleet.has_visited(self, filing: Name) -> Bool { @by_filing.has(filing) }
 
 // Says whether the satellite is in place at the filing, and carries the frequency for it.
 pub spec fn Fleet.carries(self, satellite: Name, filing: Name, frequency: Mhz) -> Bool {
@@ -30,6 +42,10 @@ pub spec fn Fleet.serves(self, filing: Name, frequency: Mhz) -> Bool {
 
 // `position` is that of the filing. A satellite may serve several, if they're all in one place.
 pub fn Fleet.arrive(edit self, arrival: Arrival, position: Longitude) {
+  claim every filing: Name {
+    if @has_visited(filing) { (old self).has_visited(filing) or filing == arrival.filing }
+  }
+
   claim if succeeds {
     every name: Name, filing: Name, frequency: Mhz {
       @carries(name, filing, frequency)
@@ -49,6 +65,11 @@ pub fn Fleet.arrive(edit self, arrival: Arrival, position: Longitude) {
 
 // Returns the filings that the satellite was serving.
 pub fn Fleet.leave(edit self, satellite: Name) -> List<Name> {
+  claim every filing: Name { @has_visited(filing) == (old self).has_visited(filing) }
+  claim if succeeds {
+    every filing in result { @has_visited(filing) }
+  }
+
   claim if succeeds {
     every name: Name, filing: Name, frequency: Mhz {
       @carries(name, filing, frequency)

@@ -25,9 +25,14 @@ pub type Register {
   // The filings whose satellites have moved today, and whose slices don't show that yet.
   moved: Set<Name> = Set(),
 }
+  // Satellites only come and go at filings that exist.
+  claim every name: Name {
+    if @moved.has(name) or @fleet.has_visited(name) { @filings.has(name) }
+  }
 
 // Applies the events up to the end of the day `on`, and ignores later ones.
 pub fn replay(rules: Rules, history: [Event], on: Date) -> Register {
+  claim never panics
   claim if succeeds {
     result.on == on
       and result.rules == rules
@@ -231,6 +236,7 @@ pub fn Register.names(self) -> List<Name> { @filings.keys() }
 
 // Returns the status of each slice of the filing, or none if it hasn't been filed.
 pub fn Register.report(self, name: Name) -> Spectrum<Status>? {
+  claim never panics
   claim (result is not none) == @filings.has(name)
   claim if result is some(report) {
     every frequency: Mhz { @is_true_status(report.at(frequency), name, frequency) }

@@ -61,6 +61,7 @@ pub fn read_history(source: [u8]) -> List<Event> fails json.Error {
 // Returns how the filings stand at the end of the day `on`. The events may be in any order of date,
 // and later ones are ignored. Fails with a Refusal at the first event that can't have happened.
 pub fn replay(office_rules: Rules, events: [Event], on: Date) -> Register fails Refusal {
+  claim never panics
   claim if succeeds { identical(result, register.replay(office_rules, events, on)) }
 
   register.replay(office_rules, events, on)
