@@ -27,11 +27,12 @@ prints
 |-|-|
 | `--on DATE` | Reports on the end of that day, and ignores later events. The default is today in UTC. |
 | `--filing NAME` | Lists only that filing. It can be repeated. |
-| `--due-by DATE` | Lists only the actions that are due by then, soonest first. |
+| `--due-by DATE` | Lists only the actions that are due by then, soonest first. Keeping a satellite in place counts as due on the stay's last day. |
 | `--json` | Prints the rows as JSON. |
 
 It exits with 1 for a mistake in the rules or the history or an unknown `--filing`, with 2 for a wrong
-option or a file that can't be read, and with 3 if the report couldn't be written.
+option or a file that can't be read, and with 3 if the report couldn't be written. If its reader
+closes the pipe, as `head` does, it ends quietly with 141.
 
 | Standing | Meaning |
 |-|-|
@@ -51,7 +52,8 @@ overlap. A position is in degrees east, from -180 to 180, with up to three decim
 - `spacing`: filings that are `within_degrees` apart, or closer, have to coordinate in that `band`.
 
 **The history** ([example](examples/history.json)) is a list of events, each with a `date`. It needn't
-be sorted. An error counts events from 0.
+be sorted by date, but list one day's arrivals and departures in the order that they happened, and
+likewise its amendments. An error counts events from 0.
 
 | `event` | Its other fields |
 |-|-|
