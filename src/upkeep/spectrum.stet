@@ -74,6 +74,7 @@ pub fn tabulate<Value: Equal + Copy + Owned>(
   cuts.dedup()
   var slices = List<Slice<Value>>()
   for i in 1..cuts.size {
+    // Each piece starts at or above the end of the slices so far, which is why none overlap.
     invariant are_in_order(slices)
     invariant every slice in slices { slice.band.high <= cuts[i - 1] }
     invariant every slice in slices {
