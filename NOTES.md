@@ -1,24 +1,10 @@
 # Notes
 
 ## Open questions about the spec
-- **Which of two filings of the same date is the earlier?** Neither is put first: each has to
-  coordinate with the other, so the order of the history's lines gives nobody priority.
-- **Does unfinished coordination make a slice lapse?** Here it doesn't. Only a missed deadline for
-  first use or for resuming use does. Such a slice stays pending, and still blocks later filings.
-- **Do an office's own filings have to coordinate with each other?** Here they do, since the spec
-  gives filings no owner. The office can record an agreement between them.
-- **On which day does a slice lapse?** A deadline is the last day to act, so on the day after it.
-- **Should using a slice early ever lose it sooner?** Here it can, since a suspension's deadline
-  replaces the one for first use even if it's the sooner. With the example's rules, a slice that's
-  filed and used from 2020-06-01 and left on 2021-01-01 lapses on 2024-01-02, and one that's never
-  used is held through 2027-06-01. The alternative is to keep the later of the two.
 - **Is an unfinished stay due now, or on its last day?** Here on its last day, and the report doesn't
   show the deadline behind it. If a satellite arrives on 2027-01-05 for a deadline of 2027-01-10,
   `--due-by 2027-03-01` lists nothing, though moving it on 2027-01-20 loses the slice at once. The
   alternative is to list every unfinished stay, with its deadline.
-- **May two amendments of one day add and withdraw the same frequency?** Here they may, though one
-  amendment may not. Their order decides whether it ends lost, or held under that day's date, and
-  either way the old date is gone. The alternative is to refuse the history.
 
 ## Rules that must always hold
 1. A filing's slices never overlap, and cover exactly what was filed.
@@ -32,19 +18,25 @@
 ## Other rules
 - Within a day, new filings apply first, then arrivals and departures, then amendments, and then
   agreements. Those of one kind apply in the order listed, with arrivals and departures as one kind.
+- Two amendments of one day may add and withdraw the same frequency, and apply in the order listed.
 - Only the outcome of a day's moves counts, so a handover on one day leaves no gap. To change what a
   satellite carries, have it leave and arrive again on the same day.
 - A departure's date is the first day without the satellite. The day of arrival counts as a day of use.
 - A deadline in months ends on the same day of the month, or on the last day of a shorter month.
+- A deadline is the last day to act, so a slice lapses on the day after it.
 - A satellite that arrives by the deadline may finish its stay after it. If it leaves too soon, the
   old deadline applies again, and if that has passed, the slice lapses on the day that it leaves.
 - Suspension begins by itself when a slice in use loses its last satellite. No notice is needed.
+- A suspension's deadline replaces the one for first use, even if it's sooner.
 - A satellite serves only the filings that it has arrived at. They have to share one position, and it
   leaves them all at once.
 - If a satellite already carries a frequency that an amendment adds, its stay counts from the amendment.
 - Withdrawn frequencies stay in the filing as lost, and need no action. A lost frequency that's added
   again starts afresh, with a new date and deadline.
 - An amendment can't move a filing to another position. That takes a new filing.
+- Filings of the same date each coordinate with the other.
+- An office's own filings coordinate with each other like any others.
+- Unfinished coordination doesn't make a slice lapse.
 - An agreement binds both filings, and covers only what both had filed by its date. One that covers
   nothing is accepted, and has no effect.
 - Where spacing rules overlap, the widest applies.
