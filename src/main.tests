@@ -106,6 +106,46 @@ test "--due-by lists every kind of action that has a date, and no other" with sc
   })
 }
 
+// These write one event each, with a band of 3700-4200 unless another is given.
+fn file(date: Str, filing: Str, position: Int = 10) -> Text {
+  json.object()
+    .put("date", date)
+    .put("event", "file")
+    .put("filing", filing)
+    .put("position", position)
+    .put("bands", ["3700-4200"])
+    .finish()
+}
+
+fn arrive(date: Str, satellite: Str, filing: Str, band: Str = "3700-4200") -> Text {
+  json.object()
+    .put("date", date)
+    .put("event", "arrive")
+    .put("satellite", satellite)
+    .put("filing", filing)
+    .put("bands", [band])
+    .finish()
+}
+
+fn leave(date: Str, satellite: Str) -> Text {
+  json.object().put("date", date).put("event", "leave").put("satellite", satellite).finish()
+}
+
+fn write_history(events: [Text]) { write_file("history", "[{events.join(",")}]") }
+
+// A's first use is due by 2027-01-10, and its satellite comes just in time.
+fn late_arrival() -> List<Text> { [file("2020-01-10", "A"), arrive("2027-01-05", "S", "A")] }
+
+test "--due-by lists a slice that cutting a stay short would lose" with scenarios {
+  with_tool(() => {
+    write_history(late_arrival() + [leave("2027-01-20", "S")])
+    expect run_command("rules history --on 2027-01-20").stdout
+      .contains("lost 2027-01-20 (never used)")
+    expect listed("--due-by 2027-03-01") == ["A 3700-4200"]
+    expect listed("--due-by 2027-01-19", on: "2027-01-19") == ["A 3700-4200"]
+  })
+}
+
 test "JSON has every filing to coordinate with, and follows the same options" with scenarios {
   with_tool(() => {
     write_file("history", busy_history)
