@@ -62,6 +62,38 @@ pub proof fn held_slices_keep_their_dates(
   }
 }
 
+// No lapse comes without warning. The day before, the slice was reported with an action that was
+// due on that day or sooner.
+pub proof fn lapses_follow_a_due_date(
+  office_rules: Rules,
+  events: [Event],
+  eve: Date,
+  day: Date,
+  name: Name,
+  frequency: Mhz,
+) {
+  require eve.plus_days(1) == day
+
+  claim if replay(office_rules, events, eve) returns first
+      and replay(office_rules, events, day) returns second
+      and second.report(name)?.at(frequency) is some(now)
+      and now.standing is :lost(loss)
+      and loss.on == day
+      and loss.cause is not :withdrawn {
+    first.report(name)?.at(frequency) is some(was) and was.next.due() is some(due) and due < day
+  }
+
+  spec track = Track { deadlines: office_rules.deadlines, history: events, name, frequency }
+  if replay(office_rules, events, eve) returns first
+      and replay(office_rules, events, day) returns second {
+    report_follows_track(first, events, name, frequency)
+    report_follows_track(second, events, name, frequency)
+    track_is_explained(track, eve)
+    one_day_on(track, eve, day)
+    amended_by_events(track, track.moved(track.on(eve), day), day)
+  }
+}
+
 // Says that `now` can be the day's status of a slice that was held the day before.
 spec fn Track.may_follow(self, was: Status, now: Status, day: Date) -> Bool {
   is_overdue = match was.next {

@@ -143,6 +143,31 @@ spec fn Track.is_under(self, status: Status, deadline: Deadline, on: Date) -> Bo
   }
 }
 
+// If the history leaves a held slice with a deadline, its action is due by then, whatever that
+// action is and even if the deadline has passed.
+pub proof fn no_deadline_is_hidden(
+  office_rules: Rules,
+  events: [Event],
+  on: Date,
+  name: Name,
+  frequency: Mhz,
+  deadline: Deadline,
+) {
+  spec track = Track { deadlines: office_rules.deadlines, history: events, name, frequency }
+  claim if replay(office_rules, events, on) returns register
+      and register.report(name)?.at(frequency) is some(status)
+      and status.standing is not :lost(_)
+      and track.is_deadline(status.priority, deadline, on.day_number()) {
+    status.next.due() is some(due) and due <= deadline.last_day
+  }
+
+  if replay(office_rules, events, on) returns register {
+    report_follows_track(register, events, name, frequency)
+    track_is_explained(track, on)
+    if track.on(on) is some(holding) { deadline_is_the_stages(track, holding, deadline, on) }
+  }
+}
+
 // A lost slice has the date and the cause that the history gives it, and needs filing again unless
 // it was withdrawn.
 pub proof fn losses_follow_the_history(

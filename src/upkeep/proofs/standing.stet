@@ -170,3 +170,21 @@ proof fn status_is_called_for(track: Track, holding: Holding, status: Status, da
   require shows(status, holding, day) and track.explains(holding, day)
   claim status.standing is :lost(_) or track.calls_for(status, day)
 }
+
+// The history gives a held slice no deadline but the one in its stage.
+proof fn deadline_is_the_stages(track: Track, holding: Holding, deadline: Deadline, day: Date) {
+  require track.explains(holding, day)
+  claim if track.is_deadline(holding.priority, deadline, day.day_number()) {
+    match holding.stage {
+      :waiting(own) | :settling(own, _) => own == deadline
+      :in_use => false
+      :lost(_) => true
+    }
+  }
+
+  prove every left: Date {
+    if track.has_stayed(holding.priority, left.day_number() - 1) {
+      left.plus_days(-1) is some(last) and last.day_number() == left.day_number() - 1
+    }
+  }
+}
