@@ -1,10 +1,7 @@
 # Notes
 
 ## Open questions about the spec
-- **Is an unfinished stay due now, or on its last day?** Here on its last day, and the report doesn't
-  show the deadline behind it. If a satellite arrives on 2027-01-05 for a deadline of 2027-01-10,
-  `--due-by 2027-03-01` lists nothing, though moving it on 2027-01-20 loses the slice at once. The
-  alternative is to list every unfinished stay, with its deadline.
+None.
 
 ## Rules that must always hold
 1. A filing's slices never overlap, and cover exactly what was filed.
@@ -12,8 +9,10 @@
 3. A lapsed slice stops blocking later filings from the day it lapses, and no sooner.
 4. I'm told of every earlier neighbor that I still have to coordinate with, and two neighbors are
    never both protected on one frequency without an agreement.
-5. I never lose a slice unless I withdraw it or miss a deadline that the report gave me.
+5. I never lose a slice unless I withdraw it, or the previous day's report showed a deadline for it
+   and that deadline has passed.
 6. A lost slice stays lost. Only filing it again brings it back, with a new date.
+7. `--due-by` never leaves out a held slice whose deadline is on or before the day that I give.
 
 ## Other rules
 - Within a day, new filings apply first, then arrivals and departures, then amendments, and then
@@ -48,4 +47,5 @@
     left, or leave when it isn't in place
   - is so late that one of the rules' periods would run past the year 9999
 - Names are compared exactly as written, and an unknown field in the JSON is an error.
-- Adjacent slices whose rows would be the same are reported as one.
+- Adjacent slices whose rows would be the same are reported as one. Those whose stays have different
+  deadlines are reported apart.

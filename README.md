@@ -27,7 +27,7 @@ prints
 |-|-|
 | `--on DATE` | Reports on the end of that day, and ignores later events. The default is today in UTC. |
 | `--filing NAME` | Lists only that filing. It can be repeated. |
-| `--due-by DATE` | Lists only the actions that are due by then, soonest first. Keeping a satellite in place counts as due on the stay's last day. |
+| `--due-by DATE` | Lists only the actions that are due by then, soonest first. Rows that are due on the same day keep the order that they'd have without it. |
 | `--json` | Prints the rows as JSON. |
 
 It exits with 1 for a mistake in the rules or the history or an unknown `--filing`, with 2 for a wrong
@@ -40,6 +40,15 @@ closes the pipe, as `head` does, it ends quietly with 141.
 | protected | It's in use, and nobody is left to coordinate with. |
 | suspended | It was in use, and no satellite has been back for long enough. |
 | lost | It was never used, wasn't resumed in time, or was withdrawn. Only these slices block nobody. |
+
+While a satellite's stay is unfinished, the action gives two dates: the stay's last day, and the
+deadline for first use or for resuming that would apply again if the stay were cut short.
+
+    keep a satellite in place through 2027-04-04 (deadline 2027-01-10)
+
+In JSON, that's `{"keep_in_place":{"through":"2027-04-04","deadline":"2027-01-10"}}`. The deadline is
+always given. Once it has passed, cutting the stay short loses the slice that same day. The action is
+due on the earlier of the two dates, even if that's before the report's day.
 
 ## The input
 A band is a range in MHz, such as `"3700-4200"`, exact to the hertz. Bands that only touch don't
@@ -75,6 +84,9 @@ and import its upkeep.stet. Rules and events are plain records, so they needn't 
     for slice in report.slices {
       Console.print("{slice.band} MHz is {slice.value.standing}. Next: {slice.value.next}")
     }
+
+`slice.value.next.due()` returns the date that `--due-by` goes by. An unfinished stay is
+`:keep_in_place(stay)`, with the dates `stay.through` and `stay.deadline`.
 
 ## What's proved, and what's tested
 These are proved of the library's reports, for any rules and any history that it accepts. A rule that

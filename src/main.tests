@@ -81,15 +81,15 @@ test "the table shows every action, and every filing to coordinate with" with sc
   with_tool(() => {
     write_file("history", busy_history)
     expected = """
-      Filing  MHz        Priority    Standing                      Next action                                   Coordinate with
+      Filing  MHz        Priority    Standing                      Next action                                                         Coordinate with
       C       3400-3500  2013-01-01  lost 2020-01-02 (never used)  file again
       C       3500-3600  2013-01-01  lost 2014-01-01 (withdrawn)   none
       C       3600-3700  2013-01-01  suspended                     resume use by 2022-03-01
       C       3700-3800  2013-01-01  protected                     none
-      C       3800-3900  2018-01-01  pending                       coordinate                                    B, A
-      C       3900-4000  2018-01-01  pending                       coordinate, and bring into use by 2025-01-01  B, A
+      C       3800-3900  2018-01-01  pending                       coordinate                                                          B, A
+      C       3900-4000  2018-01-01  pending                       coordinate, and bring into use by 2025-01-01                        B, A
       C       4000-4100  2018-01-01  pending                       bring into use by 2025-01-01
-      C       4100-4200  2018-01-01  pending                       keep a satellite in place through 2021-02-28
+      C       4100-4200  2018-01-01  pending                       keep a satellite in place through 2021-02-28 (deadline 2025-01-01)
       """
     expect run_command("rules history --on 2020-12-31 --filing C")
       == CommandResult { stdout: "{expected}\n" }
@@ -169,7 +169,7 @@ test "JSON has a name for every standing, cause and action" with scenarios {
         `"pending" "coordinate"`,
         `"pending" {"coordinate_and_use":"2025-01-01"}`,
         `"pending" {"bring_into_use":"2025-01-01"}`,
-        `"pending" {"keep_in_place":"2021-02-28"}`,
+        `"pending" {"keep_in_place":{"through":"2021-02-28","deadline":"2025-01-01"}}`,
       ]
 
     expect run_command("rules history --on 2022-03-02 --filing C --json").stdout

@@ -101,7 +101,7 @@ spec fn Track.may_follow(self, was: Status, now: Status, day: Date) -> Bool {
     :keep_in_place(_) | :coordinate | :file_again | :nothing => false
   }
 
-  has_left_early = was.next is :keep_in_place(through) and day <= through and not @is_served(day)
+  has_left_early = was.next is :keep_in_place(stay) and day <= stay.through and not @is_served(day)
   is_withdrawn = @is_withdrawn_on(day)
   is_filed = @is_filed_on(day)
 

@@ -9,7 +9,7 @@ import ./orbit { Degrees, Spacing }
 import ./register { replay }
 import ./rules { Rules }
 import ./stage { Cause, Loss }
-import ./status { Action, Standing, Status }
+import ./status { Action, Standing, Status, Stay }
 
 const channels = 6
 
@@ -128,7 +128,8 @@ fn Model.status(self, network: Network, number: Int) -> Status? {
   next: Action = if is_in_use {
     if blockers.is_empty() { :nothing } else { :coordinate }
   } else if channel.days_served > 0 {
-    :keep_in_place(days_after(@today, stay_days - channel.days_served))
+    through = days_after(@today, stay_days - channel.days_served)
+    :keep_in_place(Stay { through, deadline: channel.deadline })
   } else if channel.has_been_used {
     :resume_use(channel.deadline)
   } else if blockers.is_empty() {
@@ -285,12 +286,12 @@ test "they match with a stay of a day or two, or one as long as the other period
 }
 
 type Months = Int where 1 <= it <= 4
-type Stay = Int where 1 <= it <= 100
+type Days = Int where 1 <= it <= 100
 
 test "they match under any rules" (
   first_use_months: Months,
   suspension_months: Months,
-  continuous_use_days: Stay,
+  continuous_use_days: Days,
   low_degrees: Arc,
   high_degrees: Arc,
   seed: u32,

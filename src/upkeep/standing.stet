@@ -123,8 +123,10 @@ spec fn Track.calls_for(self, status: Status, on: Date) -> Bool {
     :bring_into_use(by) => is_coordinated and @is_waiting(status, :first_use, by, on)
     :coordinate_and_use(by) => not is_coordinated and @is_waiting(status, :first_use, by, on)
     :resume_use(by) => @is_waiting(status, :resumption, by, on)
-    :keep_in_place(through) => any deadline: Deadline {
-      @is_under(status, deadline, on) and @is_staying(status.priority, deadline, through, on)
+    :keep_in_place(stay) => any deadline: Deadline {
+      deadline.last_day == stay.deadline
+        and @is_under(status, deadline, on)
+        and @is_staying(status.priority, deadline, stay.through, on)
     }
     :coordinate => is_in_use and not is_coordinated and status.standing is :pending
     :nothing => is_in_use and is_coordinated

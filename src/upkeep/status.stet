@@ -10,10 +10,13 @@ pub type Standing =
   | suspended
   | lost(Loss)
 
+// A satellite's unfinished stay. If it's cut short, `deadline` applies again, and may have passed.
+pub data Stay { through: Date, deadline: Date }
+
 pub type Action =
   | coordinate_and_use(by: Date)
   | bring_into_use(by: Date)
-  | keep_in_place(through: Date)
+  | keep_in_place(Stay)
   | coordinate
   | resume_use(by: Date)
   | file_again
@@ -63,17 +66,18 @@ fn next_action(stage: Stage, is_coordinated: Bool) -> Action {
       if is_coordinated { :bring_into_use(last_day) } else { :coordinate_and_use(last_day) }
     }
     :waiting(Deadline { duty: :resumption, last_day }) => :resume_use(last_day)
-    :settling(_, through) => :keep_in_place(through)
+    :settling(deadline, through) => :keep_in_place(Stay { through, deadline: deadline.last_day })
     :in_use => if is_coordinated { :nothing } else { :coordinate }
     :lost(loss) => if loss.cause is :withdrawn { :nothing } else { :file_again }
   }
 }
 
-// Returns the date that goes with the action, if it has one.
+// Returns the day on which the action is due, if it has one. A stay is due on the earlier of its
+// two dates, which may be before the report's day.
 pub fn Action.due(self) -> Date? {
   match self {
-    :coordinate_and_use(date) | :bring_into_use(date) | :keep_in_place(date) | :resume_use(date) =>
-      date
+    :coordinate_and_use(date) | :bring_into_use(date) | :resume_use(date) => date
+    :keep_in_place(stay) => min(stay.through, stay.deadline)
     :coordinate | :file_again | :nothing => none
   }
 }
@@ -97,7 +101,8 @@ Action is Shown {
     match self {
       :coordinate_and_use(date) => "coordinate, and bring into use by {date}"
       :bring_into_use(date) => "bring into use by {date}"
-      :keep_in_place(date) => "keep a satellite in place through {date}"
+      :keep_in_place(Stay { through, deadline }) =>
+        "keep a satellite in place through {through} (deadline {deadline})"
       :coordinate => "coordinate"
       :resume_use(date) => "resume use by {date}"
       :file_again => "file again"

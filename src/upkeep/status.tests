@@ -14,7 +14,7 @@ test "a slice is protected only when it's both in use and coordinated" {
   expect shown(waiting, ["B"]) == "pending: coordinate, and bring into use by 2027-01-01"
   expect shown(waiting) == "pending: bring into use by 2027-01-01"
   expect shown(:settling(first_use("2027-01-01"), day("2026-01-02")))
-    == "pending: keep a satellite in place through 2026-01-02"
+    == "pending: keep a satellite in place through 2026-01-02 (deadline 2027-01-01)"
   expect shown(:in_use, ["B"]) == "pending: coordinate"
   expect shown(:in_use) == "protected: none"
 }
@@ -23,8 +23,15 @@ test "a slice is suspended until a satellite has been back long enough" {
   deadline = resumption("2026-01-01")
   expect shown(:waiting(deadline), ["B"]) == "suspended: resume use by 2026-01-01"
   expect shown(:settling(deadline, day("2026-01-02")))
-    == "suspended: keep a satellite in place through 2026-01-02"
+    == "suspended: keep a satellite in place through 2026-01-02 (deadline 2026-01-01)"
   expect shown(:settling(deadline, day("2026-01-01"))) == "protected: none"
+}
+
+test "a stay is due on the earlier of its last day and its deadline" {
+  (deadline, due) =
+    each(("2027-04-03", "2027-04-03"), ("2027-04-04", "2027-04-04"), ("2027-04-05", "2027-04-04"))
+  stay = Stay { through: day("2027-04-04"), deadline: day(deadline) }
+  expect Action.keep_in_place(stay).due() == day(due)
 }
 
 test "a lapsed slice has to be filed again, and a withdrawn one needs nothing" {

@@ -46,6 +46,7 @@ pub type Slice<Value> = spectrum.Slice<Value>
 pub type Status = status.Status
 pub type Standing = status.Standing
 pub type Action = status.Action
+pub type Stay = status.Stay
 pub type Loss = stage.Loss
 pub type Cause = stage.Cause
 pub type Refusal = history.Refusal
