@@ -106,9 +106,12 @@ compares two days' reports is for the days on which the history is accepted.
 **From one report to another** ([lifetime.stet](src/upkeep/lifetime.stet))
 - From one day to the next, a held slice stays held under the same priority date, even if an amendment
   adds it again. It can only end if it's withdrawn, if the date that the report gave for bringing it
-  into use or resuming has passed, or if it has no satellite when it was told to keep one in place.
-- The first two always end it. A slice that ends is lost from that very day, or else was filed again
+  into use or resuming has passed, or if a stay is cut short after the deadline that the report gave
+  with it.
+- Each of those always ends it. A slice that ends is lost from that very day, or else was filed again
   on that day and has its date.
+- A slice never lapses unless the previous day's report showed a deadline for it, and that deadline
+  has passed. Its action in that report was due by that report's day.
 - A lost slice stays lost, with the same dates and cause, until it's filed again. It then has a
   newer priority date.
 
@@ -116,8 +119,10 @@ compares two days' reports is for the days on which the history is accepted.
 - A held slice is protected just if nobody is left to coordinate with, and on each of the last
   `continuous_use_days` a satellite that carries it had arrived and hadn't left. Days before its
   priority date don't count.
-- A held slice's next action, the date in that action, and the choice of pending or suspended are
+- A held slice's next action, the dates in that action, and the choice of pending or suspended are
   those that the rules and the history call for.
+- If a held slice has a deadline, its action is due on or before it. An unfinished stay is due on the
+  earlier of its two dates ([status.stet](src/upkeep/status.stet)).
 - A withdrawn slice is lost from the date of an amendment that withdrew it. One that lapsed is lost
   from the day after a deadline at which it had no satellite, or else from the day that a stay was
   cut short after that deadline.

@@ -88,9 +88,7 @@ pub proof fn lapses_follow_a_due_date(
       and replay(office_rules, events, day) returns second {
     report_follows_track(first, events, name, frequency)
     report_follows_track(second, events, name, frequency)
-    track_is_explained(track, eve)
-    one_day_on(track, eve, day)
-    amended_by_events(track, track.moved(track.on(eve), day), day)
+    lapse_had_a_deadline(track, eve, day)
   }
 }
 
@@ -101,16 +99,17 @@ spec fn Track.may_follow(self, was: Status, now: Status, day: Date) -> Bool {
     :keep_in_place(_) | :coordinate | :file_again | :nothing => false
   }
 
-  has_left_early = was.next is :keep_in_place(stay) and day <= stay.through and not @is_served(day)
+  is_cut_short_too_late =
+    was.next is :keep_in_place(stay) and stay.deadline < day <= stay.through and not @is_served(day)
   is_withdrawn = @is_withdrawn_on(day)
   is_filed = @is_filed_on(day)
 
   if now.priority == was.priority and now.standing is not :lost(_) {
-    return not is_withdrawn and not is_overdue
+    return not is_withdrawn and not is_overdue and not is_cut_short_too_late
   }
 
   // It has ended, so it's lost from this very day, or else filed again under this day's date.
-  (is_withdrawn or is_overdue or has_left_early)
+  (is_withdrawn or is_overdue or is_cut_short_too_late)
     and if now.standing is :lost(loss) {
       loss.on == day
         and if is_filed { is_withdrawn } else { now.priority == was.priority }

@@ -75,6 +75,13 @@ fn next_action(stage: Stage, is_coordinated: Bool) -> Action {
 // Returns the day on which the action is due, if it has one. A stay is due on the earlier of its
 // two dates, which may be before the report's day.
 pub fn Action.due(self) -> Date? {
+  claim if self is :keep_in_place(stay) {
+    result is some(due)
+      and due <= stay.through
+      and due <= stay.deadline
+      and (due == stay.through or due == stay.deadline)
+  }
+
   match self {
     :coordinate_and_use(date) | :bring_into_use(date) | :resume_use(date) => date
     :keep_in_place(stay) => min(stay.through, stay.deadline)

@@ -89,5 +89,35 @@ proof fn status_lasts_a_day(track: Track, eve: Date, day: Date, was: Status, now
   claim now is some(status) and track.may_follow(was, status, day)
 
   one_day_on(track, eve, day)
+  track_is_explained(track, eve)
+  nothing_moves_without_terms(track, eve, day)
+  amended_by_events(track, track.moved(track.on(eve), day), day)
+}
+
+proof fn nothing_moves_without_terms(track: Track, eve: Date, day: Date) {
+  require eve.plus_days(1) == day and has_terms(track.deadlines, track.history, day)
+  claim if track.deadlines.terms(day) is none { track.is_served(day) == track.is_served(eve) }
+
+  prove day.day_number() == eve.day_number() + 1 and eve < day
+
+  if track.deadlines.terms(day) is none {
+    prove every event in track.history { (event.date() <= day) == (event.date() <= eve) }
+  }
+}
+
+// A slice that lapses today was under a deadline yesterday, and that deadline has passed.
+proof fn lapse_had_a_deadline(track: Track, eve: Date, day: Date) {
+  require eve.plus_days(1) == day and has_terms(track.deadlines, track.history, day)
+  claim if track.on(day)?.stage is some(:lost(loss))
+      and loss.on == day
+      and loss.cause is not :withdrawn {
+    track.on(eve) is some(was) and match was.stage {
+      :waiting(deadline) | :settling(deadline, _) => deadline.last_day < day
+      :in_use | :lost(_) => false
+    }
+  }
+
+  one_day_on(track, eve, day)
+  track_is_explained(track, eve)
   amended_by_events(track, track.moved(track.on(eve), day), day)
 }

@@ -76,10 +76,7 @@ proof fn moves_are_explained(track: Track, holding: Holding, eve: Date, day: Dat
 
   prove day.day_number() == eve.day_number() + 1 and eve < day
 
-  if track.deadlines.terms(day) is none {
-    prove every event in track.history { (event.date() <= day) == (event.date() <= eve) }
-    prove track.is_served(day) == track.is_served(eve)
-  }
+  nothing_moves_without_terms(track, eve, day)
 
   match holding.stage {
     :waiting(deadline) => waiting_is_explained(track, holding.priority, deadline, eve, day)
