@@ -72,7 +72,7 @@ likewise its amendments. An error counts events from 0.
 | `arrive` | `satellite`, `filing`, and the `bands` that it carries |
 | `leave` | `satellite` |
 
-[NOTES.md](NOTES.md) has the finer rules, and the open questions.
+[NOTES.md](NOTES.md) has the finer rules.
 
 ## The library
 It's the folder src/upkeep, and it reads no files and no clock. Copy the folder into your project,
@@ -127,6 +127,10 @@ compares two days' reports is for the days on which the history is accepted.
   from the day after a deadline at which it had no satellite, or else from the day that a stay was
   cut short after that deadline.
 
+**The list of what's due** ([main.stet](src/main.stet)). Of the rows that it's given, the filter behind
+`--due-by` keeps just those that are due by the day, soonest first. That the command gives it the
+right rows and the right day, and the order of rows that are due together, are only tested.
+
 **No crash.** `replay` and `report` never panic, whatever the rules and the history, as long as memory
 lasts.
 
@@ -136,10 +140,10 @@ names each filing only once. They share the code's definitions of which frequenc
 has and of an event's date, and rely on Stet's own library, such as its calendar.
 
 **These are only tested:** which histories are refused and with what message, joining equal slices,
-the order of filings in a list, reading and writing JSON, and all of the command, with its table, options and exit
-codes. Besides the examples in the tests, whole reports on random histories are compared with a model
-that follows each channel a day at a time, under random periods and spacing. Refusals are compared
-with a second model.
+the order of filings in a list, reading and writing JSON, and the rest of the command, with its table,
+options and exit codes. Besides the examples in the tests, whole reports on random histories are
+compared with a model that follows each channel a day at a time, under random periods and spacing.
+Refusals are compared with a second model.
 
 **These are checked at run time,** as each value is read or built: a band rises, a position and a
 spacing are in range, a period is at least 1, a name isn't blank, and a filing, an arrival or an

@@ -55,6 +55,18 @@ fn report_rows(register: Register, names: [Name]) -> List<Row> {
 }
 
 fn keep_due(edit rows: List<Row>, last_day: Date) {
+  // Just the rows that are due by then are kept, soonest first.
+  claim every row: Row {
+    rows.has(row)
+      == ((old rows).has(row) and row.status.value.next.due() is some(date) and date <= last_day)
+  }
+
+  claim every i in 1..rows.size {
+    rows[i - 1].status.value.next.due() is some(first)
+      and rows[i].status.value.next.due() is some(second)
+      and first <= second
+  }
+
   rows.retain(row => row.status.value.next.due() is some(date) and date <= last_day)
   rows.sort_by(row => row.status.value.next.due() else panic("each row that's kept has a date"))
 }
