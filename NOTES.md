@@ -12,7 +12,13 @@ None.
 5. I never lose a slice unless I withdraw it, or the previous day's report showed a deadline for it
    and that deadline has passed.
 6. A lost slice stays lost. Only filing it again brings it back, with a new date.
-7. `--due-by` never leaves out a held slice whose deadline is on or before the day that I give.
+7. In the report, `--due-by` never leaves out a held slice whose deadline is on or before the day that
+   I give.
+8. The agenda and the report agree. Before `--with` and `--due-by` narrow it, the agenda shows a filing
+   asking a neighbor on a frequency just if that filing's report lists that neighbor there, whichever
+   side's agenda I read. No frequency appears twice for one filing and neighbor.
+9. "They lapse" comes true. If the history has no later event, the neighbor holds that band until the
+   day before, and it's lost from that very day.
 
 ## Other rules
 - Within a day, new filings apply first, then arrivals and departures, then amendments, and then
@@ -49,3 +55,7 @@ None.
 - Names are compared exactly as written, and an unknown field in the JSON is an error.
 - Adjacent slices whose rows would be the same are reported as one. Those whose stays have different
   deadlines are reported apart.
+- The agenda's "They lapse" is given even if our own slice would lapse sooner.
+- In the agenda, neighbors that are equally far and were filed on one day come in the order listed.
+- `--with` without `--agenda` is refused as a wrong option before any file is read.
+- In a register of 5,000 filings, one filing's agenda takes about as long as its report.
