@@ -18,15 +18,26 @@ pub data Neighbor {
 pub fn Neighbor.blocks(self, frequency: Mhz, priority: Date, day: Date) -> Bool {
   if not covers(@contested, frequency) { return false }
   theirs = @filing.held(frequency, day) else return false
+  @must_ask(frequency, asker: priority, asked: theirs.priority)
+}
 
-  // On a tie, each blocks the other. An agreement is only about what both had filed by its date.
-  theirs.priority <= priority
+// Says whether the neighbor has to coordinate with a frequency that's held with this priority date.
+pub fn Neighbor.is_blocked(self, frequency: Mhz, priority: Date, day: Date) -> Bool {
+  if not covers(@contested, frequency) { return false }
+  theirs = @filing.held(frequency, day) else return false
+  @must_ask(frequency, asker: theirs.priority, asked: priority)
+}
+
+// Says whether one of the pair has to go to the other, given their priority dates. On a tie, each
+// does. An agreement is only about what both had filed by its date.
+fn Neighbor.must_ask(self, frequency: Mhz, asker: Date, asked: Date) -> Bool {
+  asked <= asker
     and not @agreements.any(
-      agreement => priority <= agreement.date and covers(agreement.bands, frequency)
+      agreement => asker <= agreement.date and covers(agreement.bands, frequency)
     )
 }
 
-// Returns the frequencies at which `blocks` may change its answer.
+// Returns the frequencies at which `blocks` or `is_blocked` may change its answer.
 pub fn Neighbor.edges(self) -> List<Mhz> {
   claim every a: Mhz, b: Mhz {
     if are_together(result, a, b) { @treats_alike(a, b) }
@@ -49,7 +60,10 @@ pub fn Neighbor.edges(self) -> List<Mhz> {
 }
 
 pub spec fn Neighbor.treats_alike(self, a: Mhz, b: Mhz) -> Bool {
-  every priority: Date, day: Date { @blocks(a, priority, day) == @blocks(b, priority, day) }
+  @filing.holdings.at(a) == @filing.holdings.at(b) and every priority: Date, day: Date {
+    @blocks(a, priority, day) == @blocks(b, priority, day)
+      and @is_blocked(a, priority, day) == @is_blocked(b, priority, day)
+  }
 }
 
 // Returns the parts of a filing that the neighbor blocks, given the dates of what the filing holds.

@@ -3,6 +3,7 @@ part laws, lifetime, standing, track
 part proofs/lifetime, proofs/register, proofs/standing, proofs/track
 
 import time { Date }
+import ./agenda { Item, list_items }
 import ./band { Band, Mhz, covers, edges_of }
 import ./deadlines { Deadlines, Terms }
 import ./filing { Filing, Holding, Name }
@@ -245,6 +246,13 @@ pub fn Register.report(self, name: Name) -> Spectrum<Status>? {
   filing = try @filings.get(name)
   neighbors = @neighbors(name, filing)
   assess(filing, neighbors, @on)
+}
+
+// Returns the coordination that's outstanding between the filing and each of its neighbors, or none
+// if it hasn't been filed. The nearest neighbor comes first, and each one's bands rise.
+pub fn Register.agenda(self, name: Name) -> List<Item>? {
+  filing = try @filings.get(name)
+  list_items(name, filing, @neighbors(name, filing), @on)
 }
 
 // Says that the status is that of the holding, and names just those that it has to coordinate with.

@@ -41,6 +41,13 @@ pub fn Stage.on(self, day: Date) -> Stage {
   }
 }
 
+// Returns the day from which time alone would lose the frequency, if it's waiting for a satellite
+// and the calendar has such a day.
+pub fn Stage.lapses_on(self) -> Date? {
+  :waiting(deadline) = self else return none
+  deadline.last_day.plus_days(1)
+}
+
 // Returns the stage once all of today's satellites have come and gone. `is_served` says whether
 // one that carries the frequency is then in place.
 pub fn Stage.after_moves(self, terms: Terms, is_served: Bool) -> Stage {

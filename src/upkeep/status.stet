@@ -89,6 +89,12 @@ pub fn Action.due(self) -> Date? {
   }
 }
 
+// Returns the day on which a slice's next action is due, which is the same whoever is left to
+// coordinate with.
+internal fn due_date(holding: Holding, day: Date) -> Date? {
+  next_action(holding.stage.on(day), is_coordinated: false).due()
+}
+
 pub Standing is Json
 pub Action is Json
 

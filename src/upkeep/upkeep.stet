@@ -1,11 +1,12 @@
 // Follows satellite frequency filings, slice by slice. Callers only need to import this module:
 //
 //     register = upkeep.replay(upkeep.read_rules(rules), upkeep.read_history(history), today)
-//     for name in register.names() { … register.report(name) … }
+//     for name in register.names() { … register.report(name) … register.agenda(name) … }
 pub module
 
 import json
 import time { Date }
+import ./agenda
 import ./band
 import ./deadlines
 import ./filing
@@ -49,6 +50,8 @@ pub type Action = status.Action
 pub type Stay = status.Stay
 pub type Loss = stage.Loss
 pub type Cause = stage.Cause
+pub type AgendaItem = agenda.Item
+pub type Asks = agenda.Asks
 pub type Refusal = history.Refusal
 pub type Problem = history.Problem
 
