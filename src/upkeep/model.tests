@@ -2,6 +2,7 @@
 // channel of 1 MHz by itself, a day at a time, and calls none of the library's code.
 import random
 import time { Date }
+import ./agenda { Asks, Item }
 import ./band { Band }
 import ./deadlines { Deadlines }
 import ./history { Agreement, Amendment, Arrival, Departure, Event, Submission }
@@ -35,8 +36,12 @@ table Network | east: Int {
   d           | 179
 }
 
+fn degrees_apart(one: Network, other: Network) -> Int {
+  min((one.east - other.east).floor_mod(360), (other.east - one.east).floor_mod(360))
+}
+
 fn Office.are_close(self, one: Network, other: Network, channel: Int) -> Bool {
-  apart = min((one.east - other.east).floor_mod(360), (other.east - one.east).floor_mod(360))
+  apart = degrees_apart(one, other)
   (channel <= 3 and apart <= @low_degrees) or (channel >= 3 and apart <= @high_degrees)
 }
 
@@ -274,7 +279,7 @@ fn kind(event: Event) -> Text {
 
 type Calm = Int where 2 <= it <= 20
 
-test "reports on a made-up history match the model" (seed: u32, calm: Calm) {
+test "reports and agendas on a made-up history match the model" (seed: u32, calm: Calm) {
   deadlines = Deadlines { first_use_months: 2, suspension_months: 1, continuous_use_days: 10 }
   compare_reports(Office { deadlines }, seed, calm)
 }
@@ -319,6 +324,7 @@ fn compare_reports(office: Office, seed: u32, calm: Calm) {
     for network in model.networks {
       report = register.report(network.name) else panic("it was filed")
       expect report.slices.map(slice => (slice.band, slice.value)) == model.slices(network)
+      expect register.agenda(network.name) == model.agenda(network)
     }
   }
 }
@@ -329,4 +335,58 @@ fn Model.slices(self, network: Network) -> List<(Band, Status)> {
   numbers.chunks_by(number => @status(network, number)).filter_map(run => {
     (span(run[0], run[0] + run.size), try @status(network, run[0]))
   })
+}
+
+// Reads the agenda off the two sides' statuses, and joins each run of channels that are alike.
+fn Model.agenda(self, network: Network) -> List<Item> {
+  numbers = List.filled_by(channels, number => number)
+  var items = List<Item>()
+  for apart in 0..=180 {
+    for other in @networks.filter(other => degrees_apart(network, other) == apart) {
+      for run in numbers.chunks_by(number => @outstanding(network, other, number)) {
+        (asks, due, they_lapse) = @outstanding(network, other, run[0]) else continue
+        items.push(Item {
+          filing: network.name,
+          neighbor: other.name,
+          apart: Degrees.units(apart * 1000),
+          band: span(run[0], run[0] + run.size),
+          asks,
+          due,
+          they_lapse,
+        })
+      }
+    }
+  }
+
+  items
+}
+
+// Returns who asks, when our action is due, and when their channel lapses.
+fn Model.outstanding(self, us: Network, them: Network, number: Int) -> (Asks, Date?, Date?)? {
+  ours = try @status(us, number)
+  theirs = try @status(them, number)
+  they_ask = theirs.coordinate_with.has(us.name)
+  if not ours.coordinate_with.has(them.name) {
+    return if they_ask { (Asks.they, none, @lapse(them, number)) } else { none }
+  }
+
+  due: Date? = match ours.next {
+    :coordinate_and_use(date) | :bring_into_use(date) | :resume_use(date) => date
+    :keep_in_place(stay) => if stay.deadline < stay.through { stay.deadline } else { stay.through }
+    :coordinate | :file_again | :nothing => none
+  }
+
+  (if they_ask { Asks.both } else { :we }, due, @lapse(them, number))
+}
+
+// Lets the days pass with no events, until a channel that has no satellite is lost.
+fn Model.lapse(self, network: Network, number: Int) -> Date? {
+  if @is_served(network, number) { return none }
+  var channel = copy @channels[(network, number)], today = @today
+  while channel.loss is none {
+    today = days_after(today, 1)
+    channel.pass_day(@office.deadlines, today, is_served: false)
+  }
+
+  today
 }
