@@ -28,6 +28,7 @@ prints
 | `--on DATE` | Reports on the end of that day, and ignores later events. The default is today in UTC. |
 | `--filing NAME` | Lists only that filing. It can be repeated. |
 | `--due-by DATE` | Lists only the actions that are due by then, soonest first. Rows that are due on the same day keep the order that they'd have without it. |
+| `--agenda` | Prints [the agenda](#the-agenda) in place of the slices. |
 | `--json` | Prints the rows as JSON. |
 
 It exits with 1 for a mistake in the rules or the history or an unknown `--filing`, with 2 for a wrong
@@ -49,6 +50,28 @@ deadline for first use or for resuming that would apply again if the stay were c
 In JSON, that's `{"keep_in_place":{"through":"2027-04-04","deadline":"2027-01-10"}}`. The deadline is
 always given. Once it has passed, cutting the stay short loses the slice that same day. The action is
 due on the earlier of the two dates, even if that's before the report's day.
+
+## The agenda
+The report goes by slice, and `--agenda` goes by neighbor. With `--filing AURORA`, the example gives
+
+    Filing  Neighbor  Apart  MHz          Asks  Due         They lapse
+    AURORA  NORDSAT   3.2    11100-11200  we    -           -
+    AURORA  MERIDIAN  4.3    11700-11900  we    2029-04-20  2028-02-02
+
+A row is a band on which the filing and one neighbor have coordination outstanding, in either direction.
+
+| Column | Meaning |
+|-|-|
+| Apart | The degrees between them, the short way round. |
+| Asks | `we` if the filing has to coordinate with the neighbor, `they` if the neighbor has to coordinate with the filing, and `both` if each has to. |
+| Due | The day on which our slice's next action is due. It's `-` if that action has no date, or if only they ask. |
+| They lapse | The day from which the neighbor's slice would be lost if nothing more happened. It's `-` if a satellite serves that slice, even on an unfinished stay, or if the day would be after the year 9999. |
+
+Filings come in the report's order, and `--filing` never hides a neighbor. A filing's neighbors come
+nearest first, and those equally far in the order that they were filed. A neighbor's bands rise, and
+adjacent bands whose rows would be the same are one row. In JSON each `-` is `null`, and a row is
+
+    {"filing":"AURORA","neighbor":"MERIDIAN","apart":4.3,"band":"11700-11900","asks":"we","due":"2029-04-20","they_lapse":"2028-02-02"}
 
 ## The input
 A band is a range in MHz, such as `"3700-4200"`, exact to the hertz. Bands that only touch don't
@@ -87,6 +110,9 @@ and import its upkeep.stet. Rules and events are plain records, so they needn't 
 
 `slice.value.next.due()` returns the date that `--due-by` goes by. An unfinished stay is
 `:keep_in_place(stay)`, with the dates `stay.through` and `stay.deadline`.
+
+`register.agenda("AURORA")` returns that filing's agenda, or none if it hasn't been filed. It's a list
+of `upkeep.AgendaItem`, in the command's order, whose fields are named as in the JSON.
 
 ## What's proved, and what's tested
 These are proved of the library's reports, for any rules and any history that it accepts. A rule that

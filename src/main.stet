@@ -5,7 +5,7 @@ import io
 import system
 import time { Date }
 import ./output { Row }
-import ./upkeep/upkeep { Name, Register }
+import ./upkeep/upkeep { AgendaItem, Name, Register }
 
 // Reports how each slice of each satellite filing stands, and what it needs next.
 data Options {
@@ -14,6 +14,7 @@ data Options {
   on: Date?,            // report on the end of this day, and not today in UTC
   filings: List<Name>,  // list only this filing, or each of these
   due_by: Date?,        // list only what's due by this day, soonest first
+  agenda: Bool,         // list what's left to coordinate with each neighbor, and not the slices
   json: Bool,           // print JSON, and not a table
 }
 
@@ -41,14 +42,27 @@ fn load(options: Options) -> Register {
   }
 }
 
+fn not_filed(register: Register, name: Name) -> Failure {
+  :invalid("{name} hasn't been filed by {register.on}")
+}
+
 fn report_rows(register: Register, names: [Name]) -> List<Row> {
   var rows = List<Row>()
   for name in names {
-    report =
-      register.report(name) else fail Failure.invalid("{name} hasn't been filed by {register.on}")
+    report = register.report(name) else fail not_filed(register, name)
     for slice in report.slices {
       rows.push(Row { filing: name, band: slice.band, status: format.Flat(slice.value) })
     }
+  }
+
+  rows
+}
+
+fn agenda_rows(register: Register, names: [Name]) -> List<AgendaItem> {
+  var rows = List<AgendaItem>()
+  for name in names {
+    agenda = register.agenda(name) else fail not_filed(register, name)
+    rows.append(agenda)
   }
 
   rows
@@ -71,12 +85,26 @@ fn keep_due(edit rows: List<Row>, last_day: Date) {
   rows.sort_by(row => row.status.value.next.due() else panic("each row that's kept has a date"))
 }
 
+fn report_text(register: Register, names: [Name], options: Options) -> Text {
+  var rows = report_rows(register, names)
+  if options.due_by is some(last_day) { keep_due(edit rows, last_day) }
+  if options.json { output.as_json(rows) } else { output.as_table(rows) }
+}
+
+fn agenda_text(register: Register, names: [Name], options: Options) -> Text {
+  rows = agenda_rows(register, names)
+  if options.json { output.agenda_as_json(rows) } else { output.agenda_as_table(rows) }
+}
+
 fn run(options: Options) {
   register = load(options)
   names = if options.filings.is_empty() { register.names() } else { Set.of(options.filings).keys() }
-  var rows = report_rows(register, names)
-  if options.due_by is some(last_day) { keep_due(edit rows, last_day) }
-  text = if options.json { output.as_json(rows) } else { output.as_table(rows) }
+  text = if options.agenda {
+    agenda_text(register, names, options)
+  } else {
+    report_text(register, names, options)
+  }
+
   io.with_stdout(print => print(text)) catch e {
     fail Failure.output_lost("the report is incomplete: {e}")
   }

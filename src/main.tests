@@ -107,13 +107,13 @@ test "--due-by lists every kind of action that has a date, and no other" with sc
 }
 
 // These write one event each, with a band of 3700-4200 unless another is given.
-fn file(date: Str, filing: Str, position: Int = 10) -> Text {
+fn file(date: Str, filing: Str, position: upkeep.Longitude = 10, band: Str = "3700-4200") -> Text {
   json.object()
     .put("date", date)
     .put("event", "file")
     .put("filing", filing)
     .put("position", position)
-    .put("bands", ["3700-4200"])
+    .put("bands", [band])
     .finish()
 }
 
@@ -289,8 +289,10 @@ test "a mistake in the input is named, and nothing is reported" with scenarios {
   with_tool(() => {
     text = if mistake.file == "rules" { example_rules } else { example_history }
     write_file(mistake.file, text.replace(mistake.right, mistake.wrong))
-    expect run_command("rules history --on 2027-01-08")
-      == refused(1, "in the {mistake.file}: {mistake.message}")
+    for listing in ["", "--agenda"] {
+      expect run_command("rules history --on 2027-01-08 {listing}")
+        == refused(1, "in the {mistake.file}: {mistake.message}")
+    }
   })
 }
 
@@ -329,4 +331,142 @@ test "a damaged history is refused or reported on, and never crashes" (position:
   on = Date { year: 9999, month: 12, day: 31 }
   register = upkeep.replay(rules, upkeep.read_history(damaged), on) catch _ { return }
   expect output.as_table(report_rows(register, register.names())).lines().size > 3
+  expect output.agenda_as_json(agenda_rows(register, register.names())).ends_with("]\n")
+}
+
+// Returns each row of the agenda, with one space between its cells.
+fn agenda(options: Str, on: Str = "2027-01-08") -> List<Text> {
+  outcome = run_command("rules history --on {on} --agenda {options}")
+  expect outcome.exit_code == 0
+  outcome.stdout.lines()[1..].map(row => row.words().list().join(" "))
+}
+
+test "the example's agenda" with scenarios {
+  with_tool(() => {
+    expected = """
+      Filing  Neighbor  Apart  MHz          Asks  Due         They lapse
+      AURORA  NORDSAT   3.2    11100-11200  we    -           -
+      AURORA  MERIDIAN  4.3    11700-11900  we    2029-04-20  2028-02-02
+      """
+    expect run_command("rules history --on 2027-01-08 --agenda --filing AURORA")
+      == CommandResult { stdout: "{expected}\n" }
+    expect agenda("") == [
+      "NORDSAT AURORA 3.2 11100-11200 they - -",
+      "AURORA NORDSAT 3.2 11100-11200 we - -",
+      "AURORA MERIDIAN 4.3 11700-11900 we 2029-04-20 2028-02-02",
+      "MERIDIAN AURORA 4.3 11700-11900 they - 2029-04-21",
+    ]
+  })
+}
+
+test "the agenda as JSON" with scenarios {
+  with_tool(() => {
+    expected = `[{"filing":"AURORA","neighbor":"NORDSAT","apart":3.2,"band":"11100-11200",`
+      + `"asks":"we","due":null,"they_lapse":null},`
+      + `{"filing":"AURORA","neighbor":"MERIDIAN","apart":4.3,"band":"11700-11900",`
+      + `"asks":"we","due":"2029-04-20","they_lapse":"2028-02-02"}]`
+    expect run_command("rules history --on 2027-01-08 --agenda --filing AURORA --json")
+      == CommandResult { stdout: "{expected}\n" }
+  })
+}
+
+test "an empty agenda is the heading alone, or an empty list" with scenarios {
+  with_tool(() => {
+    expect run_command("rules history --on 2018-01-01 --agenda")
+      == CommandResult { stdout: "Filing  Neighbor  Apart  MHz  Asks  Due  They lapse\n" }
+    expect run_command("rules history --on 2018-01-01 --agenda --json")
+      == CommandResult { stdout: "[]\n" }
+  })
+}
+
+test "--filing chooses whose agenda is listed, in the order that it names them" with scenarios {
+  with_tool(() => {
+    expect agenda("--filing MERIDIAN --filing NORDSAT --filing MERIDIAN") == [
+      "MERIDIAN AURORA 4.3 11700-11900 they - 2029-04-21",
+      "NORDSAT AURORA 3.2 11100-11200 they - -",
+    ]
+    expect run_command("rules history --on 2020-01-01 --agenda --filing AURORA")
+      == refused(1, "AURORA hasn't been filed by 2020-01-01")
+  })
+}
+
+test "a neighbor leaves the agenda on the day that it lapses" with scenarios {
+  with_tool(() => {
+    expect agenda("--filing AURORA", on: "2028-02-01") == agenda("--filing AURORA")
+    expect agenda("--filing AURORA", on: "2028-02-02") == ["AURORA NORDSAT 3.2 11100-11200 we - -"]
+  })
+}
+
+// M's neighbors are on both sides of the 180th meridian, and U is just too far.
+fn around_the_meridian() -> List<Text> {
+  [
+    file("2020-03-01", "P", -175),
+    file("2020-03-01", "U", 171.999),
+    file("2021-06-01", "Q", -177.5),
+    file("2022-05-10", "M", 179),
+    file("2022-05-10", "R", 175.5),
+    file("2023-01-01", "T", 179),
+  ]
+}
+
+test "neighbors come nearest first, the short way round" with scenarios {
+  with_tool(() => {
+    write_history(around_the_meridian())
+    expect agenda("--filing M") == [
+      "M T 0 3700-4200 they - 2030-01-02",
+      "M Q 3.5 3700-4200 we 2029-05-10 2028-06-02",
+      "M R 3.5 3700-4200 both 2029-05-10 2029-05-11",
+      "M P 6 3700-4200 we 2029-05-10 2027-03-02",
+    ]
+
+    rows =
+      json.parse(run_command("rules history --on 2027-01-08 --agenda --filing M --json").stdout)
+    expect rows.root().items().map(row => "{row.at("apart").json()} {row.at("asks").json()}")
+      == [`0 "they"`, `3.5 "we"`, `3.5 "both"`, `6 "we"`]
+  })
+}
+
+test "one slice has several rows if its neighbor's slices would lapse on different days"
+    with scenarios {
+  with_tool(() => {
+    write_history([
+      file("2020-01-10", "N", 12),
+      file("2022-05-10", "M"),
+      arrive("2021-01-01", "S1", "N", "3700-3900"),
+      leave("2025-08-01", "S1"),
+      arrive("2027-01-05", "S2", "N", "4100-4200"),
+      leave("2027-01-20", "S2"),
+    ])
+
+    suspended = "M N 2 3700-3900 we 2029-05-10 2028-08-02"
+    unused = "M N 2 3900-4100 we 2029-05-10 2027-01-11"
+    staying = "M N 2 4100-4200 we 2029-05-10 -"
+    expect listed("--filing M") == ["M 3700-4200"]
+    expect agenda("--filing M") == [suspended, unused, staying]
+    expect agenda("--filing M", on: "2027-01-11") == [suspended, staying]
+    expect agenda("--filing M", on: "2027-01-20") == [suspended]
+  })
+}
+
+// N is ahead of M below 4000 MHz, and behind it from there up.
+fn ahead_and_behind() -> List<Text> {
+  [
+    file("2021-01-10", "N", 12, "3700-4000"),
+    file("2021-06-01", "K", 11, "3700-3800"),
+    file("2022-05-10", "M"),
+    `{"date": "2023-02-01", "event": "amend", "filing": "N", "add": ["3700-4200"]}`,
+  ]
+}
+
+test "bands whose rows would be the same are one row, though the report splits them"
+    with scenarios {
+  with_tool(() => {
+    write_history(ahead_and_behind())
+    expect listed("--filing M") == ["M 3700-3800", "M 3800-4000", "M 4000-4200"]
+    expect agenda("--filing M") == [
+      "M K 1 3700-3800 we 2029-05-10 2028-06-02",
+      "M N 2 3700-4000 we 2029-05-10 2028-01-11",
+      "M N 2 4000-4200 they - 2030-02-02",
+    ]
+  })
 }
