@@ -29,11 +29,12 @@ prints
 | `--filing NAME` | Lists only that filing. It can be repeated. |
 | `--due-by DATE` | Lists only the actions that are due by then, soonest first. Rows that are due on the same day keep the order that they'd have without it. |
 | `--agenda` | Prints [the agenda](#the-agenda) in place of the slices. |
+| `--with NAME` | Lists only the agenda's rows with that neighbor, in the same order. It can be repeated, and needs `--agenda`. |
 | `--json` | Prints the rows as JSON. |
 
-It exits with 1 for a mistake in the rules or the history or an unknown `--filing`, with 2 for a wrong
-option or a file that can't be read, and with 3 if the report couldn't be written. If its reader
-closes the pipe, as `head` does, it ends quietly with 141.
+It exits with 1 for a mistake in the rules or the history or an unknown `--filing` or `--with`, with 2
+for a wrong option or a file that can't be read, and with 3 if the report couldn't be written. If its
+reader closes the pipe, as `head` does, it ends quietly with 141.
 
 | Standing | Meaning |
 |-|-|

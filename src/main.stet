@@ -9,13 +9,14 @@ import ./upkeep/upkeep { AgendaItem, Name, Register }
 
 // Reports how each slice of each satellite filing stands, and what it needs next.
 data Options {
-  rules: cli.File,      // the deadlines and orbital spacing rules, as JSON
-  history: cli.File,    // the filings, amendments, agreements, arrivals and departures, as JSON
-  on: Date?,            // report on the end of this day, and not today in UTC
-  filings: List<Name>,  // list only this filing, or each of these
-  due_by: Date?,        // list only what's due by this day, soonest first
-  agenda: Bool,         // list what's left to coordinate with each neighbor, and not the slices
-  json: Bool,           // print JSON, and not a table
+  rules: cli.File,        // the deadlines and orbital spacing rules, as JSON
+  history: cli.File,      // the filings, amendments, agreements, arrivals and departures, as JSON
+  on: Date?,              // report on the end of this day, and not today in UTC
+  filings: List<Name>,    // list only this filing, or each of these
+  due_by: Date?,          // list only what's due by this day, soonest first
+  agenda: Bool,           // list what's left to coordinate with each neighbor, and not the slices
+  neighbors: List<Name>,  // list only the agenda's rows with this neighbor, or each of these
+  json: Bool,             // print JSON, and not a table
 }
 
 Options is cli.Cli {
@@ -23,7 +24,8 @@ Options is cli.Cli {
   history as "HISTORY",
   on as "--on DATE",
   filings as "--filing NAME",
-  due_by as "--due-by DATE"
+  due_by as "--due-by DATE",
+  neighbors as "--with NAME"
 }
 
 type Failure = unreadable(Text) | invalid(Text) | output_lost(Text)
@@ -58,10 +60,18 @@ fn report_rows(register: Register, names: [Name]) -> List<Row> {
   rows
 }
 
-fn agenda_rows(register: Register, names: [Name]) -> List<AgendaItem> {
+// With no `neighbors`, every neighbor is listed.
+fn agenda_rows(register: Register, names: [Name], neighbors: [Name] = []) -> List<AgendaItem> {
+  filed = Set.of(register.names())
+  for neighbor in neighbors {
+    if not filed.has(neighbor) { fail not_filed(register, neighbor) }
+  }
+
+  wanted = if neighbors.is_empty() { filed } else { Set.of(neighbors) }
   var rows = List<AgendaItem>()
   for name in names {
-    agenda = register.agenda(name) else fail not_filed(register, name)
+    var agenda = register.agenda(name) else fail not_filed(register, name)
+    agenda.retain(row => wanted.has(row.neighbor))
     rows.append(agenda)
   }
 
@@ -92,7 +102,7 @@ fn report_text(register: Register, names: [Name], options: Options) -> Text {
 }
 
 fn agenda_text(register: Register, names: [Name], options: Options) -> Text {
-  rows = agenda_rows(register, names)
+  rows = agenda_rows(register, names, options.neighbors)
   if options.json { output.agenda_as_json(rows) } else { output.agenda_as_table(rows) }
 }
 
@@ -116,6 +126,10 @@ fn report_error(exit_code: u8, message: Str) -> u8 {
 
 fn main() -> u8 {
   options = cli.read<Options>("upkeep") catch e { return cli.report(e) }
+  if not options.agenda and not options.neighbors.is_empty() {
+    return cli.report(cli.invalid("upkeep", "--with needs --agenda"))
+  }
+
   run(options) catch failure {
     return match failure {
       :invalid(message) => report_error(1, message)

@@ -470,3 +470,51 @@ test "bands whose rows would be the same are one row, though the report splits t
     ]
   })
 }
+
+test "--with lists only the rows with those neighbors, in the same order" with scenarios {
+  with_tool(() => {
+    expect agenda("--with AURORA") == [
+      "NORDSAT AURORA 3.2 11100-11200 they - -",
+      "MERIDIAN AURORA 4.3 11700-11900 they - 2029-04-21",
+    ]
+    expect run_command("rules history --on 2027-01-08 --agenda --filing NORDSAT --with MERIDIAN")
+      == CommandResult { stdout: "Filing  Neighbor  Apart  MHz  Asks  Due  They lapse\n" }
+
+    write_history(around_the_meridian())
+    for options in ["--with P --with T", "--with T --with P --with T"] {
+      expect agenda("--filing M {options}")
+        == ["M T 0 3700-4200 they - 2030-01-02", "M P 6 3700-4200 we 2029-05-10 2027-03-02"]
+    }
+  })
+}
+
+test "--with refuses a name that hasn't been filed by the report's day" with scenarios {
+  with_tool(() => {
+    expect run_command("rules history --on 2027-01-08 --agenda --with AURORA --with NOBODY")
+      == refused(1, "NOBODY hasn't been filed by 2027-01-08")
+    expect run_command("rules history --on 2000-01-01 --agenda --with MERIDIAN")
+      == refused(1, "MERIDIAN hasn't been filed by 2000-01-01")
+  })
+}
+
+test "--with is a wrong option without --agenda, whatever the files hold" with scenarios {
+  with_tool(() => {
+    for files in ["rules history", "rules rules", "rules missing"] {
+      outcome = run_command("{files} --on 2027-01-08 --with MERIDIAN")
+      expect outcome.exit_code == 2 and outcome.stdout == ""
+      expect outcome.stderr.contains("--with needs --agenda")
+    }
+  })
+}
+
+test "an agreement about the middle of a band leaves a row on each side" with scenarios {
+  with_tool(() => {
+    agreement = `{"date": "2027-01-08", "event": "agree", "filing": "MERIDIAN",`
+      + ` "neighbor": "AURORA", "bands": ["11750-11800"]}`
+    write_file("history", "{example_history.trim().trim_suffix("]")}, {agreement}]")
+    expect agenda("--filing AURORA --with MERIDIAN") == [
+      "AURORA MERIDIAN 4.3 11700-11750 we 2029-04-20 2028-02-02",
+      "AURORA MERIDIAN 4.3 11800-11900 we 2029-04-20 2028-02-02",
+    ]
+  })
+}
