@@ -74,6 +74,9 @@ adjacent bands whose rows would be the same are one row. In JSON each `-` is `nu
 
     {"filing":"AURORA","neighbor":"MERIDIAN","apart":4.3,"band":"11700-11900","asks":"we","due":"2029-04-20","they_lapse":"2028-02-02"}
 
+`--due-by` goes by the Due column. A slice that has nobody to ask has no such date in the agenda, so
+use the report to see every deadline.
+
 ## The input
 A band is a range in MHz, such as `"3700-4200"`, exact to the hertz. Bands that only touch don't
 overlap. A position is in degrees east, from -180 to 180, with up to three decimal places.

@@ -4,8 +4,8 @@ import format
 import io
 import system
 import time { Date }
-import ./output { Row }
-import ./upkeep/upkeep { AgendaItem, Name, Register }
+import ./output { AgendaRow, Row }
+import ./upkeep/upkeep { Name, Register }
 
 // Reports how each slice of each satellite filing stands, and what it needs next.
 data Options {
@@ -61,38 +61,47 @@ fn report_rows(register: Register, names: [Name]) -> List<Row> {
 }
 
 // With no `neighbors`, every neighbor is listed.
-fn agenda_rows(register: Register, names: [Name], neighbors: [Name] = []) -> List<AgendaItem> {
+fn agenda_rows(register: Register, names: [Name], neighbors: [Name] = []) -> List<AgendaRow> {
   filed = Set.of(register.names())
   for neighbor in neighbors {
     if not filed.has(neighbor) { fail not_filed(register, neighbor) }
   }
 
   wanted = if neighbors.is_empty() { filed } else { Set.of(neighbors) }
-  var rows = List<AgendaItem>()
+  var rows = List<AgendaRow>()
   for name in names {
-    var agenda = register.agenda(name) else fail not_filed(register, name)
-    agenda.retain(row => wanted.has(row.neighbor))
-    rows.append(agenda)
+    agenda = register.agenda(name) else fail not_filed(register, name)
+    for item in agenda {
+      if wanted.has(item.neighbor) { rows.push(AgendaRow.new(item)) }
+    }
   }
 
   rows
 }
 
-fn keep_due(edit rows: List<Row>, last_day: Date) {
+// A row of the report or of the agenda, with the date that --due-by goes by.
+trait Dated { due_on(self) -> Date? uses nothing }
+
+Row is Dated {
+  fn due_on(self) -> Date? { @status.value.next.due() }
+}
+
+AgendaRow is Dated {
+  fn due_on(self) -> Date? { @due }
+}
+
+fn keep_due<T: Dated + Equal + Owned>(edit rows: List<T>, last_day: Date) {
   // Just the rows that are due by then are kept, soonest first.
-  claim every row: Row {
-    rows.has(row)
-      == ((old rows).has(row) and row.status.value.next.due() is some(date) and date <= last_day)
+  claim every row: T {
+    rows.has(row) == ((old rows).has(row) and row.due_on() is some(date) and date <= last_day)
   }
 
   claim every i in 1..rows.size {
-    rows[i - 1].status.value.next.due() is some(first)
-      and rows[i].status.value.next.due() is some(second)
-      and first <= second
+    rows[i - 1].due_on() is some(first) and rows[i].due_on() is some(second) and first <= second
   }
 
-  rows.retain(row => row.status.value.next.due() is some(date) and date <= last_day)
-  rows.sort_by(row => row.status.value.next.due() else panic("each row that's kept has a date"))
+  rows.retain(row => row.due_on() is some(date) and date <= last_day)
+  rows.sort_by(row => row.due_on() else panic("each row that's kept has a date"))
 }
 
 fn report_text(register: Register, names: [Name], options: Options) -> Text {
@@ -102,7 +111,8 @@ fn report_text(register: Register, names: [Name], options: Options) -> Text {
 }
 
 fn agenda_text(register: Register, names: [Name], options: Options) -> Text {
-  rows = agenda_rows(register, names, options.neighbors)
+  var rows = agenda_rows(register, names, options.neighbors)
+  if options.due_by is some(last_day) { keep_due(edit rows, last_day) }
   if options.json { output.agenda_as_json(rows) } else { output.agenda_as_table(rows) }
 }
 

@@ -518,3 +518,38 @@ test "an agreement about the middle of a band leaves a row on each side" with sc
     ]
   })
 }
+
+test "--due-by lists the agenda's rows that are due by then, soonest first" with scenarios {
+  with_tool(() => {
+    write_history(ahead_and_behind() + [arrive("2027-01-05", "S", "M", "3900-4200")])
+    staying = "M N 2 3900-4000 we 2027-04-04 2028-01-11"
+    with_k = "M K 1 3700-3800 we 2029-05-10 2028-06-02"
+    with_n = "M N 2 3700-3900 we 2029-05-10 2028-01-11"
+    expect agenda("--filing M --due-by 2029-05-10") == [staying, with_k, with_n]
+    expect agenda("--filing M --due-by 2027-04-04") == [staying]
+    expect agenda("--filing M --due-by 2027-04-03").is_empty()
+    expect agenda("--filing M --due-by 9999-12-31 --with N") == [staying, with_n]
+  })
+}
+
+test "--due-by sorts across filings, and rows that are due together keep their order"
+    with scenarios {
+  with_tool(() => {
+    write_history(around_the_meridian())
+    expect agenda("--filing T --filing R --filing M --with Q --with M --due-by 2030-01-01") == [
+      "R M 3.5 3700-4200 both 2029-05-10 2029-05-11",
+      "R Q 7 3700-4200 we 2029-05-10 2028-06-02",
+      "M Q 3.5 3700-4200 we 2029-05-10 2028-06-02",
+      "T M 0 3700-4200 we 2030-01-01 2029-05-11",
+      "T Q 3.5 3700-4200 we 2030-01-01 2028-06-02",
+    ]
+  })
+}
+
+test "an agenda's row for an unfinished stay is due by its deadline, even once it has passed"
+    with scenarios {
+  with_tool(() => {
+    write_history(late_arrival() + [file("2020-01-09", "N"), arrive("2021-01-01", "S2", "N")])
+    expect agenda("--due-by 2027-01-10", on: "2027-02-01") == ["A N 0 3700-4200 we 2027-01-10 -"]
+  })
+}

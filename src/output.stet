@@ -3,7 +3,7 @@ import format
 import json { Json }
 import time { Date }
 import unicode
-import ./upkeep/upkeep { AgendaItem, Asks, Band, Name, Separation, Status }
+import ./upkeep/upkeep { AgendaItem, Asks, Band, Name, Status }
 
 pub data Row is Json { filing: Name, band: Band, status: format.Flat<Status> }
 
@@ -28,53 +28,51 @@ pub fn as_table(rows: [Row]) -> Text {
 
 pub fn as_json(rows: [Row]) -> Text { json.encode(rows) + "\n" }
 
-pub fn agenda_as_table(items: [AgendaItem]) -> Text {
-  var cells: List<List<Text>> = [
-    ["Filing", "Neighbor", "Apart", "MHz", "Asks", "Due", "They lapse"],
-  ]
-  for item in items {
-    cells.push([
-      item.filing,
-      item.neighbor,
-      degrees(item.apart),
-      "{item.band}",
-      item.asks.name,
-      date_or_dash(item.due),
-      date_or_dash(item.they_lapse),
-    ])
-  }
-
-  unicode.format_table(cells, [])
-}
-
-// `apart` is raw because a Decimal would be written with all of its places.
-data JsonItem {
+pub data AgendaRow {
   filing: Name,
   neighbor: Name,
-  apart: json.RawJson,
+  apart: json.Number,  // A Decimal would be written with its trailing zeros.
   band: Band,
   asks: Asks,
   due: Date?,
   they_lapse: Date?,
 }
 
-JsonItem is Json { writes_null = true }
+AgendaRow is Json { writes_null = true }
 
-pub fn agenda_as_json(items: [AgendaItem]) -> Text {
-  rows = items.map(item => JsonItem {
+pub fn AgendaRow.new(item: AgendaItem) -> AgendaRow {
+  degrees = item.apart.text().without_trailing_zeros()
+  AgendaRow {
     filing: item.filing,
     neighbor: item.neighbor,
-    apart: json.RawJson.read_json(degrees(item.apart)) else panic("a number is valid JSON"),
+    apart: json.Number.of(degrees) else panic("a Decimal's text is a JSON number"),
     band: item.band,
     asks: item.asks,
     due: item.due,
     they_lapse: item.they_lapse,
-  })
-
-  json.encode(rows) + "\n"
+  }
 }
 
-fn degrees(apart: Separation) -> Text { apart.text().without_trailing_zeros() }
+pub fn agenda_as_table(rows: [AgendaRow]) -> Text {
+  var cells: List<List<Text>> = [
+    ["Filing", "Neighbor", "Apart", "MHz", "Asks", "Due", "They lapse"],
+  ]
+  for row in rows {
+    cells.push([
+      row.filing,
+      row.neighbor,
+      row.apart.source,
+      "{row.band}",
+      row.asks.name,
+      date_or_dash(row.due),
+      date_or_dash(row.they_lapse),
+    ])
+  }
+
+  unicode.format_table(cells, [])
+}
+
+pub fn agenda_as_json(rows: [AgendaRow]) -> Text { json.encode(rows) + "\n" }
 
 fn date_or_dash(date: Date?) -> Text {
   if date is some(known) { "{known}" } else { "-" }
