@@ -1,7 +1,9 @@
 #!/usr/bin/env python3
 """Checks that a report in a crowded arc isn't slowed by band edges that make no difference to it.
 For each way that this can come about, it runs two histories of one size that give the same report.
-In one the neighbors all use the same channels, and in the other each has its own."""
+In one the neighbors all use the same channels, and in the other each has its own.
+
+It also checks that an agenda there takes about as long as the report, however we're sliced."""
 import json
 import os
 import resource
@@ -66,15 +68,16 @@ def cpu_seconds():
     return usage.ru_utime + usage.ru_stime
 
 
-def report(neighbor_events, plans):
+def report(neighbor_events, plans, our_events=(), options=()):
     """Returns the report on our filings, and the seconds that it took."""
-    history = [file("2020-01-01", name, WHOLE_BAND) for name in OURS]
+    history = [file("2020-01-01", name, WHOLE_BAND) for name in OURS] + list(our_events)
     for number in range(NEIGHBORS):
         history += neighbor_events(f"N{number}", channels(number % plans))
     with open("history.json", "w") as out:
         json.dump(history, out)
 
     command = [os.environ["PROGRAM"], "rules.json", "history.json", "--on", "2022-01-01", "--json"]
+    command += options
     for name in OURS:
         command += ["--filing", name]
     started = cpu_seconds()
@@ -98,5 +101,27 @@ for kind in KINDS:
     assert rows == expected and len(rows) == len(OURS)
     if seconds > 5 * usual_seconds + 0.2:
         slow.append(kind.__name__)
+
+# A satellite splits each of our filings into 2,000 slices, with two different due dates.
+carried = [band for plan in range(125) for band in channels(plan)]
+sliced = [event("arrive", name, satellite="ours", bands=carried) for name in OURS]
+
+
+def later_on_the_whole_band(name, _):
+    return filed_later(name, WHOLE_BAND)
+
+
+def blocking_one_channel(name, bands):
+    return [file("2019-01-01", name, bands[:1])]
+
+
+AGENDA_KINDS = [(lapsed, 0), (agreed, 0), (later_on_the_whole_band, 1), (blocking_one_channel, 1)]
+for kind, rows_each in AGENDA_KINDS:
+    _, usual_seconds = report(kind, NEIGHBORS, sliced)
+    rows, seconds = report(kind, NEIGHBORS, sliced, ["--agenda"])
+    print(f"{kind.__name__}: {usual_seconds:.2f} s for the report, {seconds:.2f} s for the agenda")
+    assert sum(row["neighbor"] not in OURS for row in rows) == rows_each * NEIGHBORS * len(OURS)
+    if seconds > 3 * usual_seconds + 0.3:
+        slow.append(f"{kind.__name__}'s agenda")
 
 assert not slow, slow

@@ -1,6 +1,7 @@
 #!/usr/bin/env python3
 """Runs the built command on a history about the size of the world's geostationary register, and
-checks that each filing's slices cover exactly what was filed. An argument sets another size."""
+checks that each filing's slices cover exactly what was filed, and that the agenda agrees with the
+report. An argument sets another size."""
 import collections
 import datetime
 import json
@@ -62,14 +63,40 @@ with open("rules.json", "w") as out:
     spacing = [{"band": f"{low}-{high}", "within_degrees": arc} for low, high, arc in PLANS]
     json.dump({"deadlines": deadlines, "spacing": spacing}, out)
 
-started = time.monotonic()
-command = [os.environ["PROGRAM"], "rules.json", "history.json", "--on", "2027-01-01", "--json"]
-report = subprocess.run(command, check=True, stdout=subprocess.PIPE).stdout
-seconds = time.monotonic() - started
 
-rows = json.loads(report)
+def run(*options):
+    """Returns the rows that the command lists, and the seconds that it took."""
+    started = time.monotonic()
+    command = [os.environ["PROGRAM"], "rules.json", "history.json", "--on", "2027-01-01", "--json"]
+    listing = subprocess.run([*command, *options], check=True, stdout=subprocess.PIPE).stdout
+    seconds = time.monotonic() - started
+    return json.loads(listing), seconds
+
+
+rows, seconds = run()
 reported = collections.defaultdict(list)
 for row in rows:
     reported[row["filing"]] += channels(row["band"])
 assert reported == {name: sorted(numbers) for name, numbers in filed.items()}
 print(f"{len(history)} events, {len(rows)} slices, {seconds:.1f} s")
+
+# Each of these gives the channels on which one filing has to go to another.
+blocked, we_ask, they_ask = (collections.defaultdict(list) for _ in range(3))
+for row in rows:
+    for neighbor in row["coordinate_with"]:
+        blocked[row["filing"], neighbor] += channels(row["band"])
+
+agenda, seconds = run("--agenda")
+for row in agenda:
+    if row["asks"] != "they":
+        we_ask[row["filing"], row["neighbor"]] += channels(row["band"])
+    if row["asks"] != "we":
+        they_ask[row["neighbor"], row["filing"]] += channels(row["band"])
+assert we_ask == blocked and they_ask == blocked
+print(f"{len(agenda)} rows in the agenda, {seconds:.1f} s")
+
+[(busiest, _)] = collections.Counter(row["filing"] for row in agenda).most_common(1)
+report_seconds = min(run("--filing", busiest)[1] for _ in range(3))
+agenda_seconds = min(run("--filing", busiest, "--agenda")[1] for _ in range(3))
+print(f"{busiest}: {report_seconds:.2f} s for its report, {agenda_seconds:.2f} s for its agenda")
+assert agenda_seconds < 2 * report_seconds + 0.2

@@ -26,10 +26,12 @@ data Matter { asks: Asks, due: Date?, they_lapse: Date? }
 
 // Neighbors that are equally far keep the order that they're given in.
 internal fn list_items(name: Name, own: Filing, neighbors: [Neighbor], day: Date) -> List<Item> {
+  priorities = own.priorities(day)
+  dues = tabulate(own.holdings.edges(), frequency => due_date(try own.held(frequency, day), day))
   var items = List<Item>()
   for neighbor in neighbors {
     apart = separation(own.position, neighbor.filing.position)
-    for slice in matters_with(own, neighbor, day).slices {
+    for slice in with_dues(undated_matters(neighbor, priorities, day), dues).slices {
       Matter { asks, due, they_lapse } = slice.value
       band = slice.band
       items.push(Item { filing: name, neighbor: neighbor.name, apart, band, asks, due, they_lapse })
@@ -40,15 +42,23 @@ internal fn list_items(name: Name, own: Filing, neighbors: [Neighbor], day: Date
   items
 }
 
-fn matters_with(own: Filing, neighbor: Neighbor, day: Date) -> Spectrum<Matter> {
-  tabulate(own.holdings.edges() + neighbor.edges(), frequency => {
-    ours = try own.held(frequency, day)
-    asks = try who_asks(neighbor, frequency, ours.priority, day)
-    Matter {
-      asks,
-      due: if asks is :they { none } else { due_date(ours, day) },
-      they_lapse: (try neighbor.filing.held(frequency, day)).stage.lapses_on(),
-    }
+// Returns what's outstanding with the neighbor, with no due dates yet. Like the report, it only
+// looks at our priority dates, which may have far fewer edges than our slices.
+fn undated_matters(neighbor: Neighbor, priorities: Spectrum<Date>, day: Date) -> Spectrum<Matter> {
+  tabulate(priorities.edges() + neighbor.edges(), frequency => {
+    asks = try who_asks(neighbor, frequency, try priorities.at(frequency), day)
+    theirs = try neighbor.filing.held(frequency, day)
+    Matter { asks, due: none, they_lapse: theirs.stage.lapses_on() }
+  })
+}
+
+// Adds our due dates wherever we ask. Their edges elsewhere would only slow it down.
+fn with_dues(matters: Spectrum<Matter>, dues: Spectrum<Date>) -> Spectrum<Matter> {
+  if matters.slices.all(slice => slice.value.asks is :they) { return matters }
+  due_edges = dues.edges().filter(edge => matters.at(edge)?.asks is some(:we | :both))
+  tabulate(matters.edges() + due_edges, frequency => {
+    matter = try matters.at(frequency)
+    if matter.asks is :they { matter } else { Matter { ..matter, due: dues.at(frequency) } }
   })
 }
 

@@ -43,6 +43,13 @@ pub fn Filing.held(self, frequency: Mhz, day: Date) -> Holding? {
   if holding.stage.on(day) is :lost(_) { none } else { holding }
 }
 
+// Returns the priority dates of what's held on that day.
+pub fn Filing.priorities(self, day: Date) -> Spectrum<Date> {
+  claim every frequency: Mhz { result.at(frequency) == @held(frequency, day)?.priority }
+
+  tabulate(@holdings.edges(), frequency => @held(frequency, day)?.priority)
+}
+
 // Files the bands today. Whatever is still held keeps its date, and the rest starts afresh.
 pub fn Filing.add(edit self, bands: [Band], terms: Terms) {
   claim @position == old @position and @served == old @served

@@ -124,7 +124,7 @@ fn find_blockers(filing: Filing, neighbors: [Neighbor], day: Date) -> List<Block
     names_at(result, frequency) == blocking_names(filing, neighbors, frequency, day)
   }
 
-  priorities = tabulate(filing.holdings.edges(), frequency => filing.held(frequency, day)?.priority)
+  priorities = filing.priorities(day)
   var blockers = List<Blocker>()
   for at, neighbor in neighbors {
     invariant every frequency: Mhz {
