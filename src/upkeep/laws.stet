@@ -134,6 +134,52 @@ pub proof fn protection_is_exclusive(
   }
 }
 
+// The agenda and the report agree. An agenda shows one filing asking another on a frequency just if
+// the first one's report lists the second there, whichever side's agenda it is.
+pub proof fn agendas_agree_with_reports(
+  register: Register,
+  name: Name,
+  other: Name,
+  frequency: Mhz,
+) {
+  claim (register.agenda(name) is not none) == (register.report(name) is not none)
+  claim if register.agenda(name) is some(items) {
+    (register.report(name)?.at(frequency) is some(ours) and ours.coordinate_with.has(other))
+      == any item in items {
+        item.neighbor == other and item.band.has(frequency) and item.asks is :we | :both
+      }
+  }
+
+  claim if register.agenda(name) is some(items) {
+    (register.report(other)?.at(frequency) is some(theirs) and theirs.coordinate_with.has(name))
+      == any item in items {
+        item.neighbor == other and item.band.has(frequency) and item.asks is :they | :both
+      }
+  }
+}
+
+// No frequency appears twice in an agenda for one neighbor.
+pub proof fn agendas_repeat_no_frequency(register: Register, name: Name, i: Int, j: Int) {
+  claim if register.agenda(name) is some(items)
+      and 0 <= i < j < items.size
+      and items[i].neighbor == items[j].neighbor {
+    items[i].band.overlap(items[j].band) is none
+  }
+}
+
+// Where we ask, an agenda's row is due on the same day as the report's action for that frequency.
+pub proof fn agendas_are_due_as_reported(
+  register: Register,
+  name: Name,
+  item: Item,
+  frequency: Mhz,
+) {
+  claim if register.agenda(name) is some(items) and items.has(item) and item.band.has(frequency) {
+    register.report(name)?.at(frequency) is some(ours)
+      and item.due == if item.asks is :they { none } else { ours.next.due() }
+  }
+}
+
 // Says that two filings had been made by that day, at positions that interfere on this frequency.
 spec fn were_filed_as_neighbors(
   office_rules: Rules,

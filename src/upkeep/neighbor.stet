@@ -14,6 +14,12 @@ pub data Neighbor {
   agreements: [Agreement],  // those between the two
 }
 
+pub spec fn are_distinct(neighbors: [Neighbor]) -> Bool {
+  every j in 0..neighbors.size {
+    every i in 0..j { neighbors[i].name != neighbors[j].name }
+  }
+}
+
 // Says whether a frequency that's held with this priority date has to be coordinated on that day.
 pub fn Neighbor.blocks(self, frequency: Mhz, priority: Date, day: Date) -> Bool {
   if not covers(@contested, frequency) { return false }

@@ -3,18 +3,18 @@ part laws, lifetime, standing, track
 part proofs/lifetime, proofs/register, proofs/standing, proofs/track
 
 import time { Date }
-import ./agenda { Item, list_items }
+import ./agenda { Item, do_bands_rise, list_items, lists }
 import ./band { Band, Mhz, covers, edges_of }
 import ./deadlines { Deadlines, Terms }
 import ./filing { Filing, Holding, Name }
 import ./fleet { Fleet }
 import ./history { Agreement, Amendment, Arrival, Event, Problem, Refusal, Submission, is_served }
-import ./neighbor { Neighbor, assess }
-import ./orbit { Longitude, are_neighbors, contested_bands }
+import ./neighbor { Neighbor, are_distinct, assess }
+import ./orbit { Longitude, are_neighbors, contested_bands, separation }
 import ./rules { Rules }
 import ./spectrum { Spectrum, tabulate }
 import ./stage { Cause, Deadline, Duty, Loss, Stage }
-import ./status { Action, Status }
+import ./status { Action, Status, due_date }
 
 pub type Register {
   pub readonly rules: Rules,
@@ -251,8 +251,45 @@ pub fn Register.report(self, name: Name) -> Spectrum<Status>? {
 // Returns the coordination that's outstanding between the filing and each of its neighbors, or none
 // if it hasn't been filed. The nearest neighbor comes first, and each one's bands rise.
 pub fn Register.agenda(self, name: Name) -> List<Item>? {
+  claim never panics
+  claim (result is not none) == @filings.has(name)
+  claim if result is some(items) {
+    every item in items {
+      every frequency: Mhz {
+        if item.band.has(frequency) { @is_true_item(item, name, frequency) }
+      }
+    }
+  }
+
+  claim if result is some(items) {
+    every other: Name, frequency: Mhz {
+      if @must_coordinate(name, other, frequency) or @must_coordinate(other, name, frequency) {
+        lists(items, other, frequency)
+      }
+    }
+  }
+
+  claim if result is some(items) {
+    do_bands_rise(items) and every i in 1..items.size { items[i - 1].apart <= items[i].apart }
+  }
+
   filing = try @filings.get(name)
   list_items(name, filing, @neighbors(name, filing), @on)
+}
+
+// Says that the item gives who has to coordinate this frequency with whom, and the two sides'
+// dates.
+spec fn Register.is_true_item(self, item: Item, name: Name, frequency: Mhz) -> Bool {
+  ours = @held(name, frequency) else return false
+  theirs = @held(item.neighbor, frequency) else return false
+  item.filing == name
+    and @position(name) is some(here)
+    and @position(item.neighbor) is some(there)
+    and item.apart == separation(here, there)
+    and (item.asks is not :they) == @must_coordinate(name, item.neighbor, frequency)
+    and (item.asks is not :we) == @must_coordinate(item.neighbor, name, frequency)
+    and item.due == (if item.asks is :they { none } else { due_date(ours, @on) })
+    and item.they_lapse == theirs.stage.lapses_on()
 }
 
 // Says that the status is that of the holding, and names just those that it has to coordinate with.
@@ -296,6 +333,7 @@ spec fn Register.have_agreed(self, a: Name, b: Name, frequency: Mhz, since: Date
 
 // Returns the other filings that are close enough to interfere in some band.
 fn Register.neighbors(self, name: Name, own: Filing) -> List<Neighbor> {
+  claim are_distinct(result)
   claim every neighbor in result {
     neighbor.name != name
       and @filings.get(neighbor.name) == neighbor.filing
@@ -312,6 +350,8 @@ fn Register.neighbors(self, name: Name, own: Filing) -> List<Neighbor> {
 
   var neighbors = List<Neighbor>()
   for other, filing in @filings {
+    invariant are_distinct(neighbors) and every done in neighbors { not _rest.has(done.name) }
+
     contested = contested_bands(@rules.spacing, own.position, filing.position)
     if contested.is_empty() or other == name { continue }
     neighbors.push(Neighbor {
