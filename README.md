@@ -119,8 +119,8 @@ and import its upkeep.stet. Rules and events are plain records, so they needn't 
 of `upkeep.AgendaItem`, in the command's order, whose fields are named as in the JSON.
 
 ## What's proved, and what's tested
-These are proved of the library's reports, for any rules and any history that it accepts. A rule that
-compares two days' reports is for the days on which the history is accepted.
+These are proved of the library's reports and agendas, for any rules and any history that it accepts.
+A rule that compares two days' reports is for the days on which the history is accepted.
 
 **Slices and coordination** ([laws.stet](src/upkeep/laws.stet))
 - The register names just the filings that had been made by its day, and has a report on each.
@@ -157,21 +157,32 @@ compares two days' reports is for the days on which the history is accepted.
   from the day after a deadline at which it had no satellite, or else from the day that a stay was
   cut short after that deadline.
 
-**The list of what's due** ([main.stet](src/main.stet)). Of the rows that it's given, the filter behind
-`--due-by` keeps just those that are due by the day, soonest first. That the command gives it the
-right rows and the right day, and the order of rows that are due together, are only tested.
+**The agenda** ([laws.stet](src/upkeep/laws.stet), [lifetime.stet](src/upkeep/lifetime.stet) and
+[register.stet](src/upkeep/register.stet))
+- An agenda shows one filing asking another on a frequency just if the first one's report lists the
+  second there, whichever side's agenda it is.
+- Neighbors come nearest first, and a neighbor's bands rise, so no frequency appears twice for one.
+- Where we ask, Due is the day on which the report's action is due. Where only they ask, there's none.
+- If the history has no later event, the neighbor holds the band until the day before "They lapse",
+  and it's lost from that very day. If no day is given, it's never lost.
 
-**No crash.** `replay` and `report` never panic, whatever the rules and the history, as long as memory
-lasts.
+**The list of what's due** ([main.stet](src/main.stet)). Of the rows that it's given, from the report
+or the agenda, the filter behind `--due-by` keeps just those that are due by the day, soonest first.
+That the command gives it the right rows and the right day, and the order of rows that are due
+together, are only tested.
+
+**No crash.** `replay`, `report` and `agenda` never panic, whatever the rules and the history, as long
+as memory lasts.
 
 **Where the proofs stop.** They start from rules and events that have been read, and end at a
-report's values. They don't say that a valid history is accepted, that a call ends, or that a list
+report's or an agenda's values. They don't say that a valid history is accepted, that a call ends, or that a list
 names each filing only once. They share the code's definitions of which frequencies a list of bands
 has and of an event's date, and rely on Stet's own library, such as its calendar.
 
-**These are only tested:** which histories are refused and with what message, joining equal slices,
-the order of filings in a list, reading and writing JSON, and the rest of the command, with its table,
-options and exit codes. Besides the examples in the tests, whole reports on random histories are
+**These are only tested:** which histories are refused and with what message, joining equal slices or
+rows, the order of filings in a list and of neighbors that are equally far, "They lapse" in a history
+that has later events, reading and writing JSON, and the rest of the command, with its tables, options
+and exit codes. Besides the examples in the tests, whole reports and agendas on random histories are
 compared with a model that follows each channel a day at a time, under random periods and spacing.
 Refusals are compared with a second model.
 
@@ -182,4 +193,5 @@ agreement has at least one band.
 A register of 5,000 filings and 140,000 events takes about 2 seconds and 160 MB if its bands follow
 a common channel plan (test/large.py). If they don't, its report is far longer, at 170 MB of JSON,
 and it takes about 3 seconds and 1.1 GB. Time grows with the square of the number of filings, and of
-the slices in one filing.
+the slices in one filing. One filing's agenda takes about as long as its report. The agenda of that
+whole register has a million rows, and takes about 3 seconds and up to 700 MB.

@@ -4,7 +4,7 @@ import ./band { Band, Mhz }
 import ./filing { Filing, Name }
 import ./neighbor { Neighbor, are_distinct }
 import ./orbit { Separation, separation }
-import ./spectrum { Spectrum, are_together, tabulate }
+import ./spectrum { Spectrum, tabulate }
 import ./status { due_date }
 
 // Who has to coordinate with the other: the filing, its neighbor, or each of them.
