@@ -1,7 +1,10 @@
 # Notes
 
 ## Open questions about the spec
-None.
+- Should an extension that's decided after a slice has lapsed bring it back? The regulator may take
+  months, and the ticket for extensions covers "every frequency that has yet to be brought into use or
+  resumed". But it doesn't name rule 6, and later filings have been told that the slice no longer
+  blocks them. So the slice stays lost, and the extension is accepted and has no effect on it.
 
 ## Rules that must always hold
 1. A filing's slices never overlap, and cover exactly what was filed.
@@ -19,10 +22,13 @@ None.
    side's agenda I read. No frequency appears twice for one filing and neighbor.
 9. "They lapse" comes true. If the history has no later event, the neighbor holds that band until the
    day before, and it's lost from that very day.
+10. An extension never brings a deadline forward, and never changes a priority date.
+11. An extension moves no deadline outside its own filing and bands.
 
 ## Other rules
-- Within a day, new filings apply first, then arrivals and departures, then amendments, and then
-  agreements. Those of one kind apply in the order listed, with arrivals and departures as one kind.
+- Within a day, new filings apply first, then arrivals and departures, then amendments, then
+  agreements, and then extensions. Those of one kind apply in the order listed, with arrivals and
+  departures as one kind.
 - Two amendments of one day may add and withdraw the same frequency, and apply in the order listed.
 - Only the outcome of a day's moves counts, so a handover on one day leaves no gap. To change what a
   satellite carries, have it leave and arrive again on the same day.
@@ -33,6 +39,13 @@ None.
   old deadline applies again, and if that has passed, the slice lapses on the day that it leaves.
 - Suspension begins by itself when a slice in use loses its last satellite. No notice is needed.
 - A suspension's deadline replaces the one for first use, even if it's sooner.
+- From its date, an extension makes `until` the deadline for first use or for resuming, in its bands or
+  else in the whole filing. A deadline that's already on or after `until` stays as it is.
+- During an unfinished stay, an extension moves the deadline behind the stay, even one that has
+  passed. It doesn't move the stay's last day.
+- An extension only moves the deadlines that are running at the end of its day. It does nothing for a
+  frequency that's in use or lost, even one that's lost on that very day. A frequency that's
+  suspended, added or filed again on a later day gets the usual period.
 - A satellite serves only the filings that it has arrived at. They have to share one position, and it
   leaves them all at once.
 - If a satellite already carries a frequency that an amendment adds, its stay counts from the amendment.
@@ -49,6 +62,7 @@ None.
   - files a frequency that no spacing rule covers, or reuses a filing's name
   - names a filing that doesn't exist yet, or has a filing agree with itself
   - withdraws a frequency that was never filed, or both adds and withdraws one
+  - extends a frequency that was never filed in that filing, or has an `until` before its own date
   - has a satellite arrive at a filing that it already serves, arrive at another position before it has
     left, or leave when it isn't in place
   - is so late that one of the rules' periods would run past the year 9999
