@@ -102,6 +102,26 @@ pub fn Filing.withdraw(edit self, bands: [Band], today: Date) {
   })
 }
 
+// Gives the bands until that day, wherever they have a deadline that's sooner.
+pub fn Filing.extend(edit self, bands: [Band], today: Date, until: Date) {
+  claim @position == old @position and @served == old @served
+  claim every frequency: Mhz {
+    if covers(bands, frequency) and (old @holdings).at(frequency) is some(before) {
+      @holdings.at(frequency) is some(after)
+        and after.priority == before.priority
+        and after.stage == before.stage.extended(today, until)
+    } else {
+      @holdings.at(frequency) == (old @holdings).at(frequency)
+    }
+  }
+
+  @holdings = tabulate(@holdings.edges() + edges_of(bands), frequency => {
+    holding = try @holdings.at(frequency)
+    if not covers(bands, frequency) { return holding }
+    Holding { ..holding, stage: holding.stage.extended(today, until) }
+  })
+}
+
 // Records what satellites carry once all of today's have come and gone.
 pub fn Filing.serve(edit self, take served: List<Band>, terms: Terms) {
   claim @position == old @position and @served == old served

@@ -41,3 +41,16 @@ test "a satellite serves only what it carries, and what's added counts from the 
     "25-30 2022-01-01 first_use by 2029-01-01",
   ]
 }
+
+test "an extension splits a slice, and one that catches up joins it again" {
+  var filing = filed("10-20")
+  filing.extend([mhz("12-15")], day("2026-01-01"), until: day("2028-01-01"))
+  expect summary(filing, "2026-01-01") == [
+    "10-12 2020-01-01 first_use by 2027-01-01",
+    "12-15 2020-01-01 first_use by 2028-01-01",
+    "15-20 2020-01-01 first_use by 2027-01-01",
+  ]
+
+  filing.extend([mhz("10-20")], day("2026-02-01"), until: day("2028-01-01"))
+  expect summary(filing, "2026-02-01") == ["10-20 2020-01-01 first_use by 2028-01-01"]
+}

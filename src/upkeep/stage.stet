@@ -102,6 +102,19 @@ pub fn Stage.withdrawn(self, today: Date) -> Stage {
   if current is :lost(_) { current } else { :lost(Loss { on: today, cause: :withdrawn }) }
 }
 
+// Returns the stage once today's extension has given it until that day. One that's in use or lost
+// by the end of today has no deadline to move.
+pub fn Stage.extended(self, today: Date, until: Date) -> Stage {
+  claim never panics
+
+  current = @on(today)
+  match current {
+    :waiting(deadline) => :waiting(deadline.extended(until))
+    :settling(deadline, through) => :settling(deadline.extended(until), through)
+    :in_use | :lost(_) => current
+  }
+}
+
 // Says that the stage is one that a frequency can be in, given whether it has a satellite.
 pub spec fn Stage.fits(self, is_served: Bool) -> Bool {
   match self {
@@ -109,6 +122,10 @@ pub spec fn Stage.fits(self, is_served: Bool) -> Bool {
     :settling(_, _) | :in_use => is_served
     :lost(_) => true
   }
+}
+
+fn Deadline.extended(self, until: Date) -> Deadline {
+  Deadline { ..self, last_day: max(@last_day, until) }
 }
 
 fn Deadline.lapse(self, on: Date) -> Stage {

@@ -48,3 +48,25 @@ test "withdrawing doesn't hide an earlier lapse" {
   expect filed().withdrawn(day("2027-01-01")) == lost("2027-01-01", :withdrawn)
   expect filed().withdrawn(day("2028-01-01")) == lost("2027-01-02", :never_used)
 }
+
+fn Stage.extend(self, date: Str, until: Str) -> Stage { @extended(day(date), day(until)) }
+
+test "an extension moves a deadline, but only to a later day" {
+  expect filed().extend("2027-01-01", "2028-06-30").lapses_on() == day("2028-07-01")
+  expect filed().extend("2026-01-01", each("2026-01-01", "2027-01-01")) == filed()
+  expect suspended_until("2025-06-01").extend("2025-01-01", "2026-01-01")
+    == suspended_until("2026-01-01")
+}
+
+test "an extension moves the deadline behind a stay, even one that has passed" {
+  extended = filed().arrive("2026-12-20").extend(each("2026-12-20", "2027-02-01"), "2027-06-30")
+  expect extended.leave("2027-02-10").lapses_on() == day("2027-07-01")
+  expect extended.on(day("2027-03-18")) is :settling(_, _)
+  expect extended.on(day("2027-03-19")) == :in_use
+}
+
+test "an extension does nothing for a frequency that's in use or has lapsed" {
+  used = filed().arrive("2021-01-01").extend("2021-03-31", "2035-01-01")
+  expect used.leave("2021-04-01") == suspended_until("2024-04-01")
+  expect filed().extend("2027-01-02", "2035-01-01") == lost("2027-01-02", :never_used)
+}
