@@ -10,7 +10,7 @@ import ./upkeep/upkeep { Name, Register }
 // Reports how each slice of each satellite filing stands, and what it needs next.
 data Options {
   rules: cli.File,        // the deadlines and orbital spacing rules, as JSON
-  history: cli.File,      // the filings, amendments, agreements, arrivals and departures, as JSON
+  history: cli.File,      // the filings, amendments, agreements, moves and extensions, as JSON
   on: Date?,              // report on the end of this day, and not today in UTC
   filings: List<Name>,    // list only this filing, or each of these
   due_by: Date?,          // list only what's due by this day, soonest first

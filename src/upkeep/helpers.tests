@@ -3,7 +3,7 @@ import time { Date }
 import ./band { Band }
 import ./deadlines { Deadlines, Terms }
 import ./filing { Filing }
-import ./history { Agreement, Amendment, Arrival, Departure, Event, Submission }
+import ./history { Agreement, Amendment, Arrival, Departure, Event, Extension, Submission }
 import ./orbit { Longitude, Spacing }
 import ./rules { Rules }
 
@@ -56,6 +56,13 @@ pub fn arrive(date: Str, satellite: Str, filing: Str, carried: Str) -> Event {
 
 pub fn leave(date: Str, satellite: Str) -> Event {
   :leave(Departure { date: day(date), satellite })
+}
+
+pub fn extend(date: Str, filing: Str, until: Str, extended: Str? = none) -> Event {
+  extension = Extension { date: day(date), filing, until: day(until) }
+  :extend(
+    if extended is some(text) { Extension { ..extension, bands: bands(text) } } else { extension }
+  )
 }
 
 // Describes each slice of a filing as it stands on that day.

@@ -13,6 +13,7 @@ pub type Event =
   | agree(Agreement)
   | arrive(Arrival)
   | leave(Departure)
+  | extend(Extension)
 
 pub Event is Json { tag = :member("event") }
 
@@ -24,9 +25,16 @@ pub data Arrival { date: Date, satellite: Name, filing: Name, bands: Bands }
 // `date` is the first day on which the satellite is gone.
 pub data Departure { date: Date, satellite: Name }
 
+// `date` is the day of the regulator's decision, and `until` is the new last day to act. With no
+// `bands`, it's about the whole filing.
+pub data Extension { date: Date, filing: Name, bands: Bands? = none, until: Date }
+
+// As in an agreement, a null doesn't stand for every band.
+pub Extension is Json { null_is_none = false }
+
 // Within one day, events take effect in this order, however the history lists them. Satellites
 // move before amendments, so that a slice can be filed again on the day that a departure loses it.
-type Phase = submissions | moves | amendments | agreements
+type Phase = submissions | moves | amendments | agreements | extensions
 
 pub fn Event.date(self) -> Date {
   match self {
@@ -35,6 +43,7 @@ pub fn Event.date(self) -> Date {
     :agree(agreement) => agreement.date
     :arrive(arrival) => arrival.date
     :leave(departure) => departure.date
+    :extend(extension) => extension.date
   }
 }
 
@@ -44,6 +53,7 @@ fn Event.phase(self) -> Phase {
     :arrive(_) | :leave(_) => :moves
     :amend(_) => :amendments
     :agree(_) => :agreements
+    :extend(_) => :extensions
   }
 }
 
@@ -102,6 +112,8 @@ pub type Problem =
   | never_filed(Band)
   | added_and_withdrawn(Band)
   | agrees_with_itself(Name)
+  | extended_but_never_filed(Band)
+  | extended_into_the_past(until: Date)
   | still_in_place(satellite: Name, filing: Name)
   | not_in_place(Name)
   | past_the_calendar
@@ -118,6 +130,8 @@ Refusal is Shown {
       :never_filed(band) => "{band} MHz can't be withdrawn, as it was never filed"
       :added_and_withdrawn(band) => "{band} MHz is both added and withdrawn"
       :agrees_with_itself(name) => "{name} can't agree with itself"
+      :extended_but_never_filed(band) => "{band} MHz can't be extended, as it was never filed"
+      :extended_into_the_past(until) => "it can't extend until {until}, which is before its date"
       :still_in_place(satellite, filing) => "{satellite} hasn't left {filing}"
       :not_in_place(satellite) => "{satellite} can't leave, as it isn't in place"
       :past_the_calendar => "its deadlines would fall after the year 9999"

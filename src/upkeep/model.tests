@@ -274,6 +274,7 @@ fn kind(event: Event) -> Text {
     :arrive(_) | :leave(_) => "move"
     :amend(_) => "amendment"
     :agree(_) => "agreement"
+    :extend(_) => "extension"
   }
 }
 

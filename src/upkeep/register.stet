@@ -4,11 +4,13 @@ part proofs/lifetime, proofs/register, proofs/standing, proofs/track
 
 import time { Date }
 import ./agenda { Item, do_bands_rise, list_items, lists }
-import ./band { Band, Mhz, covers, edges_of }
+import ./band { Band, Mhz, covers, edges_of, every_frequency }
 import ./deadlines { Deadlines, Terms }
 import ./filing { Filing, Holding, Name }
 import ./fleet { Fleet }
-import ./history { Agreement, Amendment, Arrival, Event, Problem, Refusal, Submission, is_served }
+import ./history {
+  Agreement, Amendment, Arrival, Event, Extension, Problem, Refusal, Submission, is_served,
+}
 import ./neighbor { Neighbor, are_distinct, assess }
 import ./orbit { Longitude, are_neighbors, contested_bands, separation }
 import ./rules { Rules }
@@ -191,7 +193,7 @@ spec fn Register.is_moved_by(self, before: Register, event: Event) -> Bool {
     @fleet.carries(satellite, name, frequency) == match event {
       :arrive(arrival) => was_carried or arrival.brings(satellite, name, frequency)
       :leave(departure) => was_carried and departure.satellite != satellite
-      :file(_) | :amend(_) | :agree(_) => was_carried
+      :file(_) | :amend(_) | :agree(_) | :extend(_) => was_carried
     }
   }
 }
@@ -423,6 +425,7 @@ fn Register.record(edit self, event: Event, terms: Terms) {
     :agree(agreement) => @agree(agreement)
     :arrive(arrival) => @arrive(arrival)
     :leave(departure) => @moved.extend(@fleet.leave(departure.satellite))
+    :extend(extension) => @extend(extension, terms)
   }
 }
 
@@ -462,6 +465,13 @@ fn Register.arrive(edit self, arrival: Arrival) {
   filing = @filings.get(arrival.filing) else fail Problem.unknown_filing(arrival.filing)
   @fleet.arrive(arrival, filing.position)
   @moved.add(arrival.filing)
+}
+
+fn Register.extend(edit self, extension: Extension, terms: Terms) {
+  edit filing = @filings.get(extension.filing) else fail Problem.unknown_filing(extension.filing)
+  check_extension(filing, extension)
+
+  filing.extend(extension.bands else [every_frequency], terms.today, extension.until)
 }
 
 // Slices only see the outcome of a day's moves, so that a handover on one day leaves no gap.
@@ -528,6 +538,13 @@ fn check_withdrawal(filing: Filing, amendment: Amendment) {
       if added.overlap(withdrawn) is some(both) { fail Problem.added_and_withdrawn(both) }
     }
   }
+}
+
+fn check_extension(filing: Filing, extension: Extension) {
+  if extension.until < extension.date { fail Problem.extended_into_the_past(extension.until) }
+  bands = extension.bands else return
+  filed = filing.holdings.slices.map(slice => slice.band)
+  if first_gap(bands, filed) is some(gap) { fail Problem.extended_but_never_filed(gap) }
 }
 
 // Returns the lowest part of `wanted` that isn't in `allowed`.

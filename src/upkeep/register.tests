@@ -1,4 +1,4 @@
-import ./helpers { agree, amend, arrive, day, file, leave, mhz, summary, usual_rules }
+import ./helpers { agree, amend, arrive, day, extend, file, leave, mhz, summary, usual_rules }
 
 fn slices(history: [Event], date: Str, name: Str = "A") -> List<Text> {
   summary(replay(usual_rules(), history, day(date)).filings[name], date)
@@ -116,4 +116,65 @@ test "an agreement needs two different filings that exist" {
   expect problem_with([agree("2021-01-01", "A", "B")]) == :unknown_filing("B")
   expect problem_with([agree("2021-01-01", "B", "A")]) == :unknown_filing("B")
   expect problem_with([agree("2021-01-01", "A", "A")]) == :agrees_with_itself("A")
+}
+
+test "an extension moves the deadlines of its own filing and bands, from its own day" {
+  history = [
+    file("2020-01-01", "A", 10, "10-40"),
+    file("2020-01-01", "B", 10, "10-40"),
+    extend("2026-01-01", "A", until: "2028-01-01", extended: "30-40 10-20"),
+  ]
+
+  unchanged: List<Text> = ["10-40 2020-01-01 first_use by 2027-01-01"]
+  expect slices(history, "2025-12-31") == unchanged
+  expect slices(history, "2026-01-01", "B") == unchanged
+  expect slices(history, "2026-01-01") == [
+    "10-20 2020-01-01 first_use by 2028-01-01",
+    "20-30 2020-01-01 first_use by 2027-01-01",
+    "30-40 2020-01-01 first_use by 2028-01-01",
+  ]
+}
+
+test "an extension comes after the rest of its day, wherever it's listed" {
+  history = [
+    extend("2027-02-01", "A", until: "2040-01-01"),
+    file("2020-01-01", "A", 10, "10-50"),
+    arrive("2021-01-01", "old", "A", "10-20"),
+    arrive("2026-12-31", "late", "A", "20-40"),
+    leave("2027-02-01", "old"),
+    leave("2027-02-01", "late"),
+    amend("2027-02-01", "A", add: "30-40"),
+  ]
+
+  expect slices(history, "2027-02-01") == [
+    "10-20 2020-01-01 resumption by 2040-01-01",
+    "20-30 2020-01-01 never_used 2027-02-01",
+    "30-40 2027-02-01 first_use by 2040-01-01",
+    "40-50 2020-01-01 never_used 2027-01-02",
+  ]
+}
+
+test "an extension ends once the frequency has been used, or is filed again" {
+  history = [
+    file("2020-01-01", "A", 10, "10-30"),
+    extend("2020-01-01", "A", until: "2040-01-01"),
+    arrive("2021-01-01", "one", "A", "10-20"),
+    leave("2022-01-01", "one"),
+    amend("2022-01-01", "A", withdraw: "20-30"),
+    amend("2022-01-01", "A", add: "20-30"),
+  ]
+
+  expect slices(history, "2022-01-01")
+    == ["10-20 2020-01-01 resumption by 2025-01-01", "20-30 2022-01-01 first_use by 2029-01-01"]
+}
+
+test "extensions that can't be right are refused" {
+  date = "2021-01-01"
+  expect problem_with([extend(date, "B", until: date)]) == :unknown_filing("B")
+  expect problem_with([extend(date, "A", until: date, extended: "15-25")])
+    == :extended_but_never_filed(mhz("20-25"))
+  expect problem_with([extend(date, "A", until: "2020-12-31")])
+    == :extended_into_the_past(day("2020-12-31"))
+  expect problem_with([extend(date, "A", until: each(date, "9999-12-31"))]) is none
+  expect problem_with([extend("2030-01-01", "A", until: "2031-01-01", extended: "10-20")]) is none
 }

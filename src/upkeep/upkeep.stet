@@ -39,6 +39,7 @@ pub type Amendment = history.Amendment
 pub type Agreement = history.Agreement
 pub type Arrival = history.Arrival
 pub type Departure = history.Departure
+pub type Extension = history.Extension
 
 // What it gets back.
 pub type Register = register.Register
