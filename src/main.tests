@@ -133,6 +133,10 @@ fn leave(date: Str, satellite: Str) -> Text {
 
 fn write_history(events: [Text]) { write_file("history", "[{events.join(",")}]") }
 
+fn add_to_example(events: [Text]) {
+  write_file("history", "{example_history.trim().trim_suffix("]")}, {events.join(",")}]")
+}
+
 // A's first use is due by 2027-01-10, and its satellite comes just in time.
 fn late_arrival() -> List<Text> { [file("2020-01-10", "A"), arrive("2027-01-05", "S", "A")] }
 
@@ -511,7 +515,7 @@ test "an agreement about the middle of a band leaves a row on each side" with sc
   with_tool(() => {
     agreement = `{"date": "2027-01-08", "event": "agree", "filing": "MERIDIAN",`
       + ` "neighbor": "AURORA", "bands": ["11750-11800"]}`
-    write_file("history", "{example_history.trim().trim_suffix("]")}, {agreement}]")
+    add_to_example([agreement])
     expect agenda("--filing AURORA --with MERIDIAN") == [
       "AURORA MERIDIAN 4.3 11700-11750 we 2029-04-20 2028-02-02",
       "AURORA MERIDIAN 4.3 11800-11900 we 2029-04-20 2028-02-02",
@@ -551,5 +555,135 @@ test "an agenda's row for an unfinished stay is due by its deadline, even once i
   with_tool(() => {
     write_history(late_arrival() + [file("2020-01-09", "N"), arrive("2021-01-01", "S2", "N")])
     expect agenda("--due-by 2027-01-10", on: "2027-02-01") == ["A N 0 3700-4200 we 2027-01-10 -"]
+  })
+}
+
+// With no band, it extends the whole filing.
+fn extend(date: Str, filing: Str, until: Str, band: Str? = none) -> Text {
+  event =
+    json.object().put("date", date).put("event", "extend").put("filing", filing).put("until", until)
+  if band is some(only) { event.put("bands", [only]).finish() } else { event.finish() }
+}
+
+test "an extended band has its new deadline from the day of the decision" with scenarios {
+  with_tool(() => {
+    eve = rows_on("2027-01-07")
+    add_to_example([extend("2027-01-08", "AURORA", until: "2028-06-30", band: "4000-4100")])
+    extended = "AURORA 4000-4100 2020-09-15 pending bring into use by 2028-06-30"
+    expect rows_on("2027-01-07") == eve
+    expect rows_on("2027-01-08")[3..5]
+      == [extended, "AURORA 4100-4200 2020-09-15 pending bring into use by 2027-09-15"]
+    expect rows_on("2028-06-30")[3] == extended
+    expect rows_on("2028-07-01")[3]
+      == "AURORA 4000-4100 2020-09-15 lost 2028-07-01 (never used) file again"
+  })
+}
+
+test "an extension with no bands moves each of the filing's deadlines that's sooner"
+    with scenarios {
+  with_tool(() => {
+    var expected = rows_on("2027-01-08")
+    expected[2] = "AURORA 3700-4000 2020-09-15 suspended resume use by 2028-12-31"
+    expected[3] = "AURORA 4000-4200 2020-09-15 pending bring into use by 2028-12-31"
+    add_to_example([extend("2027-01-08", "AURORA", until: "2028-12-31")])
+    expect rows_on("2027-01-08") == expected
+    expect listed("--due-by 2028-12-30") == ["MERIDIAN 11700-12200"]
+  })
+}
+
+test "an extended neighbor stays in the agenda until its new deadline has passed" with scenarios {
+  with_tool(() => {
+    add_to_example([extend("2028-02-01", "MERIDIAN", until: "2029-01-31")])
+    for on in ["2028-02-02", "2029-01-31"] {
+      expect agenda("--filing AURORA --with MERIDIAN", on)
+        == ["AURORA MERIDIAN 4.3 11700-11900 we 2029-04-20 2029-02-01"]
+    }
+
+    expect agenda("--filing AURORA --with MERIDIAN", on: "2029-02-01").is_empty()
+  })
+}
+
+test "an extension that comes after a lapse doesn't bring the slice back" with scenarios {
+  with_tool(() => {
+    lapsed = rows_on("2028-02-02")
+    add_to_example([extend("2028-02-02", "MERIDIAN", until: "2029-01-31")])
+    expect rows_on("2028-02-02") == lapsed
+    expect lapsed.last()
+      == "MERIDIAN 11700-12200 2021-02-01 lost 2028-02-02 (never used) file again"
+  })
+}
+
+test "an extension moves the deadline behind a stay, and not the stay's last day" with scenarios {
+  with_tool(() => {
+    write_history([
+      file("2020-01-10", "N", 12),
+      arrive("2027-01-05", "S", "N"),
+      leave("2027-02-01", "S"),
+      extend("2027-01-08", "N", until: "2027-06-30"),
+    ])
+
+    action = "keep a satellite in place through 2027-04-04 (deadline 2027-06-30)"
+    expect rows_on("2027-01-08") == ["N 3700-4200 2020-01-10 pending {action}"]
+    expect rows_on("2027-02-01") == ["N 3700-4200 2020-01-10 pending bring into use by 2027-06-30"]
+  })
+}
+
+test "a band that's extended while it's in use is later suspended for the usual period"
+    with scenarios {
+  with_tool(() => {
+    add_to_example([
+      extend("2027-01-08", "AURORA", until: "2035-01-01", band: "10950-11700"),
+      leave("2027-03-01", "Aurora K"),
+    ])
+
+    expect run_command("rules history --on 2027-01-08") == CommandResult { stdout: example_report }
+    expect rows_on("2027-03-01")[4..7] == [
+      "AURORA 10950-11100 2020-09-15 suspended resume use by 2030-03-01",
+      "AURORA 11100-11200 2020-09-15 suspended resume use by 2030-03-01 NORDSAT",
+      "AURORA 11200-11700 2020-09-15 suspended resume use by 2030-03-01",
+    ]
+  })
+}
+
+test "an extension covers what's added on its own day, but not later" with scenarios {
+  with_tool(() => {
+    add_to_example([
+      extend("2027-01-08", "MERIDIAN", until: "2035-01-01"),
+      `{"date": "2027-01-08", "event": "amend", "filing": "MERIDIAN", "add": ["12200-12300"]}`,
+      extend("2027-02-01", "MERIDIAN", until: "2030-01-01"),
+      `{"date": "2027-03-01", "event": "amend", "filing": "MERIDIAN", "add": ["12300-12400"]}`,
+    ])
+
+    expect rows_on("2027-03-01")[8..] == [
+      "MERIDIAN 11700-12200 2021-02-01 pending bring into use by 2035-01-01",
+      "MERIDIAN 12200-12300 2027-01-08 pending bring into use by 2035-01-01",
+      "MERIDIAN 12300-12400 2027-03-01 pending bring into use by 2034-03-01",
+    ]
+  })
+}
+
+table WrongExtension | fields: Str                                 | message: Str {
+  unknown_filing     | `"filing": "NOBODY", "until": "2030-01-01"` | "event [9] on 2027-01-08: NOBODY hasn't been filed by then"
+  never_filed        | `"filing": "AURORA", "until": "2030-01-01", "bands": ["3600-3800"]` | "event [9] on 2027-01-08: 3600-3700 MHz can't be extended, as it was never filed"
+  in_the_past        | `"filing": "AURORA", "until": "2027-01-07"` | "event [9] on 2027-01-08: it can't extend until 2027-01-07, which is before its date"
+  no_until           | `"filing": "AURORA"`                        | `"[9].until": is needed`
+  no_bands           | `"filing": "AURORA", "until": "2030-01-01", "bands": []` | `"[9].bands": needs at least one band`
+  null_bands         | `"filing": "AURORA", "until": "2030-01-01", "bands": null` | `"[9].bands": is null`
+  misspelled         | `"filing": "AURORA", "until": "2030-01-01", "band": ["3700-3800"]` | `"[9]": line 11: band isn't allowed here. Did you mean bands?`
+}
+
+test "a mistake in an extension is named, and nothing is reported" with scenarios {
+  mistake = each(WrongExtension.all)
+  with_tool(() => {
+    add_to_example([`{"date": "2027-01-08", "event": "extend", ` + mistake.fields + `}`])
+    expect run_command("rules history --on 2027-01-08")
+      == refused(1, "in the history: {mistake.message}")
+  })
+}
+
+test "an extension until its own day is accepted" with scenarios {
+  with_tool(() => {
+    add_to_example([extend("2027-01-08", "AURORA", until: "2027-01-08")])
+    expect run_command("rules history --on 2027-01-08") == CommandResult { stdout: example_report }
   })
 }
