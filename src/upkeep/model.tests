@@ -5,7 +5,7 @@ import time { Date }
 import ./agenda { Asks, Item }
 import ./band { Band }
 import ./deadlines { Deadlines }
-import ./history { Agreement, Amendment, Arrival, Departure, Event, Submission }
+import ./history { Agreement, Amendment, Arrival, Departure, Event, Extension, Submission }
 import ./orbit { Degrees, Spacing }
 import ./register { replay }
 import ./rules { Rules }
@@ -238,6 +238,30 @@ fn Story.agree(edit self) {
   }
 }
 
+// Half of the extensions name no bands. The others may name channels that are in use or lost.
+fn Story.extend(edit self) {
+  network = @some_network() else return
+  is_whole = @rng.below(2) == 0
+  wanted = if is_whole { List.filled_by(channels, number => number) } else { @some_channels() }
+  numbers = wanted.filter(number => @model.channels.has((network, number)))
+  if numbers.is_empty() { return }
+  until = days_after(@model.today, @rng.below(90))
+  @history.push(:extend(Extension {
+    date: @model.today,
+    filing: network.name,
+    bands: if is_whole { none } else { as_bands(numbers) },
+    until,
+  }))
+
+  for number in numbers {
+    edit channel = @model.channels[(network, number)]
+    is_in_use = channel.days_served >= @model.office.deadlines.continuous_use_days
+    if channel.loss is none and not is_in_use and channel.deadline < until {
+      channel.deadline = until
+    }
+  }
+}
+
 // About one day in `calm` has an event of each kind.
 fn Story.pass_day(edit self, calm: Int) {
   @model.today = days_after(@model.today, 1)
@@ -252,6 +276,7 @@ fn Story.pass_day(edit self, calm: Int) {
 
   while @rng.below(calm * 2) == 0 { @amend() }
   while @rng.below(calm) == 0 { @agree() }
+  while @rng.below(calm * 2) == 0 { @extend() }
 }
 
 // Returns the history in any order that keeps its meaning: only a day's events of one kind stay in

@@ -1,7 +1,7 @@
 // Checks which histories are refused against a plain reading of NOTES.md. Events are drawn from so
 // few names and channels that most of them touch each other.
 import random
-import ./helpers { agree, amend, arrive, day, file, leave, mhz, usual_rules }
+import ./helpers { agree, amend, arrive, day, extend, file, leave, mhz, usual_rules }
 import ./history { Event, Problem, Refusal }
 import ./orbit { Longitude }
 import ./register { replay }
@@ -28,6 +28,7 @@ type Step =
   | agree(Network, Network)
   | arrive(Satellite, Network)
   | leave(Satellite)
+  | extend(Network, Channel?, days: Int)
 
 fn Step.event(self, date: Str) -> Event {
   match self {
@@ -36,6 +37,10 @@ fn Step.event(self, date: Str) -> Event {
     :agree(network, other) => agree(date, network.name, other.name)
     :arrive(satellite, network) => arrive(date, satellite.name, network.name, "180-210")
     :leave(satellite) => leave(date, satellite.name)
+    :extend(network, channel, days) => {
+      until = day(date).plus_days(days) else panic("in range")
+      extend(date, network.name, "{until}", channel?.band)
+    }
   }
 }
 
@@ -54,13 +59,16 @@ fn World.allows(self, step: Step) -> Bool {
       name != satellite or (at != network and at.east == network.east)
     })
     :leave(satellite) => @in_place.any(((name, _)) => name == satellite)
+    :extend(network, channel, days) => @has(network)
+      and days >= 0
+      and if channel is some(named) { @filed.has((network, named)) } else { true }
   }
 }
 
 fn World.apply(edit self, step: Step) {
   match step {
     :file(network, channel) | :amend(network, channel, _) => @filed.push((network, channel))
-    :agree(_, _) => {}
+    :agree(_, _) | :extend(_, _, _) => {}
     :arrive(satellite, network) => @in_place.push((satellite, network))
     :leave(satellite) => @in_place.retain(((name, _)) => name != satellite)
   }
@@ -77,6 +85,8 @@ fn every_step() -> List<Step> {
 
     for other in Network.all { steps.push(:agree(network, other)) }
     for satellite in Satellite.all { steps.push(:arrive(satellite, network)) }
+    for days in [-1, 0, 3000] { steps.push(:extend(network, none, days)) }
+    for channel in Channel.all { steps.push(:extend(network, channel, 3000)) }
   }
 
   steps
