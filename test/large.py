@@ -1,7 +1,7 @@
 #!/usr/bin/env python3
 """Runs the built command on a history about the size of the world's geostationary register, and
-checks that each filing's slices cover exactly what was filed, and that the agenda agrees with the
-report. An argument sets another size."""
+checks that each filing's slices cover exactly what was filed, that the agenda agrees with the
+report, and that extensions move just the deadlines that they should. An argument sets another size."""
 import collections
 import datetime
 import json
@@ -100,3 +100,41 @@ report_seconds = min(run("--filing", busiest)[1] for _ in range(3))
 agenda_seconds = min(run("--filing", busiest, "--agenda")[1] for _ in range(3))
 print(f"{busiest}: {report_seconds:.2f} s for its report, {agenda_seconds:.2f} s for its agenda")
 assert agenda_seconds < 2 * report_seconds + 0.2
+
+
+def by_channel(report):
+    return {(row["filing"], channel): row for row in report for channel in channels(row["band"])}
+
+
+def extended(row, until):
+    """Returns the row with its deadline, if it has one, moved to no sooner than that day."""
+    if isinstance(row["next"], str):
+        return row
+    [(action, dates)] = row["next"].items()
+    if action == "keep_in_place":
+        return {**row, "next": {action: {**dates, "deadline": max(dates["deadline"], until)}}}
+    return {**row, "next": {action: max(dates, until)}}
+
+
+# On the report's day, every filing gets extensions for a few channels, and one in three gets
+# another for all of them.
+expected = by_channel(rows)
+for name, numbers in filed.items():
+    for is_whole in (False, False, False, rng.randrange(3) == 0):
+        until = f"{rng.randint(2027, 2031)}-06-30"
+        event = {"date": "2027-01-01", "event": "extend", "filing": name, "until": until}
+        granted = numbers if is_whole else rng.choices(sorted(numbers), k=3)
+        if not is_whole:
+            event["bands"] = [f"{low}-{low + CHANNEL_MHZ}" for low in granted]
+        history.append(event)
+        for channel in granted:
+            expected[name, channel] = extended(expected[name, channel], until)
+
+with open("history.json", "w") as out:
+    json.dump(history, out)
+
+rows, seconds = run()
+found = by_channel(rows)
+assert found.keys() == expected.keys()
+assert all(row == {**expected[key], "band": row["band"]} for key, row in found.items())
+print(f"{len(history)} events with the extensions, {len(rows)} slices, {seconds:.1f} s")
