@@ -70,6 +70,13 @@ pub spec fn Event.withdraws(self, name: Name, frequency: Mhz) -> Bool {
   self is :amend(amendment) and amendment.filing == name and covers(amendment.withdraw, frequency)
 }
 
+// Returns the event's `until`, if it's an extension of this frequency for the named filing.
+pub spec fn Event.extends(self, name: Name, frequency: Mhz) -> Date? {
+  :extend(extension) = self else return none
+  is_named = if extension.bands is some(bands) { covers(bands, frequency) } else { true }
+  if extension.filing == name and is_named { some(extension.until) } else { none }
+}
+
 // Says whether the event makes the named filing, at this position.
 pub spec fn Event.places(self, name: Name, position: Longitude) -> Bool {
   self is :file(submission) and submission.filing == name and submission.position == position

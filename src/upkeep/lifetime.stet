@@ -135,8 +135,8 @@ pub proof fn their_lapses_come_true(
   }
 }
 
-// Says that `now` can be the day's status of a slice that was held the day before.
-spec fn Track.may_follow(self, was: Status, now: Status, day: Date) -> Bool {
+// Says that by this day, it's too late for the action that was reported the day before.
+spec fn Track.is_missed(self, was: Status, day: Date) -> Bool {
   is_overdue = match was.next {
     :coordinate_and_use(last) | :bring_into_use(last) | :resume_use(last) => last < day
     :keep_in_place(_) | :coordinate | :file_again | :nothing => false
@@ -144,15 +144,21 @@ spec fn Track.may_follow(self, was: Status, now: Status, day: Date) -> Bool {
 
   is_cut_short_too_late =
     was.next is :keep_in_place(stay) and stay.deadline < day <= stay.through and not @is_served(day)
+  is_overdue or is_cut_short_too_late
+}
+
+// Says that `now` can be the day's status of a slice that was held the day before.
+spec fn Track.may_follow(self, was: Status, now: Status, day: Date) -> Bool {
+  is_missed = @is_missed(was, day)
   is_withdrawn = @is_withdrawn_on(day)
   is_filed = @is_filed_on(day)
 
   if now.priority == was.priority and now.standing is not :lost(_) {
-    return not is_withdrawn and not is_overdue and not is_cut_short_too_late
+    return not is_withdrawn and not is_missed
   }
 
   // It has ended, so it's lost from this very day, or else filed again under this day's date.
-  (is_withdrawn or is_overdue or is_cut_short_too_late)
+  (is_withdrawn or is_missed)
     and if now.standing is :lost(loss) {
       loss.on == day
         and if is_filed { is_withdrawn } else { now.priority == was.priority }

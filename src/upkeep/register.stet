@@ -5,7 +5,7 @@ part proofs/lifetime, proofs/register, proofs/standing, proofs/track
 import time { Date }
 import ./agenda { Item, do_bands_rise, list_items, lists }
 import ./band { Band, Mhz, covers, edges_of, every_frequency }
-import ./deadlines { Deadlines, Terms }
+import ./deadlines { Deadlines, Period, Terms }
 import ./filing { Filing, Holding, Name }
 import ./fleet { Fleet }
 import ./history {
@@ -198,7 +198,7 @@ spec fn Register.is_moved_by(self, before: Register, event: Event) -> Bool {
   }
 }
 
-// Says that the event has filed and withdrawn what it names, and changed no other holding.
+// Says that the event has filed, withdrawn or extended what it names, and changed no other holding.
 spec fn Register.is_amended_by(self, before: Register, event: Event, terms: Terms) -> Bool {
   every name: Name, frequency: Mhz {
     was = before.holding(name, frequency)

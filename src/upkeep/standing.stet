@@ -47,14 +47,33 @@ spec fn Track.was_used_between(self, priority: Date, first: Int, last: Int) -> B
 // stay is complete, and after that from the first day without a satellite since the latest one.
 spec fn Track.is_deadline(self, priority: Date, deadline: Deadline, as_of: Int) -> Bool {
   match deadline.duty {
-    :first_use => deadline.last_day == priority.plus_months(@deadlines.first_use_months)
+    :first_use => @is_last_day(deadline.last_day, priority, @deadlines.first_use_months, as_of)
       and not @was_used_between(priority, priority.day_number(), as_of)
     :resumption => any left: Date {
-      deadline.last_day == left.plus_months(@deadlines.suspension_months)
+      @is_last_day(deadline.last_day, left, @deadlines.suspension_months, as_of)
         and left.day_number() <= as_of
         and @has_stayed(priority, left.day_number() - 1)
         and not @was_used_between(priority, left.day_number(), as_of)
     }
+  }
+}
+
+// Says that a period that began on `start` has this last day, as of a day. That's the latest of its
+// usual end and the `until` of each extension since it began.
+spec fn Track.is_last_day(self, last_day: Date, start: Date, months: Period, as_of: Int) -> Bool {
+  opaque
+
+  usual = start.plus_months(months) else return false
+  usual <= last_day
+    and (last_day == usual or @was_extended_until(last_day, start.day_number(), as_of))
+    and every until: Date {
+      if @was_extended_until(until, start.day_number(), as_of) { until <= last_day }
+    }
+}
+
+spec fn Track.was_extended_until(self, until: Date, first: Int, last: Int) -> Bool {
+  any event in @history {
+    event.extends(@name, @frequency) == until and first <= event.date().day_number() <= last
   }
 }
 
@@ -91,8 +110,9 @@ spec fn Track.explains_loss(self, priority: Date, loss: Loss) -> Bool {
   }
 }
 
-// Each deadline that a report gives is the one that the rules set, and hasn't passed. Its next
-// action is the one that the history calls for, and so is the choice of pending or suspended.
+// Each deadline that a report gives is the one that the rules and the extensions set, and hasn't
+// passed. Its next action is the one that the history calls for, and so is the choice of pending or
+// suspended.
 pub proof fn next_actions_follow_the_history(
   office_rules: Rules,
   events: [Event],

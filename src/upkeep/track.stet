@@ -13,7 +13,8 @@ spec fn Track.on(self, day: Date) -> Holding? {
   decreases day.day_number() - first_day.day_number()
 
   before = if day.plus_days(-1) is some(eve) { @on(eve) } else { none }
-  @amended(@moved(before, day), day, range_list(0, @history.size))
+  all = range_list(0, @history.size)
+  @extended(@amended(@moved(before, day), day, all), day, all)
 }
 
 const first_day = Date { year: 0, month: 1, day: 1 }
@@ -63,7 +64,34 @@ spec fn Track.withdraws(self, index: Int, day: Date) -> Bool {
   @history.get(index) is some(event) and event.date() == day and event.withdraws(@name, @frequency)
 }
 
-// Returns the holding once the event has filed or withdrawn it, if it does either.
+// Returns the holding once it's been extended by those of the day's events that are in `done`.
+spec fn Track.extended(self, before: Holding?, day: Date, done: [Int]) -> Holding? {
+  until = @granted(day, done) else return before
+  extended(before, day, until)
+}
+
+// Returns the latest day that any of those extensions gives it.
+spec fn Track.granted(self, day: Date, done: [Int]) -> Date? {
+  claim if result is some(latest) {
+    any index in done { @extends(index, day) == latest }
+  }
+
+  claim every index in done {
+    if @extends(index, day) is some(until) { result is some(latest) and until <= latest }
+  }
+
+  last = try done.last()
+  rest = @granted(day, done[..done.size - 1])
+  until = @extends(last, day) else return rest
+  if rest is some(latest) and until < latest { rest } else { some(until) }
+}
+
+spec fn Track.extends(self, index: Int, day: Date) -> Date? {
+  event = try @history.get(index)
+  if event.date() == day { event.extends(@name, @frequency) } else { none }
+}
+
+// Returns the holding once the event has filed, withdrawn or extended it, if it does any of those.
 spec fn Track.after(
   self,
   before: Holding?,
@@ -82,6 +110,7 @@ spec fn after_event(
   terms: Terms,
   has_satellite: Bool,
 ) -> Holding? {
+  if event.extends(name, frequency) is some(until) { return extended(before, terms.today, until) }
   if event.withdraws(name, frequency) { return withdrawn(before, terms.today) }
   if event.files(name, frequency) and not is_held(before, terms.today) {
     return fresh(terms, has_satellite)
@@ -112,4 +141,9 @@ spec fn served(before: Holding?, terms: Terms, has_satellite: Bool) -> Holding? 
 spec fn withdrawn(before: Holding?, day: Date) -> Holding? {
   holding = try before
   Holding { ..holding, stage: holding.stage.withdrawn(day) }
+}
+
+spec fn extended(before: Holding?, day: Date, until: Date) -> Holding? {
+  holding = try before
+  Holding { ..holding, stage: holding.stage.extended(day, until) }
 }

@@ -56,10 +56,38 @@ proof fn amended_by_events(track: Track, before: Holding?, day: Date) {
   prove (track.is_filed_again(day, all) or track.ends_withdrawn(day, all)) == is_withdrawn
 }
 
+// Returns the latest day that any of the day's extensions gives.
+spec fn Track.granted_on(self, day: Date) -> Date? { @granted(day, range_list(0, @history.size)) }
+
+// Returns the holding once all of the day's other events have applied.
+spec fn Track.before_extensions(self, before: Holding?, day: Date) -> Holding? {
+  @amended(@moved(before, day), day, range_list(0, @history.size))
+}
+
+spec fn Track.fully_extended(self, before: Holding?, day: Date) -> Holding? {
+  @extended(before, day, range_list(0, @history.size))
+}
+
+proof fn granted_by_events(track: Track, day: Date) {
+  spec today = day.day_number()
+  claim if track.granted_on(day) is some(latest) { track.was_extended_until(latest, today, today) }
+  claim every until: Date {
+    if track.was_extended_until(until, today, today) {
+      track.granted_on(day) is some(latest) and until <= latest
+    }
+  }
+
+  only_day(track, day)
+  prove every index, event in track.history {
+    range_list(0, track.history.size).has(index)
+      and track.extends(index, day)
+        == if event.date() == day { event.extends(track.name, track.frequency) } else { none }
+  }
+}
+
 proof fn one_day_on(track: Track, eve: Date, day: Date) {
   require eve.plus_days(1) == day
-  claim track.on(day)
-    == track.amended(track.moved(track.on(eve), day), day, range_list(0, track.history.size))
+  claim track.on(day) == track.fully_extended(track.before_extensions(track.on(eve), day), day)
   claim eve < day and every other: Date { (other < day) == (other <= eve) }
 
   prove day.plus_days(-1) == eve
@@ -90,8 +118,56 @@ proof fn status_lasts_a_day(track: Track, eve: Date, day: Date, was: Status, now
 
   one_day_on(track, eve, day)
   track_is_explained(track, eve)
+  if track.on(eve) is some(held) { moves_end_what_is_missed(track, held, eve, day, was) }
+  if track.moved(track.on(eve), day) is some(moved) {
+    amendments_may_follow(track, moved, day, was)
+  }
+
+  if track.before_extensions(track.on(eve), day) is some(amended) {
+    extensions_end_nothing(track, amended, day, was, now)
+  }
+}
+
+// Says that the holding has the date that it had the day before, and is lost, from this very day,
+// just if its action was missed.
+spec fn Track.outlasts_moves(self, was: Status, moved: Holding, day: Date) -> Bool {
+  moved.priority == was.priority
+    and moved.stage.on(day) == moved.stage
+    and if moved.stage is :lost(loss) {
+      @is_missed(was, day) and loss.on == day
+    } else {
+      not @is_missed(was, day)
+    }
+}
+
+proof fn moves_end_what_is_missed(track: Track, held: Holding, eve: Date, day: Date, was: Status) {
+  require eve.plus_days(1) == day and has_terms(track.deadlines, track.history, day)
+  require shows(was, held, eve) and track.explains(held, eve) and was.standing is not :lost(_)
+  claim track.moved(held, day) is some(moved) and track.outlasts_moves(was, moved, day)
+
+  one_day_on(track, eve, day)
   nothing_moves_without_terms(track, eve, day)
-  amended_by_events(track, track.moved(track.on(eve), day), day)
+}
+
+proof fn amendments_may_follow(track: Track, moved: Holding, day: Date, was: Status) {
+  require has_terms(track.deadlines, track.history, day)
+  require track.outlasts_moves(was, moved, day) and was.priority < day
+  claim track.amended(moved, day, range_list(0, track.history.size)) is some(amended)
+    and track.may_follow(was, Status.new(amended, [], day), day)
+
+  amended_by_events(track, moved, day)
+}
+
+proof fn extensions_end_nothing(
+  track: Track,
+  holding: Holding,
+  day: Date,
+  was: Status,
+  now: Status?,
+) {
+  require shows(now, track.fully_extended(holding, day), day)
+  require track.may_follow(was, Status.new(holding, [], day), day)
+  claim now is some(status) and track.may_follow(was, status, day)
 }
 
 proof fn nothing_moves_without_terms(track: Track, eve: Date, day: Date) {
@@ -136,6 +212,7 @@ proof fn track_only_ages(track: Track, earlier: Date, later: Date) {
     track_is_explained(track, eve)
     prove track.is_served(later) == track.is_served(eve)
     only_time_passes(track, track.on(eve), later)
+    prove track.granted_on(later) is none
     amended_by_events(track, track.moved(track.on(eve), later), later)
   }
 }

@@ -16,6 +16,11 @@ spec fn Track.explains(self, tracked: Holding?, day: Date) -> Bool {
   }
 }
 
+// Says that it will, once the day's extensions have applied.
+spec fn Track.will_explain(self, tracked: Holding?, day: Date) -> Bool {
+  @explains(@fully_extended(tracked, day), day)
+}
+
 proof fn track_is_explained(track: Track, day: Date) {
   decreases day.day_number() - first_day.day_number()
   require has_terms(track.deadlines, track.history, day)
@@ -35,8 +40,8 @@ proof fn track_is_explained(track: Track, day: Date) {
 }
 
 proof fn amendments_are_explained(track: Track, before: Holding?, day: Date) {
-  require has_terms(track.deadlines, track.history, day) and track.explains(before, day)
-  claim track.explains(track.amended(before, day, range_list(0, track.history.size)), day)
+  require has_terms(track.deadlines, track.history, day) and track.will_explain(before, day)
+  claim track.will_explain(track.amended(before, day, range_list(0, track.history.size)), day)
 
   // The holding is left as it was, filed afresh or withdrawn.
   amended_by_events(track, before, day)
@@ -51,12 +56,14 @@ proof fn fresh_is_explained(track: Track, terms: Terms) {
 
   require track.deadlines.terms(day) == terms
 
-  claim track.explains(fresh(terms, track.is_served(day)), day)
+  claim track.will_explain(fresh(terms, track.is_served(day)), day)
+
+  period_begins(track, terms.first_use_by, track.deadlines.first_use_months, day)
 }
 
 proof fn withdrawal_is_explained(track: Track, before: Holding?, day: Date) {
-  require track.is_withdrawn_on(day) and track.explains(before, day)
-  claim track.explains(withdrawn(before, day), day)
+  require track.is_withdrawn_on(day) and track.will_explain(before, day)
+  claim track.will_explain(withdrawn(before, day), day)
 }
 
 proof fn only_day(track: Track, day: Date) {
@@ -64,15 +71,55 @@ proof fn only_day(track: Track, day: Date) {
   claim every other: Date { (other.day_number() == day.day_number()) == (other == day) }
 }
 
-proof fn deadline_lasts(track: Track, priority: Date, deadline: Deadline, today: Int) {
+// Returns a period's last day once the day's extensions have applied.
+spec fn Track.put_off(self, last_day: Date, day: Date) -> Date {
+  if @granted_on(day) is some(until) and last_day < until { until } else { last_day }
+}
+
+proof fn period_begins(track: Track, usual: Date, months: Period, day: Date) {
+  require day.plus_months(months) == usual
+  claim track.is_last_day(track.put_off(usual, day), day, months, day.day_number())
+
+  granted_by_events(track, day)
+}
+
+proof fn period_lasts(track: Track, last_day: Date, start: Date, months: Period, day: Date) {
+  spec today = day.day_number()
+
+  require start <= day and track.is_last_day(last_day, start, months, today - 1)
+
+  claim track.is_last_day(track.put_off(last_day, day), start, months, today)
+
+  granted_by_events(track, day)
+  prove every until: Date {
+    track.was_extended_until(until, start.day_number(), today)
+      == (track.was_extended_until(until, start.day_number(), today - 1)
+        or track.was_extended_until(until, today, today))
+  }
+}
+
+proof fn deadline_lasts(track: Track, priority: Date, deadline: Deadline, day: Date) {
+  spec today = day.day_number()
+
+  require priority <= day
   require track.is_deadline(priority, deadline, today - 1) and not track.has_stayed(priority, today)
-  claim track.is_deadline(priority, deadline, today)
+
+  spec last_day = track.put_off(deadline.last_day, day)
+  claim track.is_deadline(priority, Deadline { ..deadline, last_day }, today)
+
+  prove every start: Date, months: Period {
+    if start <= day and track.is_last_day(deadline.last_day, start, months, today - 1) {
+      track.is_last_day(last_day, start, months, today)
+    }
+  } by {
+    period_lasts(track, deadline.last_day, start, months, day)
+  }
 }
 
 proof fn moves_are_explained(track: Track, holding: Holding, eve: Date, day: Date) {
   require eve.plus_days(1) == day and has_terms(track.deadlines, track.history, day)
   require track.explains(holding, eve)
-  claim track.explains(track.moved(holding, day), day)
+  claim track.will_explain(track.moved(holding, day), day)
 
   prove day.day_number() == eve.day_number() + 1 and eve < day
 
@@ -104,7 +151,7 @@ proof fn waiting_is_explained(
 
   require track.steps(eve, day) and track.explains(holding, eve)
 
-  claim track.explains(track.moved(holding, day), day)
+  claim track.will_explain(track.moved(holding, day), day)
 
   only_day(track, eve)
   only_day(track, day)
@@ -112,7 +159,7 @@ proof fn waiting_is_explained(
     prove deadline.last_day == eve and eve.plus_days(1) == day
     lapse_is_explained(track, priority, deadline, day)
   } else if not track.is_served(day) or track.deadlines.continuous_use_days > 1 {
-    deadline_lasts(track, priority, deadline, day.day_number())
+    deadline_lasts(track, priority, deadline, day)
   }
 }
 
@@ -128,7 +175,7 @@ proof fn settling_is_explained(
 
   require track.steps(eve, day) and track.explains(holding, eve)
 
-  claim track.explains(track.moved(holding, day), day)
+  claim track.will_explain(track.moved(holding, day), day)
 
   only_day(track, day)
   prove track.is_served(eve) and day <= through
@@ -136,7 +183,7 @@ proof fn settling_is_explained(
     prove track.is_served(deadline.last_day)
     lapse_is_explained(track, priority, deadline, day)
   } else if not track.is_served(day) or day < through {
-    deadline_lasts(track, priority, deadline, day.day_number())
+    deadline_lasts(track, priority, deadline, day)
   }
 }
 
@@ -160,7 +207,11 @@ proof fn use_is_explained(track: Track, priority: Date, eve: Date, day: Date) {
 
   require track.steps(eve, day) and track.explains(holding, eve)
 
-  claim track.explains(track.moved(holding, day), day)
+  claim track.will_explain(track.moved(holding, day), day)
+
+  if track.deadlines.terms(day) is some(terms) {
+    period_begins(track, terms.resume_by, track.deadlines.suspension_months, day)
+  }
 }
 
 proof fn status_is_called_for(track: Track, holding: Holding, status: Status, day: Date) {

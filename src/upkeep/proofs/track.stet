@@ -4,7 +4,7 @@ part of register
 // Says that the holding is the track's partway through the day, with the events in `done` applied.
 // A register leaves a stage as it is until something happens, so it's first brought up to the day.
 spec fn Track.is_at(self, holding: Holding?, day: Date, done: [Int]) -> Bool {
-  @moved(holding, day) == @amended(@moved(@before(day), day), day, done)
+  @moved(holding, day) == @extended(@amended(@moved(@before(day), day), day, done), day, done)
 }
 
 spec fn Track.before(self, day: Date) -> Holding? { @on(try day.plus_days(-1)) }
@@ -60,8 +60,13 @@ proof fn amended_by_one_more(track: Track, start: Holding?, terms: Terms, done: 
   require not (event.files(track.name, track.frequency)
     and event.withdraws(track.name, track.frequency))
 
+  spec so_far = track.amended(start, day, done)
   claim track.amended(start, day, done + [index])
-    == track.after(track.amended(start, day, done), event, terms, track.is_served(day))
+    == if event is :extend(_) {
+      so_far
+    } else {
+      track.after(so_far, event, terms, track.is_served(day))
+    }
 
   spec more = done + [index]
   spec files = track.files(index, day)
@@ -70,6 +75,33 @@ proof fn amended_by_one_more(track: Track, start: Holding?, terms: Terms, done: 
     == (track.is_filed_again(day, done) or (files and track.ends_withdrawn(day, done)))
   prove track.ends_withdrawn(day, more)
     == (track.withdraws(index, day) or (track.ends_withdrawn(day, done) and not files))
+}
+
+// So does applying the latest of its extensions, which come after all its other events.
+proof fn extended_by_one_more(track: Track, start: Holding?, day: Date, done: [Int], index: Int) {
+  require is_next(track.history, done, index)
+
+  spec event = track.history[index]
+
+  require event.date() == day
+
+  spec so_far = track.extended(start, day, done)
+  claim track.extended(start, day, done + [index])
+    == if event.extends(track.name, track.frequency) is some(until) {
+      extended(so_far, day, until)
+    } else {
+      so_far
+    }
+
+  claim event is :extend(_)
+    or (track.granted(day, done) is none and track.granted(day, done + [index]) is none)
+
+  // An extension that came earlier in the day would make this event one too.
+  prove every other in done {
+    if track.extends(other, day) is not none {
+      precedes(track.history, other, index) and event is :extend(_)
+    }
+  }
 }
 
 proof fn moves_count_once(holding: Holding?, terms: Terms, has_satellite: Bool) {
@@ -103,7 +135,7 @@ proof fn event_stays_on_track(
     holding is none and not has_satellite
   }
 
-  require if event is :amend(_) {
+  require if event is :amend(_) | :extend(_) {
     has_satellite == track.is_served(day) and fits(holding, has_satellite)
   }
 
@@ -111,7 +143,9 @@ proof fn event_stays_on_track(
 
   claim track.is_at(track.after(holding, event, terms, has_satellite), day, done + [index])
 
-  amended_by_one_more(track, track.moved(track.before(day), day), terms, done, index)
+  spec start = track.moved(track.before(day), day)
+  amended_by_one_more(track, start, terms, done, index)
+  extended_by_one_more(track, track.amended(start, day, done), day, done, index)
   prove track.moved(track.after(holding, event, terms, has_satellite), day)
     == track.after(track.moved(holding, day), event, terms, track.is_served(day))
 }
@@ -123,12 +157,17 @@ proof fn day_ends_on_track(track: Track, holding: Holding?, day: Date, done: [In
 
   spec all = range_list(0, track.history.size)
   prove every index: Int {
-    if track.files(index, day) or track.withdraws(index, day) { done.has(index) and all.has(index) }
+    if track.files(index, day)
+        or track.withdraws(index, day)
+        or track.extends(index, day) is not none {
+      done.has(index) and all.has(index)
+    }
   }
 
   prove track.is_filed(day, done) == track.is_filed(day, all)
   prove track.is_filed_again(day, done) == track.is_filed_again(day, all)
   prove track.ends_withdrawn(day, done) == track.ends_withdrawn(day, all)
+  prove track.granted(day, done) == track.granted(day, all)
   only_time_passes(track, holding, day)
 }
 
@@ -159,6 +198,8 @@ proof fn quiet_days_stay_on_track(
     prove every index in done {
       not track.files(index, later) and not track.withdraws(index, later)
     }
+
+    prove track.granted(later, done) is none
   }
 }
 
@@ -233,12 +274,12 @@ proof fn record_stays_on_track(
 
   claim after.is_on_track(history, day, done + [index])
 
-  prove if event is :amend(_) { are_moves_done(history, done, day) }
+  prove if event is :amend(_) | :extend(_) { are_moves_done(history, done, day) }
   prove every name: Name, frequency: Mhz {
     before.track(history, name, frequency)
       .is_at(after.holding(name, frequency), day, done + [index])
   } by {
-    if event is :amend(_) {
+    if event is :amend(_) | :extend(_) {
       filing_is_served_as_in_history(before, history, done, name, frequency, day)
     }
 
