@@ -1,6 +1,6 @@
 // Replays a history, to find how every filing stands on a given day.
-part laws, lifetime, standing, track
-part proofs/lifetime, proofs/register, proofs/standing, proofs/track
+part extension, laws, lifetime, standing, track
+part proofs/extension, proofs/lifetime, proofs/register, proofs/standing, proofs/track
 
 import time { Date }
 import ./agenda { Item, do_bands_rise, list_items, lists }
