@@ -46,6 +46,8 @@
 - An extension only moves the deadlines that are running at the end of its day. It does nothing for a
   frequency that's in use or lost, even one that's lost on that very day. A frequency that's
   suspended, added or filed again on a later day gets the usual period.
+- A frequency that an extension has kept from lapsing is still held, so an amendment that adds it again
+  gives it no new date or deadline.
 - A satellite serves only the filings that it has arrived at. They have to share one position, and it
   leaves them all at once.
 - If a satellite already carries a frequency that an amendment adds, its stay counts from the amendment.
@@ -66,7 +68,8 @@
   - has a satellite arrive at a filing that it already serves, arrive at another position before it has
     left, or leave when it isn't in place
   - is so late that one of the rules' periods would run past the year 9999
-- Names are compared exactly as written, and an unknown field in the JSON is an error.
+- Names are compared exactly as written, and an unknown field in the JSON is an error. So is a null
+  for an extension's `bands`.
 - Adjacent slices whose rows would be the same are reported as one. Those whose stays have different
   deadlines are reported apart.
 - The agenda's "They lapse" is given even if our own slice would lapse sooner.

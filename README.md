@@ -98,6 +98,15 @@ likewise its amendments. An error counts events from 0.
 | `agree` | `filing`, `neighbor`, and `bands` unless it covers all that they share |
 | `arrive` | `satellite`, `filing`, and the `bands` that it carries |
 | `leave` | `satellite` |
+| `extend` | `filing`, `until`, and `bands` unless it's about the whole filing |
+
+An extension records that the regulator has granted more time, and is dated the day of the decision.
+
+    {"date": "2027-01-08", "event": "extend", "filing": "AURORA", "bands": ["4000-4100"], "until": "2028-06-30"}
+
+From that day, `until` is the last day to bring those frequencies into use or to resume them, unless
+their deadline is already later. It moves the deadline behind an unfinished stay too. It does nothing
+for a frequency that's in use, and it doesn't bring back one that has lapsed by the day of the decision.
 
 [NOTES.md](NOTES.md) has the finer rules.
 
@@ -114,6 +123,8 @@ and import its upkeep.stet. Rules and events are plain records, so they needn't 
 
 `slice.value.next.due()` returns the date that `--due-by` goes by. An unfinished stay is
 `:keep_in_place(stay)`, with the dates `stay.through` and `stay.deadline`.
+
+An extension is the event `:extend(upkeep.Extension { date, filing, until })`, with `bands` if it has any.
 
 `register.agenda("AURORA")` returns that filing's agenda, or none if it hasn't been filed. It's a list
 of `upkeep.AgendaItem`, in the command's order, whose fields are named as in the JSON.
@@ -150,12 +161,22 @@ A rule that compares two days' reports is for the days on which the history is a
   `continuous_use_days` a satellite that carries it had arrived and hadn't left. Days before its
   priority date don't count.
 - A held slice's next action, the dates in that action, and the choice of pending or suspended are
-  those that the rules and the history call for.
+  those that the rules and the history call for. A deadline is the latest of its period's usual end
+  and the `until` of each extension that has covered the frequency since that period began.
 - If a held slice has a deadline, its action is due on or before it. An unfinished stay is due on the
   earlier of its two dates ([status.stet](src/upkeep/status.stet)).
 - A withdrawn slice is lost from the date of an amendment that withdrew it. One that lapsed is lost
   from the day after a deadline at which it had no satellite, or else from the day that a stay was
   cut short after that deadline.
+
+**Extensions** ([extension.stet](src/upkeep/extension.stet)). The first two compare the reports before
+and after an extension of any date is added at the end of the history's list, if both are accepted.
+- It changes no deadline, priority date, stay's last day or loss outside its own filing and bands, on
+  any day, and none at all before its own day. It may still keep a neighbor coordinating for longer.
+- On its own day, it moves each deadline in its filing and bands that's before `until` to `until`, and
+  changes none of the other dates. A slice that's lost stays lost.
+- In any history, a slice that keeps its priority date never has an earlier deadline than it was
+  given the day before.
 
 **The agenda** ([laws.stet](src/upkeep/laws.stet), [lifetime.stet](src/upkeep/lifetime.stet) and
 [register.stet](src/upkeep/register.stet))
@@ -187,8 +208,8 @@ compared with a model that follows each channel a day at a time, under random pe
 Refusals are compared with a second model.
 
 **These are checked at run time,** as each value is read or built: a band rises, a position and a
-spacing are in range, a period is at least 1, a name isn't blank, and a filing, an arrival or an
-agreement has at least one band.
+spacing are in range, a period is at least 1, a name isn't blank, and a filing, an arrival, an
+agreement or an extension's `bands` has at least one band.
 
 A register of 5,000 filings and 140,000 events takes about 2 seconds and 160 MB if its bands follow
 a common channel plan (test/large.py). If they don't, its report is far longer, at 170 MB of JSON,
