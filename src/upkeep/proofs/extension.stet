@@ -50,11 +50,6 @@ spec fn Track.lacks_only(self, other: Track, extension: Extension) -> Bool {
 proof fn extension_moves_no_satellite(track: Track, other: Track, extension: Extension, day: Date) {
   require track.lacks_only(other, extension)
   claim other.is_served(day) == track.is_served(day)
-
-  prove every index, event in track.history { other.history[index] == event }
-  prove every index, event in other.history {
-    if event.is_move() { track.history.get(index) == event }
-  }
 }
 
 proof fn extension_amends_nothing(
@@ -102,7 +97,6 @@ proof fn extension_is_granted(track: Track, other: Track, extension: Extension, 
   spec today = day.day_number()
   granted_by_events(track, day)
   granted_by_events(other, day)
-  only_day(track, day)
   prove every until: Date {
     other.was_extended_until(until, today, today)
       == (track.was_extended_until(until, today, today)
@@ -123,8 +117,6 @@ proof fn track_ignores_extension(track: Track, other: Track, extension: Extensio
   claim other.on(day) == track.on(day)
 
   if day.plus_days(-1) is some(eve) { track_ignores_extension(track, other, extension, eve) }
-  day_in_phases(track, day)
-  day_in_phases(other, day)
   extension_amends_nothing(track, other, extension, track.before(day), day)
   extension_is_granted(track, other, extension, day)
 }

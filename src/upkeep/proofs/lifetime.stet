@@ -76,13 +76,6 @@ proof fn granted_by_events(track: Track, day: Date) {
       track.granted_on(day) is some(latest) and until <= latest
     }
   }
-
-  only_day(track, day)
-  prove every index, event in track.history {
-    range_list(0, track.history.size).has(index)
-      and track.extends(index, day)
-        == if event.date() == day { event.extends(track.name, track.frequency) } else { none }
-  }
 }
 
 proof fn one_day_on(track: Track, eve: Date, day: Date) {

@@ -30,7 +30,6 @@ proof fn track_is_explained(track: Track, day: Date) {
   }
 
   if day.plus_days(-1) is some(eve) {
-    one_day_on(track, eve, day)
     track_is_explained(track, eve)
     if track.on(eve) is some(holding) { moves_are_explained(track, holding, eve, day) }
     amendments_are_explained(track, track.moved(track.on(eve), day), day)
@@ -91,11 +90,6 @@ proof fn period_lasts(track: Track, last_day: Date, start: Date, months: Period,
   claim track.is_last_day(track.put_off(last_day, day), start, months, today)
 
   granted_by_events(track, day)
-  prove every until: Date {
-    track.was_extended_until(until, start.day_number(), today)
-      == (track.was_extended_until(until, start.day_number(), today - 1)
-        or track.was_extended_until(until, today, today))
-  }
 }
 
 proof fn deadline_lasts(track: Track, priority: Date, deadline: Deadline, day: Date) {
@@ -120,8 +114,6 @@ proof fn moves_are_explained(track: Track, holding: Holding, eve: Date, day: Dat
   require eve.plus_days(1) == day and has_terms(track.deadlines, track.history, day)
   require track.explains(holding, eve)
   claim track.will_explain(track.moved(holding, day), day)
-
-  prove day.day_number() == eve.day_number() + 1 and eve < day
 
   nothing_moves_without_terms(track, eve, day)
 
