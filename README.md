@@ -146,13 +146,13 @@ A rule that compares two days' reports is for the days on which the history is a
 
 **From one report to another** ([lifetime.stet](src/upkeep/lifetime.stet))
 - From one day to the next, a held slice stays held under the same priority date, even if an amendment
-  adds it again. It can only end if it's withdrawn, if the date that the report gave for bringing it
-  into use or resuming has passed, or if a stay is cut short after the deadline that the report gave
-  with it.
-- Each of those always ends it. A slice that ends is lost from that very day, or else was filed again
-  on that day and has its date.
-- A slice never lapses unless the previous day's report showed a deadline for it, and that deadline
-  has passed. Its action in that report was due by that report's day.
+  adds it again. Just three things end it, and each always does:
+  - it's withdrawn
+  - the reported deadline for first use or for resuming passes with no stay under way
+  - a stay is cut short after the deadline that was reported with it
+- A slice that ends is lost from that very day. If it's filed again on that day, it takes that date.
+- No lapse comes without warning. The previous day's report showed the deadline, and an action that
+  was due on that day or sooner.
 - A lost slice stays lost, with the same dates and cause, until it's filed again. It then has a
   newer priority date.
 
@@ -165,18 +165,22 @@ A rule that compares two days' reports is for the days on which the history is a
   and the `until` of each extension that has covered the frequency since that period began.
 - If a held slice has a deadline, its action is due on or before it. An unfinished stay is due on the
   earlier of its two dates ([status.stet](src/upkeep/status.stet)).
-- A withdrawn slice is lost from the date of an amendment that withdrew it. One that lapsed is lost
-  from the day after a deadline at which it had no satellite, or else from the day that a stay was
-  cut short after that deadline.
+- A withdrawn slice is lost from the date of an amendment that withdrew it.
+- A lapsed slice is lost from the day after its deadline. If a stay was under way at the deadline, it's
+  lost from the day that the stay was cut short.
 
-**Extensions** ([extension.stet](src/upkeep/extension.stet)). The first two compare the reports before
-and after an extension of any date is added at the end of the history's list, if both are accepted.
-- It changes no deadline, priority date, stay's last day or loss outside its own filing and bands, on
-  any day, and none at all before its own day. It may still keep a neighbor coordinating for longer.
-- On its own day, it moves each deadline in its filing and bands that's before `until` to `until`, and
-  changes none of the other dates. A slice that's lost stays lost.
-- In any history, a slice that keeps its priority date never has an earlier deadline than it was
-  given the day before.
+**Extensions** ([extension.stet](src/upkeep/extension.stet))
+- A slice that keeps its priority date never has an earlier deadline than it was given the day before.
+- Adding an extension to the end of the history's list, whatever its date, does this to the reports:
+  - Before its own day, no date changes.
+  - On its own day, each deadline in its filing and bands that's before `until` moves to `until`. No
+    other date changes, and a slice that's lost stays lost.
+  - Outside its filing and bands, no date ever changes. A neighbor may still have to coordinate with
+    the extended slice for longer.
+
+On later days, an extended slice can have an earlier priority date and deadline than it would have had
+without the extension. If the extension keeps it from lapsing, an amendment that adds it again doesn't
+start it afresh.
 
 **The agenda** ([laws.stet](src/upkeep/laws.stet), [lifetime.stet](src/upkeep/lifetime.stet) and
 [register.stet](src/upkeep/register.stet))
@@ -185,12 +189,12 @@ and after an extension of any date is added at the end of the history's list, if
 - Neighbors come nearest first, and a neighbor's bands rise, so no frequency appears twice for one.
 - Where we ask, Due is the day on which the report's action is due. Where only they ask, there's none.
 - If the history has no later event, the neighbor holds the band until the day before "They lapse",
-  and it's lost from that very day. If no day is given, it's never lost.
+  and it's lost from that very day. With no such day and no later event, it's never lost.
 
 **The list of what's due** ([main.stet](src/main.stet)). Of the rows that it's given, from the report
 or the agenda, the filter behind `--due-by` keeps just those that are due by the day, soonest first.
-That the command gives it the right rows and the right day, and the order of rows that are due
-together, are only tested.
+It's only tested that the command gives it the right rows and day, that it reads the right due date
+from each row, and that rows which are due together keep their order.
 
 **No crash.** `replay`, `report` and `agenda` never panic, whatever the rules and the history, as long
 as memory lasts.
