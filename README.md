@@ -150,7 +150,7 @@ A rule that compares two days' reports is for the days on which the history is a
   - it's withdrawn
   - the reported deadline for first use or for resuming passes with no stay under way
   - a stay is cut short after the deadline that was reported with it
-- A slice that ends is lost from that very day. If it's filed again on that day, it takes that date.
+- A slice that ends is either lost from that very day, or filed again with that day as its priority date.
 - No lapse comes without warning. The previous day's report showed the deadline, and an action that
   was due on that day or sooner.
 - A lost slice stays lost, with the same dates and cause, until it's filed again. It then has a
