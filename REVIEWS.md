@@ -62,7 +62,7 @@ this history of 5,000 evenly spaced filings, each of which lists its 124 transpo
 **The right answer** is the same report as without that rule, in about the same time, since no filing
 has a frequency in its band.
 
-**The program** printed the same bytes, but took 9 to 15 times as long. Each time is of one run.
+**The program** printed the same bytes, but took 9 to 17 times as long. Each time is of one run.
 
 | History | Without the rule | With it |
 |-|-|-|
