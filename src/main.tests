@@ -117,13 +117,13 @@ fn file(date: Str, filing: Str, position: upkeep.Longitude = 10, band: Str = "37
     .finish()
 }
 
-fn arrive(date: Str, satellite: Str, filing: Str, band: Str = "3700-4200") -> Text {
+fn arrive(date: Str, satellite: Str, filing: Str, bands: Str = "3700-4200") -> Text {
   json.object()
     .put("date", date)
     .put("event", "arrive")
     .put("satellite", satellite)
     .put("filing", filing)
-    .put("bands", [band])
+    .put("bands", bands.words().list())
     .finish()
 }
 
@@ -684,6 +684,77 @@ test "a mistake in an extension is named, and nothing is reported" with scenario
 test "an extension until its own day is accepted" with scenarios {
   with_tool(() => {
     add_to_example([extend("2027-01-08", "AURORA", until: "2027-01-08")])
+    expect run_command("rules history --on 2027-01-08") == CommandResult { stdout: example_report }
+  })
+}
+
+fn add(date: Str, filing: Str, band: Str) -> Text {
+  json.object()
+    .put("date", date)
+    .put("event", "amend")
+    .put("filing", filing)
+    .put("add", [band])
+    .finish()
+}
+
+// Begins the history with N, whose first use is due by 2027-01-10.
+fn write_after_n(events: [Text]) { write_history([file("2020-01-10", "N", 12)] + events) }
+
+fn expect_refusal(on: Str, message: Str) {
+  for listing in ["", "--agenda", "--json"] {
+    expect run_command("rules history --on {on} {listing}")
+      == refused(1, "in the history: {message}")
+  }
+}
+
+test "an arrival that carries nothing filed is refused, from its own day" with scenarios {
+  band = each("370-420", "4200-4300")
+  with_tool(() => {
+    write_after_n([arrive("2026-02-01", "S", "N", band)])
+    expect rows_on("2026-01-31") == ["N 3700-4200 2020-01-10 pending bring into use by 2027-01-10"]
+    for on in ["2026-02-01", "2027-01-11"] {
+      expect_refusal(on, "event [1] on 2026-02-01: S carries no frequency that N has filed")
+    }
+  })
+}
+
+test "an arrival needs only one frequency that's filed" with scenarios {
+  with_tool(() => {
+    write_after_n([arrive("2026-02-01", "S", "N", "370-420 4100-4300")])
+    expect rows_on("2026-05-01") == [
+      "N 3700-4100 2020-01-10 pending bring into use by 2027-01-10",
+      "N 4100-4200 2020-01-10 protected none",
+    ]
+  })
+}
+
+test "an arrival may carry just what's added on its own day, but not on the next" with scenarios {
+  with_tool(() => {
+    arrival = arrive("2026-02-01", "S", "N", "11700-11900")
+    write_after_n([arrival, add("2026-02-01", "N", "11700-11900")])
+    action = "keep a satellite in place through 2026-05-01 (deadline 2033-02-01)"
+    expect rows_on("2026-02-01")[1] == "N 11700-11900 2026-02-01 pending {action}"
+
+    write_after_n([arrival, add("2026-02-02", "N", "11700-11900")])
+    for on in ["2026-02-01", "2026-02-02"] {
+      expect_refusal(on, "event [1] on 2026-02-01: S carries no frequency that N has filed")
+    }
+  })
+}
+
+test "an arrival may carry just what's lost, and doesn't bring it back" with scenarios {
+  with_tool(() => {
+    write_after_n([arrive("2027-02-01", "S", "N")])
+    expect rows_on("2027-02-01")
+      == ["N 3700-4200 2020-01-10 lost 2027-01-11 (never used) file again"]
+  })
+}
+
+test "an agreement that covers nothing filed is accepted, and changes nothing" with scenarios {
+  with_tool(() => {
+    agreement = `{"date": "2027-01-08", "event": "agree", "filing": "MERIDIAN",`
+      + ` "neighbor": "AURORA", "bands": ["1170-1190"]}`
+    add_to_example([agreement])
     expect run_command("rules history --on 2027-01-08") == CommandResult { stdout: example_report }
   })
 }
