@@ -26,7 +26,7 @@ type Step =
   | file(Network, Channel)
   | amend(Network, add: Channel, withdraw: Channel?)
   | agree(Network, Network)
-  | arrive(Satellite, Network)
+  | arrive(Satellite, Network, Channel)
   | leave(Satellite)
   | extend(Network, Channel?, days: Int)
 
@@ -35,7 +35,10 @@ fn Step.event(self, date: Str) -> Event {
     :file(network, channel) => file(date, network.name, network.position, channel.band)
     :amend(network, add, withdraw) => amend(date, network.name, add.band, withdraw?.band else "")
     :agree(network, other) => agree(date, network.name, other.name)
-    :arrive(satellite, network) => arrive(date, satellite.name, network.name, "180-210")
+    :arrive(satellite, network, channel) => {
+      // It also carries a band that nobody files.
+      arrive(date, satellite.name, network.name, "18-19 {channel.band}")
+    }
     :leave(satellite) => leave(date, satellite.name)
     :extend(network, channel, days) => {
       until = day(date).plus_days(days) else panic("in range")
@@ -44,20 +47,35 @@ fn Step.event(self, date: Str) -> Event {
   }
 }
 
+// The order in which a day's steps apply.
+fn Step.rank(self) -> Int {
+  match self {
+    :file(_, _) => 0
+    :arrive(_, _, _) | :leave(_) => 1
+    :amend(_, _, _) => 2
+    :agree(_, _) => 3
+    :extend(_, _, _) => 4
+  }
+}
+
 type World { filed: List<(Network, Channel)> = [], in_place: List<(Satellite, Network)> = [] }
 
 fn World.has(self, network: Network) -> Bool { @filed.any(((other, _)) => other == network) }
 
-fn World.allows(self, step: Step) -> Bool {
+// `later` has the steps of the same day that apply after this one.
+fn World.allows(self, step: Step, later: [Step] = []) -> Bool {
   match step {
     :file(network, channel) => not @has(network) and channel != :unruled
     :amend(network, add, withdraw) => @has(network)
       and add != :unruled
       and if withdraw is some(gone) { gone != add and @filed.has((network, gone)) } else { true }
     :agree(network, other) => network != other and @has(network) and @has(other)
-    :arrive(satellite, network) => @has(network) and @in_place.all(((name, at)) => {
-      name != satellite or (at != network and at.east == network.east)
-    })
+    :arrive(satellite, network, channel) => @has(network)
+      and (@filed.has((network, channel))
+        or later.any(other => other is :amend(to, added, _) and to == network and added == channel))
+      and @in_place.all(((name, at)) => {
+        name != satellite or (at != network and at.east == network.east)
+      })
     :leave(satellite) => @in_place.any(((name, _)) => name == satellite)
     :extend(network, channel, days) => @has(network)
       and days >= 0
@@ -69,7 +87,7 @@ fn World.apply(edit self, step: Step) {
   match step {
     :file(network, channel) | :amend(network, channel, _) => @filed.push((network, channel))
     :agree(_, _) | :extend(_, _, _) => {}
-    :arrive(satellite, network) => @in_place.push((satellite, network))
+    :arrive(satellite, network, _) => @in_place.push((satellite, network))
     :leave(satellite) => @in_place.retain(((name, _)) => name != satellite)
   }
 }
@@ -81,10 +99,10 @@ fn every_step() -> List<Step> {
       steps.push(:file(network, channel))
       steps.push(:amend(network, channel, none))
       for gone in Channel.all { steps.push(:amend(network, channel, gone)) }
+      for satellite in Satellite.all { steps.push(:arrive(satellite, network, channel)) }
     }
 
     for other in Network.all { steps.push(:agree(network, other)) }
-    for satellite in Satellite.all { steps.push(:arrive(satellite, network)) }
     for days in [-1, 0, 3000] { steps.push(:extend(network, none, days)) }
     for channel in Channel.all { steps.push(:extend(network, channel, 3000)) }
   }
@@ -106,6 +124,55 @@ test "after any valid history, just the events that can't happen next are refuse
     step = allowed[rng.below(allowed.size)]
     world.apply(step)
     history.push(step.event(date))
+  }
+}
+
+// Applies one day's steps, and returns the place in the list of the first that can't happen.
+fn World.pass_day(edit self, steps: [Step]) -> Int? {
+  places = List.filled_by(steps.size, place => place).sorted_by(place => steps[place].rank())
+  for at, place in places {
+    if not @allows(steps[place], later: places[at + 1..].map(other => steps[other])) {
+      return place
+    }
+
+    @apply(steps[place])
+  }
+
+  none
+}
+
+test "on a busy day, the first event that can't happen is refused, however they're listed" (
+  seed: u32,
+) {
+  // Moves depend most on the rest of their day, so each kind is as likely as all the others.
+  all = every_step()
+  kinds = [
+    all.filter(step => step is :arrive(_, _, _)),
+    all.filter(step => step is :leave(_)),
+    all.filter(step => step is :file(_, _) | :amend(_, _, none)),
+    all,
+  ]
+
+  var rng = random.new(seed), world = World {}, history = List<Event>()
+  for year in 2000..2012 {
+    date = "{year}-01-01"
+    var accepted = List<Step>()
+    for _ in 0..60 {
+      // Each try adds a step or two, anywhere among those that have been accepted.
+      var steps = copy accepted
+      for _ in 0..=rng.below(2) {
+        kind = kinds[rng.below(kinds.size)]
+        steps.insert(rng.below(steps.size + 1), kind[rng.below(kind.size)])
+      }
+
+      var tried = copy world
+      expected = tried.pass_day(steps).map(place => history.size + place)
+      expect refused_index(history + steps.map(step => step.event(date)), date) == expected
+      if expected is none and steps.size <= 3 { accepted = steps }
+    }
+
+    _ = world.pass_day(accepted)
+    history += accepted.map(step => step.event(date))
   }
 }
 

@@ -1,5 +1,5 @@
 // Replays a history, to find how every filing stands on a given day.
-part extension, laws, lifetime, standing, track
+part extension, laws, lifetime, mistakes, standing, track
 part proofs/extension, proofs/lifetime, proofs/register, proofs/standing, proofs/track
 
 import time { Date }

@@ -1,0 +1,22 @@
+// Mistakes that would lose a slice in silence, and that no accepted history has. Nothing here runs.
+part of register
+
+// No arrival is in vain for want of a filed band. Each one up to the report's day carries a
+// frequency that its filing had filed or added by the end of the day that it came.
+pub proof fn arrivals_carry_something_filed(
+  office_rules: Rules,
+  events: [Event],
+  on: Date,
+  arrival: Arrival,
+) {
+  require events.has(:arrive(arrival)) and arrival.date <= on
+  claim if replay(office_rules, events, on) returns _ { carries_something_filed(events, arrival) }
+}
+
+spec fn carries_something_filed(history: [Event], arrival: Arrival) -> Bool {
+  any frequency: Mhz {
+    covers(arrival.bands, frequency) and any event in history {
+      event.files(arrival.filing, frequency) and event.date() <= arrival.date
+    }
+  }
+}
