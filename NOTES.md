@@ -65,6 +65,8 @@
   - names a filing that doesn't exist yet, or has a filing agree with itself
   - withdraws a frequency that was never filed, or both adds and withdraws one
   - extends a frequency that was never filed in that filing, or has an `until` before its own date
+  - has a satellite arrive with no frequency that the filing has filed by the end of that day. That
+    day's amendments count, and so do lost frequencies
   - has a satellite arrive at a filing that it already serves, arrive at another position before it has
     left, or leave when it isn't in place
   - is so late that one of the rules' periods would run past the year 9999

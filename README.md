@@ -100,6 +100,10 @@ likewise its amendments. An error counts events from 0.
 | `leave` | `satellite` |
 | `extend` | `filing`, `until`, and `bands` unless it's about the whole filing |
 
+An arrival is refused if none of its frequencies has been filed in that filing by the end of its day.
+One is enough, even if it's lost, so a mistyped band beside a right one isn't noticed. Nor is one in
+an agreement.
+
 An extension records that the regulator has granted more time, and is dated the day of the decision.
 
     {"date": "2027-01-08", "event": "extend", "filing": "AURORA", "bands": ["4000-4100"], "until": "2028-06-30"}
@@ -181,6 +185,9 @@ A rule that compares two days' reports is for the days on which the history is a
 On later days, an extended slice can have an earlier priority date and deadline than it would have had
 without the extension. If the extension keeps it from lapsing, an amendment that adds it again doesn't
 start it afresh.
+
+**Mistakes that are refused** ([mistakes.stet](src/upkeep/mistakes.stet)). Up to the report's day:
+- Each arrival carries a frequency that its filing had filed or added by the end of the arrival's day.
 
 **The agenda** ([laws.stet](src/upkeep/laws.stet), [lifetime.stet](src/upkeep/lifetime.stet) and
 [register.stet](src/upkeep/register.stet))

@@ -31,6 +31,12 @@ pub fn Filing.new(position: Longitude) -> Filing {
 // Says whether the frequency was ever filed, even if it has been lost since.
 pub fn Filing.has(self, frequency: Mhz) -> Bool { @holdings.at(frequency) is not none }
 
+pub fn Filing.has_any(self, band: Band) -> Bool {
+  claim result == any frequency: Mhz { band.has(frequency) and @has(frequency) }
+
+  @holdings.any_in(band, _ => true)
+}
+
 // Returns the filing's holding of a frequency, unless it was never filed or is lost by that day.
 pub fn Filing.held(self, frequency: Mhz, day: Date) -> Holding? {
   claim if result is not none { result == @holdings.at(frequency) }

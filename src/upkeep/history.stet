@@ -112,6 +112,33 @@ pub spec fn is_served(history: [Event], name: Name, frequency: Mhz, day: Date) -
   }
 }
 
+// The bands that a history's amendments add, by filing and day.
+pub type Additions { bands: Map<(Name, Date), List<Band>> }
+
+pub fn Additions.new(history: [Event]) -> Additions {
+  claim result.are_those_of(history)
+
+  var additions = Additions { bands: Map() }
+  for at, event in history {
+    invariant additions.are_those_of(history[..at])
+
+    :amend(amendment) = event else continue
+    additions.bands.get_or_insert((amendment.filing, amendment.date), []).extend(amendment.add)
+  }
+
+  additions
+}
+
+pub fn Additions.on(self, name: Name, day: Date) -> [Band] { @bands.get((name, day)) else [] }
+
+pub spec fn Additions.are_those_of(self, history: [Event]) -> Bool {
+  every name: Name, day: Date, frequency: Mhz {
+    covers(@on(name, day), frequency) == any event in history {
+      event is :amend(_) and event.files(name, frequency) and event.date() == day
+    }
+  }
+}
+
 pub type Problem =
   | unknown_filing(Name)
   | already_filed(Name)
@@ -121,6 +148,7 @@ pub type Problem =
   | agrees_with_itself(Name)
   | extended_but_never_filed(Band)
   | extended_into_the_past(until: Date)
+  | carries_nothing_filed(satellite: Name, filing: Name)
   | still_in_place(satellite: Name, filing: Name)
   | not_in_place(Name)
   | past_the_calendar
@@ -139,6 +167,8 @@ Refusal is Shown {
       :agrees_with_itself(name) => "{name} can't agree with itself"
       :extended_but_never_filed(band) => "{band} MHz can't be extended, as it was never filed"
       :extended_into_the_past(until) => "it can't extend until {until}, which is before its date"
+      :carries_nothing_filed(satellite, filing) =>
+        "{satellite} carries no frequency that {filing} has filed"
       :still_in_place(satellite, filing) => "{satellite} hasn't left {filing}"
       :not_in_place(satellite) => "{satellite} can't leave, as it isn't in place"
       :past_the_calendar => "its deadlines would fall after the year 9999"

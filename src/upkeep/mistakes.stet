@@ -1,6 +1,16 @@
 // Mistakes that would lose a slice in silence, and that no accepted history has. Nothing here runs.
 part of register
 
+spec fn is_mistake(history: [Event], index: Int) -> Bool {
+  opaque
+
+  event = history.get(index) else return false
+  match event {
+    :arrive(arrival) => not carries_something_filed(history, arrival)
+    :file(_) | :amend(_) | :agree(_) | :leave(_) | :extend(_) => false
+  }
+}
+
 // No arrival is in vain for want of a filed band. Each one up to the report's day carries a
 // frequency that its filing had filed or added by the end of the day that it came.
 pub proof fn arrivals_carry_something_filed(

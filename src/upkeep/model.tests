@@ -151,7 +151,12 @@ fn span(low: Int, high: Int) -> Band { Band.read("{low}-{high}") else panic("a r
 fn as_bands(numbers: [Int]) -> List<Band> { numbers.map(number => span(number, number + 1)) }
 
 // Makes up a valid history, and keeps the model in step with it.
-type Story { rng: random.Rng, model: Model, history: List<Event> = [] }
+type Story {
+  rng: random.Rng,
+  model: Model,
+  history: List<Event> = [],
+  arrived_today: List<Satellite> = [],
+}
 
 fn Story.some_channels(edit self) -> List<Int> {
   low = @rng.below(channels)
@@ -194,7 +199,9 @@ fn Story.move(edit self) {
       bands: as_bands(numbers),
     }))
 
-    @model.satellites.push(Satellite { name, network, channels: numbers })
+    satellite = Satellite { name, network, channels: numbers }
+    @model.satellites.push(satellite)
+    @arrived_today.push(satellite)
   }
 }
 
@@ -215,6 +222,16 @@ fn Story.amend(edit self) {
     if @model.is_held(network, number) {
       @model.channels[(network, number)].loss = Loss { on: @model.today, cause: :withdrawn }
     }
+  }
+}
+
+// An arrival has to carry something that's filed by the end of its day, so this adds what's needed.
+fn Story.file_for_arrivals(edit self) {
+  for Satellite { network, channels: numbers, .. } in copy @arrived_today {
+    if numbers.any(number => @model.channels.has((network, number))) { continue }
+    add = as_bands(numbers[..1])
+    @history.push(:amend(Amendment { date: @model.today, filing: network.name, add }))
+    @model.add(network, numbers[..1])
   }
 }
 
@@ -265,6 +282,7 @@ fn Story.extend(edit self) {
 // About one day in `calm` has an event of each kind.
 fn Story.pass_day(edit self, calm: Int) {
   @model.today = days_after(@model.today, 1)
+  @arrived_today.clear()
   while @rng.below(calm) == 0 { @file() }
 
   filed = @model.channels.keys()
@@ -275,6 +293,7 @@ fn Story.pass_day(edit self, calm: Int) {
   }
 
   while @rng.below(calm * 2) == 0 { @amend() }
+  @file_for_arrivals()
   while @rng.below(calm) == 0 { @agree() }
   while @rng.below(calm * 2) == 0 { @extend() }
 }

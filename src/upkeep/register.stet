@@ -1,6 +1,7 @@
 // Replays a history, to find how every filing stands on a given day.
 part extension, laws, lifetime, mistakes, standing, track
-part proofs/extension, proofs/lifetime, proofs/register, proofs/standing, proofs/track
+part proofs/extension, proofs/lifetime, proofs/mistakes, proofs/register, proofs/standing
+part proofs/track
 
 import time { Date }
 import ./agenda { Item, do_bands_rise, list_items, lists }
@@ -9,7 +10,8 @@ import ./deadlines { Deadlines, Period, Terms }
 import ./filing { Filing, Holding, Name }
 import ./fleet { Fleet }
 import ./history {
-  Agreement, Amendment, Arrival, Event, Extension, Problem, Refusal, Submission, is_served,
+  Additions, Agreement, Amendment, Arrival, Event, Extension, Problem, Refusal, Submission,
+  is_served,
 }
 import ./neighbor { Neighbor, are_distinct, assess }
 import ./orbit { Longitude, are_neighbors, contested_bands, separation }
@@ -54,8 +56,13 @@ pub fn replay(rules: Rules, history: [Event], on: Date) -> Register {
     every event in history { on < event.date() or rules.allow(event) }
   }
 
+  claim if succeeds {
+    every index, event in history { on < event.date() or not is_mistake(history, index) }
+  }
+
   var register = Register { rules, on }
   order = in_order_of_effect(history, on)
+  additions = Additions.new(history)
   proof starts_on_track(register, history, order)
   for at, index in order {
     invariant every name: Name, frequency: Mhz {
@@ -86,6 +93,7 @@ pub fn replay(rules: Rules, history: [Event], on: Date) -> Register {
     invariant register.is_on_track(history, next_date(history, order, at, on), order[..at])
     invariant every done in order[..at] { rules.deadlines.terms(history[done].date()) is not none }
     invariant every done in order[..at] { rules.allow(history[done]) }
+    invariant every done in order[..at] { not is_mistake(history, done) }
 
     // Moves are only left unfinished in the middle of their turn.
     invariant register.moved.is_empty()
@@ -98,9 +106,10 @@ pub fn replay(rules: Rules, history: [Event], on: Date) -> Register {
     date = event.date()
     terms = rules.deadlines.terms(date)
       else fail Refusal { index, date, problem: :past_the_calendar }
-    register.record(event, terms) catch problem { fail Refusal { index, date, problem } }
+    register.record(event, terms, additions) catch problem { fail Refusal { index, date, problem } }
 
     proof next_in_order(history, on, order, at)
+    proof arrival_is_no_mistake(before, history, additions, order[..at], index)
     proof satellites_follow(before, register, history, order[..at], index)
     proof record_stays_on_track(before, register, history, order[..at], index, terms)
     prove order[..at + 1] == order[..at] + [index]
@@ -231,6 +240,15 @@ spec fn Register.is_dated_by(self, before: Register, event: Event, today: Date) 
     is_new = event.files(name, frequency) and not was_held
     @priority(name, frequency)
       == if is_new { some(today) } else { before.priority(name, frequency) }
+  }
+}
+
+// Says that the satellite carries a frequency that's been filed, or will be added on its day.
+spec fn Register.has_use_for(self, arrival: Arrival, additions: Additions) -> Bool {
+  any frequency: Mhz {
+    covers(arrival.bands, frequency)
+      and (@priority(arrival.filing, frequency) is not none
+        or covers(additions.on(arrival.filing, arrival.date), frequency))
   }
 }
 
@@ -396,7 +414,7 @@ spec fn precedes(history: [Event], first: Int, second: Int) -> Bool {
     and (a.turn() < b.turn() or (a.turn() == b.turn() and first < second))
 }
 
-fn Register.record(edit self, event: Event, terms: Terms) {
+fn Register.record(edit self, event: Event, terms: Terms, additions: Additions) {
   claim @on == old @on and @rules == old @rules
   claim if succeeds { @is_dated_by(old self, event, terms.today) }
   claim if succeeds {
@@ -418,12 +436,13 @@ fn Register.record(edit self, event: Event, terms: Terms) {
   claim if succeeds { @is_moved_by(old self, event) and @rules.allow(event) }
   claim if succeeds and (old self).is_up_to_date() { @is_up_to_date() }
   claim if not event.is_move() { identical(@moved, old @moved) }
+  claim if succeeds and event is :arrive(arrival) { (old self).has_use_for(arrival, additions) }
 
   match event {
     :file(submission) => @file(submission, terms)
     :amend(amendment) => @amend(amendment, terms)
     :agree(agreement) => @agree(agreement)
-    :arrive(arrival) => @arrive(arrival)
+    :arrive(arrival) => @arrive(arrival, additions)
     :leave(departure) => @moved.extend(@fleet.leave(departure.satellite))
     :extend(extension) => @extend(extension, terms)
   }
@@ -461,10 +480,11 @@ fn pair(a: Name, b: Name) -> (Name, Name) {
   if a < b { (a, b) } else { (b, a) }
 }
 
-fn Register.arrive(edit self, arrival: Arrival) {
+fn Register.arrive(edit self, arrival: Arrival, additions: Additions) {
   filing = @filings.get(arrival.filing) else fail Problem.unknown_filing(arrival.filing)
   @fleet.arrive(arrival, filing.position)
   @moved.add(arrival.filing)
+  check_arrival(filing, arrival, additions.on(arrival.filing, arrival.date))
 }
 
 fn Register.extend(edit self, extension: Extension, terms: Terms) {
@@ -538,6 +558,20 @@ fn check_withdrawal(filing: Filing, amendment: Amendment) {
       if added.overlap(withdrawn) is some(both) { fail Problem.added_and_withdrawn(both) }
     }
   }
+}
+
+// A mistyped band would leave the filing to lapse. The day's amendments apply after its moves, so
+// the filing doesn't have `added_today` yet.
+fn check_arrival(filing: Filing, arrival: Arrival, added_today: [Band]) {
+  claim succeeds == any frequency: Mhz {
+    covers(arrival.bands, frequency) and (filing.has(frequency) or covers(added_today, frequency))
+  }
+
+  for band in arrival.bands {
+    if filing.has_any(band) or added_today.any(added => added.overlap(band) is not none) { return }
+  }
+
+  fail Problem.carries_nothing_filed(arrival.satellite, arrival.filing)
 }
 
 fn check_extension(filing: Filing, extension: Extension) {

@@ -112,6 +112,18 @@ test "a satellite can't be in two places, or leave where it isn't" {
   expect problem_with([leave(date, "one")]) == :not_in_place("one")
 }
 
+test "an arrival has to carry something that its own filing has filed by the end of the day" {
+  date = "2021-01-01"
+  elsewhere = [file(date, "B", 10, "20-30"), amend(date, "B", add: "30-40")]
+  arrival = arrive(date, "one", "A", "20-40")
+  expect problem_with(elsewhere + [arrival]) == :carries_nothing_filed("one", "A")
+  expect problem_with([arrival, amend(date, "A", add: "39-50")]) is none
+  expect problem_with([
+    amend("2020-06-01", "A", withdraw: "10-20"),
+    arrive(date, "one", "A", "10-11"),
+  ]) is none
+}
+
 test "an agreement needs two different filings that exist" {
   expect problem_with([agree("2021-01-01", "A", "B")]) == :unknown_filing("B")
   expect problem_with([agree("2021-01-01", "B", "A")]) == :unknown_filing("B")

@@ -30,6 +30,28 @@ pub fn Spectrum.at<Value: Copy>(self, frequency: Mhz) -> Value? {
   if slice.band.low <= frequency { slice.value } else { none }
 }
 
+// Says whether any frequency in the band has a value that passes the test.
+pub fn Spectrum.any_in<Value: Copy>(self, band: Band, passes: pure fn(Value) -> Bool) -> Bool {
+  claim result == any frequency: Mhz {
+    band.has(frequency) and @at(frequency) is some(value) and passes(value)
+  }
+
+  first = @slices.partition_point(below => below.band.high <= band.low)
+  for at in first..@slices.size {
+    invariant every done in first..at { not passes(@slices[done].value) }
+
+    slice = @slices[at]
+    if band.high <= slice.band.low { break }
+    if passes(slice.value) {
+      spec shared_low = max(band.low, slice.band.low)
+      prove band.has(shared_low) and identical(@at(shared_low), some(slice.value))
+      return true
+    }
+  }
+
+  false
+}
+
 // Returns the frequencies at which the value may change.
 pub fn Spectrum.edges<Value: Copy>(self) -> List<Mhz> {
   claim every a: Mhz, b: Mhz {

@@ -22,3 +22,10 @@ test "equal values aren't joined across a gap" {
   expect shown(spectrum) == "10-20=1 30-40=1"
   expect spectrum.at(each(9, 20, 29.999999, 40)) is none
 }
+
+test "any_in looks at just the slices that overlap the band" {
+  spectrum = Spectrum<Int>.new().marked(mhz("10-20"), 1).marked(mhz("30-40"), 2)
+  expect spectrum.any_in(mhz(each("0-50", "39.999999-50", "20-30.000001")), value => value == 2)
+  expect not spectrum.any_in(mhz("0-30"), value => value == 2)
+  expect not spectrum.any_in(mhz(each("0-10", "20-30", "40-50")), _ => true)
+}
