@@ -758,3 +758,36 @@ test "an agreement that covers nothing filed is accepted, and changes nothing" w
     expect run_command("rules history --on 2027-01-08") == CommandResult { stdout: example_report }
   })
 }
+
+test "a move on one day is refused unless its departure is listed first" with scenarios {
+  with_tool(() => {
+    start = [file("2020-02-01", "M", 12), arrive("2021-01-01", "S", "N")]
+    arrival = arrive("2022-01-01", "S", "M")
+    departure = leave("2022-01-01", "S")
+    write_after_n(start + [arrival, departure])
+    expect listed("", on: "2021-12-31") == ["N 3700-4200", "M 3700-4200"]
+    for on in ["2022-01-01", "2027-02-02"] {
+      expect_refusal(on, "event [4] on 2022-01-01: {departure_first}")
+    }
+
+    write_after_n(start + [departure, arrival])
+    staying = "keep a satellite in place through 2022-03-31 (deadline 2027-02-01)"
+    expect rows_on("2022-01-01") == [
+      "N 3700-4200 2020-01-10 suspended resume use by 2025-01-01",
+      "M 3700-4200 2020-02-01 pending {staying} N",
+    ]
+  })
+}
+
+const departure_first = "S can't leave after arriving on the same day, so list the departure first"
+
+test "a satellite can't arrive and then leave on one day, but can leave on the next"
+    with scenarios {
+  with_tool(() => {
+    write_after_n([arrive("2026-02-01", "S", "N"), leave("2026-02-01", "S")])
+    expect_refusal("2026-02-01", "event [2] on 2026-02-01: {departure_first}")
+
+    write_after_n([arrive("2026-02-01", "S", "N"), leave("2026-02-02", "S")])
+    expect rows_on("2026-02-02") == ["N 3700-4200 2020-01-10 pending bring into use by 2027-01-10"]
+  })
+}
