@@ -30,3 +30,30 @@ spec fn carries_something_filed(history: [Event], arrival: Arrival) -> Bool {
     }
   }
 }
+
+// No arrival is undone on its own day. The satellite has no departure listed after it for that day,
+// so at the end of it the filing is served on every frequency that the satellite brought.
+pub proof fn arrivals_last_their_day(
+  office_rules: Rules,
+  events: [Event],
+  on: Date,
+  came: Int,
+  arrival: Arrival,
+) {
+  require events.get(came) == :arrive(arrival) and arrival.date <= on
+  claim if replay(office_rules, events, on) returns _ {
+    every went, event in events {
+      if event is :leave(departure) and departure.satellite == arrival.satellite {
+        departure.date != arrival.date or went < came
+      }
+    }
+  }
+
+  claim if replay(office_rules, events, on) returns _ {
+    every frequency: Mhz {
+      if covers(arrival.bands, frequency) {
+        is_served(events, arrival.filing, frequency, arrival.date)
+      }
+    }
+  }
+}

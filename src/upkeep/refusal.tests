@@ -62,8 +62,8 @@ type World { filed: List<(Network, Channel)> = [], in_place: List<(Satellite, Ne
 
 fn World.has(self, network: Network) -> Bool { @filed.any(((other, _)) => other == network) }
 
-// `later` has the steps of the same day that apply after this one.
-fn World.allows(self, step: Step, later: [Step] = []) -> Bool {
+// `earlier` and `later` have the steps of the same day that apply before this one, and after it.
+fn World.allows(self, step: Step, earlier: [Step] = [], later: [Step] = []) -> Bool {
   match step {
     :file(network, channel) => not @has(network) and channel != :unruled
     :amend(network, add, withdraw) => @has(network)
@@ -77,6 +77,7 @@ fn World.allows(self, step: Step, later: [Step] = []) -> Bool {
         name != satellite or (at != network and at.east == network.east)
       })
     :leave(satellite) => @in_place.any(((name, _)) => name == satellite)
+      and not earlier.any(other => other is :arrive(name, _, _) and name == satellite)
     :extend(network, channel, days) => @has(network)
       and days >= 0
       and if channel is some(named) { @filed.has((network, named)) } else { true }
@@ -130,12 +131,10 @@ test "after any valid history, just the events that can't happen next are refuse
 // Applies one day's steps, and returns the place in the list of the first that can't happen.
 fn World.pass_day(edit self, steps: [Step]) -> Int? {
   places = List.filled_by(steps.size, place => place).sorted_by(place => steps[place].rank())
-  for at, place in places {
-    if not @allows(steps[place], later: places[at + 1..].map(other => steps[other])) {
-      return place
-    }
-
-    @apply(steps[place])
+  in_order = places.map(place => steps[place])
+  for at, step in in_order {
+    if not @allows(step, earlier: in_order[..at], later: in_order[at + 1..]) { return places[at] }
+    @apply(step)
   }
 
   none
