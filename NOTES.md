@@ -69,6 +69,7 @@
     day's amendments count, and so do lost frequencies
   - has a satellite arrive at a filing that it already serves, arrive at another position before it has
     left, or leave when it isn't in place
+  - has a satellite leave, and is listed after an arrival of that satellite on that day, at any filing
   - is so late that one of the rules' periods would run past the year 9999
 - Names are compared exactly as written, and an unknown field in the JSON is an error. So is a null
   for an extension's `bands`.

@@ -89,7 +89,9 @@ overlap. A position is in degrees east, from -180 to 180, with up to three decim
 
 **The history** ([example](examples/history.json)) is a list of events, each with a `date`. It needn't
 be sorted by date, but list one day's arrivals and departures in the order that they happened, and
-likewise its amendments. An error counts events from 0.
+likewise its amendments. A satellite leaves all its filings at once, so to move one, list its departure
+first. A departure is refused if it's listed after an arrival of that satellite on the same day. An
+error counts events from 0.
 
 | `event` | Its other fields |
 |-|-|
@@ -188,6 +190,8 @@ start it afresh.
 
 **Mistakes that are refused** ([mistakes.stet](src/upkeep/mistakes.stet)). Up to the report's day:
 - Each arrival carries a frequency that its filing had filed or added by the end of the arrival's day.
+- No arrival is followed in the list by a departure of that satellite on that day. So at the end of
+  that day, the filing has a satellite on each frequency that arrived.
 
 **The agenda** ([laws.stet](src/upkeep/laws.stet), [lifetime.stet](src/upkeep/lifetime.stet) and
 [register.stet](src/upkeep/register.stet))

@@ -1,10 +1,11 @@
 // Where each satellite is, and which filings it serves there.
+import time { Date }
 import ./band { Band, Mhz, covers }
 import ./filing { Name }
-import ./history { Arrival, Problem }
+import ./history { Arrival, Departure, Problem }
 import ./orbit { Longitude, separation }
 
-type Station { position: Longitude, filings: List<Name> }
+type Station { position: Longitude, filings: List<Name>, last_arrival: Date }
 type Payload { satellite: Name, bands: List<Band> }
 
 pub type Fleet { by_satellite: Map<Name, Station>, by_filing: Map<Name, List<Payload>> }
@@ -40,6 +41,11 @@ pub spec fn Fleet.serves(self, filing: Name, frequency: Mhz) -> Bool {
   any satellite: Name { @carries(satellite, filing, frequency) }
 }
 
+// Returns the day on which the satellite last arrived at any filing, unless it has left since.
+pub spec fn Fleet.last_arrival(self, satellite: Name) -> Date? {
+  @by_satellite.get(satellite)?.last_arrival
+}
+
 // `position` is that of the filing. A satellite may serve several, if they're all in one place.
 pub fn Fleet.arrive(edit self, arrival: Arrival, position: Longitude) {
   claim every filing: Name {
@@ -53,18 +59,31 @@ pub fn Fleet.arrive(edit self, arrival: Arrival, position: Longitude) {
     }
   }
 
+  claim if succeeds {
+    every name: Name {
+      @last_arrival(name)
+        == if name == arrival.satellite {
+          some(arrival.date)
+        } else {
+          (old self).last_arrival(name)
+        }
+    }
+  }
+
   satellite = arrival.satellite
-  edit station = @by_satellite.get_or_insert(satellite, Station { position, filings: [] })
+  vacant = Station { position, filings: [], last_arrival: arrival.date }
+  edit station = @by_satellite.get_or_insert(satellite, vacant)
   if station.filings.has(arrival.filing) or separation(station.position, position) != 0 {
     fail Problem.still_in_place(satellite, station.filings[0])
   }
 
   station.filings.push(arrival.filing)
+  station.last_arrival = arrival.date
   @by_filing.get_or_insert(arrival.filing, []).push(Payload { satellite, bands: arrival.bands })
 }
 
 // Returns the filings that the satellite was serving.
-pub fn Fleet.leave(edit self, satellite: Name) -> List<Name> {
+pub fn Fleet.leave(edit self, departure: Departure) -> List<Name> {
   claim every filing: Name { @has_visited(filing) == (old self).has_visited(filing) }
   claim if succeeds {
     every filing in result { @has_visited(filing) }
@@ -73,14 +92,26 @@ pub fn Fleet.leave(edit self, satellite: Name) -> List<Name> {
   claim if succeeds {
     every name: Name, filing: Name, frequency: Mhz {
       @carries(name, filing, frequency)
-        == ((old self).carries(name, filing, frequency) and name != satellite)
+        == ((old self).carries(name, filing, frequency) and name != departure.satellite)
     }
   }
 
   claim if succeeds {
     every filing: Name, frequency: Mhz {
-      if (old self).carries(satellite, filing, frequency) { result.has(filing) }
+      if (old self).carries(departure.satellite, filing, frequency) { result.has(filing) }
     }
+  }
+
+  claim succeeds
+    == ((old self).last_arrival(departure.satellite) is some(day) and day != departure.date)
+  claim every name: Name {
+    name == departure.satellite or @last_arrival(name) == (old self).last_arrival(name)
+  }
+
+  // It leaves every filing at once, so a move that's listed arrival first would leave it at none.
+  satellite = departure.satellite
+  if @by_satellite.get(satellite)?.last_arrival == departure.date {
+    fail Problem.left_after_arriving(satellite)
   }
 
   station = @by_satellite.swap_remove(satellite) else fail Problem.not_in_place(satellite)

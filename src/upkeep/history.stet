@@ -151,6 +151,7 @@ pub type Problem =
   | carries_nothing_filed(satellite: Name, filing: Name)
   | still_in_place(satellite: Name, filing: Name)
   | not_in_place(Name)
+  | left_after_arriving(Name)
   | past_the_calendar
 
 // `index` is the event's position in the history as it was given, counting from 0.
@@ -171,6 +172,8 @@ Refusal is Shown {
         "{satellite} carries no frequency that {filing} has filed"
       :still_in_place(satellite, filing) => "{satellite} hasn't left {filing}"
       :not_in_place(satellite) => "{satellite} can't leave, as it isn't in place"
+      :left_after_arriving(satellite) =>
+        "{satellite} can't leave after arriving on the same day, so list the departure first"
       :past_the_calendar => "its deadlines would fall after the year 9999"
     }
 

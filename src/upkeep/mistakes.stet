@@ -7,7 +7,8 @@ spec fn is_mistake(history: [Event], index: Int) -> Bool {
   event = history.get(index) else return false
   match event {
     :arrive(arrival) => not carries_something_filed(history, arrival)
-    :file(_) | :amend(_) | :agree(_) | :leave(_) | :extend(_) => false
+    :leave(departure) => has_arrived_that_day(history[..index], departure)
+    :file(_) | :amend(_) | :agree(_) | :extend(_) => false
   }
 }
 
@@ -55,5 +56,13 @@ pub proof fn arrivals_last_their_day(
         is_served(events, arrival.filing, frequency, arrival.date)
       }
     }
+  }
+}
+
+spec fn has_arrived_that_day(listed_before: [Event], departure: Departure) -> Bool {
+  any event in listed_before {
+    event is :arrive(arrival)
+      and arrival.satellite == departure.satellite
+      and arrival.date == departure.date
   }
 }

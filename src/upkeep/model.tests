@@ -183,11 +183,13 @@ fn Story.file(edit self) {
   @model.add(network, numbers)
 }
 
-// Each position has two satellites, which take turns at arriving and leaving.
+// Each position has two satellites, which take turns at arriving and leaving. One may leave and
+// come back on the same day, but not the other way round.
 fn Story.move(edit self) {
   network = @some_network() else return
   name = "{network.east}/{@rng.below(2)}"
   if @model.satellites.any(satellite => satellite.name == name and satellite.network == network) {
+    if @arrived_today.any(satellite => satellite.name == name) { return }
     @history.push(:leave(Departure { date: @model.today, satellite: name }))
     @model.satellites.retain(satellite => satellite.name != name)
   } else {

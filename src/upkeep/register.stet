@@ -10,8 +10,8 @@ import ./deadlines { Deadlines, Period, Terms }
 import ./filing { Filing, Holding, Name }
 import ./fleet { Fleet }
 import ./history {
-  Additions, Agreement, Amendment, Arrival, Event, Extension, Problem, Refusal, Submission,
-  is_served,
+  Additions, Agreement, Amendment, Arrival, Departure, Event, Extension, Problem, Refusal,
+  Submission, is_served,
 }
 import ./neighbor { Neighbor, are_distinct, assess }
 import ./orbit { Longitude, are_neighbors, contested_bands, separation }
@@ -94,6 +94,7 @@ pub fn replay(rules: Rules, history: [Event], on: Date) -> Register {
     invariant every done in order[..at] { rules.deadlines.terms(history[done].date()) is not none }
     invariant every done in order[..at] { rules.allow(history[done]) }
     invariant every done in order[..at] { not is_mistake(history, done) }
+    invariant register.has_arrivals_of(history, order[..at], next_date(history, order, at, on))
 
     // Moves are only left unfinished in the middle of their turn.
     invariant register.moved.is_empty()
@@ -110,6 +111,7 @@ pub fn replay(rules: Rules, history: [Event], on: Date) -> Register {
 
     proof next_in_order(history, on, order, at)
     proof arrival_is_no_mistake(before, history, additions, order[..at], index)
+    proof departure_is_no_mistake(before, register, history, order[..at], index)
     proof satellites_follow(before, register, history, order[..at], index)
     proof record_stays_on_track(before, register, history, order[..at], index, terms)
     prove order[..at + 1] == order[..at] + [index]
@@ -240,6 +242,19 @@ spec fn Register.is_dated_by(self, before: Register, event: Event, today: Date) 
     is_new = event.files(name, frequency) and not was_held
     @priority(name, frequency)
       == if is_new { some(today) } else { before.priority(name, frequency) }
+  }
+}
+
+// Says that the fleet has noted the day of an arrival, and that a departure isn't on that day.
+spec fn Register.has_noted_arrivals(self, before: Register, event: Event) -> Bool {
+  every satellite: Name {
+    was = before.fleet.last_arrival(satellite)
+    match event {
+      :arrive(arrival) if arrival.satellite == satellite =>
+        @fleet.last_arrival(satellite) == arrival.date
+      :leave(departure) if departure.satellite == satellite => was != departure.date
+      else => @fleet.last_arrival(satellite) == was
+    }
   }
 }
 
@@ -436,6 +451,7 @@ fn Register.record(edit self, event: Event, terms: Terms, additions: Additions) 
   claim if succeeds { @is_moved_by(old self, event) and @rules.allow(event) }
   claim if succeeds and (old self).is_up_to_date() { @is_up_to_date() }
   claim if not event.is_move() { identical(@moved, old @moved) }
+  claim if succeeds { @has_noted_arrivals(old self, event) }
   claim if succeeds and event is :arrive(arrival) { (old self).has_use_for(arrival, additions) }
 
   match event {
@@ -443,7 +459,7 @@ fn Register.record(edit self, event: Event, terms: Terms, additions: Additions) 
     :amend(amendment) => @amend(amendment, terms)
     :agree(agreement) => @agree(agreement)
     :arrive(arrival) => @arrive(arrival, additions)
-    :leave(departure) => @moved.extend(@fleet.leave(departure.satellite))
+    :leave(departure) => @moved.extend(@fleet.leave(departure))
     :extend(extension) => @extend(extension, terms)
   }
 }

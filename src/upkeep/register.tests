@@ -108,8 +108,20 @@ test "a satellite can't be in two places, or leave where it isn't" {
   expect problem_with([at_b]) == :unknown_filing("B")
   expect problem_with([at_a, at_a]) == :still_in_place("one", "A")
   expect problem_with([b, at_a, at_b]) == :still_in_place("one", "A")
-  expect problem_with([b, at_a, leave(date, "one"), at_b]) is none
+  earlier_at_a = arrive("2020-12-31", "one", "A", "10-20")
+  expect problem_with([b, earlier_at_a, leave(date, "one"), at_b]) is none
   expect problem_with([leave(date, "one")]) == :not_in_place("one")
+}
+
+test "a satellite can't leave after it has arrived that day, at any filing" {
+  date = "2021-01-01"
+  start = [file("2020-01-01", "B", 10, "10-20"), arrive("2020-06-01", "one", "A", "10-20")]
+  at_b = arrive(date, "one", "B", "10-20")
+  gone = leave(date, "one")
+  expect problem_with(start + [at_b, gone]) == :left_after_arriving("one")
+  expect problem_with(start + [gone, at_b, gone]) == :left_after_arriving("one")
+  expect problem_with(start + [gone, at_b]) is none
+  expect problem_with(start + [arrive(date, "two", "B", "10-20"), gone]) is none
 }
 
 test "an arrival has to carry something that its own filing has filed by the end of the day" {
