@@ -791,3 +791,71 @@ test "a satellite can't arrive and then leave on one day, but can leave on the n
     expect rows_on("2026-02-02") == ["N 3700-4200 2020-01-10 pending bring into use by 2027-01-10"]
   })
 }
+
+fn too_late(band: Str, lost_on: Str) -> Text {
+  "{band} MHz can't be extended, as it was lost on {lost_on}"
+}
+
+test "an extension that comes a day late is refused, from its own day" with scenarios {
+  with_tool(() => {
+    write_after_n([extend("2027-01-11", "N", until: "2028-06-30")])
+    expect rows_on("2027-01-10") == ["N 3700-4200 2020-01-10 pending bring into use by 2027-01-10"]
+    for on in ["2027-01-11", "2030-01-01"] {
+      expect_refusal(on, "event [1] on 2027-01-11: {too_late("3700-4200", "2027-01-11")}")
+    }
+
+    write_after_n([extend("2027-01-10", "N", until: "2028-06-30")])
+    expect rows_on("2027-01-11") == ["N 3700-4200 2020-01-10 pending bring into use by 2028-06-30"]
+  })
+}
+
+test "an extension is in time for a lost band that's added again on its day" with scenarios {
+  with_tool(() => {
+    write_after_n([
+      extend("2027-01-11", "N", until: "2035-06-30"),
+      add("2027-01-11", "N", "3700-4200"),
+    ])
+    expect rows_on("2027-01-11") == ["N 3700-4200 2027-01-11 pending bring into use by 2035-06-30"]
+  })
+}
+
+test "an extension is in time during a stay, until the day that it's cut short" with scenarios {
+  with_tool(() => {
+    stay = [arrive("2027-01-05", "S", "N"), leave("2027-02-01", "S")]
+    write_after_n(stay + [extend("2027-02-01", "N", until: "2028-06-30")])
+    expect_refusal("2027-02-01", "event [3] on 2027-02-01: {too_late("3700-4200", "2027-02-01")}")
+
+    write_after_n(stay + [extend("2027-01-31", "N", until: "2028-06-30")])
+    expect rows_on("2027-02-01") == ["N 3700-4200 2020-01-10 pending bring into use by 2028-06-30"]
+  })
+}
+
+test "an extension of a partly lost filing needs a deadline, or has to leave out what's lost"
+    with scenarios {
+  with_tool(() => {
+    arrival = arrive("2021-01-01", "S", "N", "3700-4000")
+    whole = extend("2027-02-01", "N", until: "2030-01-01")
+    lost = "N 4000-4200 2020-01-10 lost 2027-01-11 (never used) file again"
+    write_after_n([arrival, whole])
+    expect_refusal("2027-02-01", "event [2] on 2027-02-01: {too_late("4000-4200", "2027-01-11")}")
+
+    write_after_n([arrival, extend("2027-02-01", "N", until: "2030-01-01", band: "3700-4000")])
+    expect rows_on("2027-02-01") == ["N 3700-4000 2020-01-10 protected none", lost]
+
+    write_after_n([arrival, leave("2026-06-01", "S"), whole])
+    expect rows_on("2027-02-01")
+      == ["N 3700-4000 2020-01-10 suspended resume use by 2030-01-01", lost]
+  })
+}
+
+test "an extension can keep a slice held, so that adding it again gives it no new dates"
+    with scenarios {
+  with_tool(() => {
+    again = add("2027-03-01", "N", "3700-4200")
+    write_after_n([again])
+    expect rows_on("2027-03-01") == ["N 3700-4200 2027-03-01 pending bring into use by 2034-03-01"]
+
+    write_after_n([again, extend("2027-01-08", "N", until: "2027-06-30")])
+    expect rows_on("2027-03-01") == ["N 3700-4200 2020-01-10 pending bring into use by 2027-06-30"]
+  })
+}
