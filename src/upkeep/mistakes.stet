@@ -66,3 +66,25 @@ spec fn has_arrived_that_day(listed_before: [Event], departure: Departure) -> Bo
       and arrival.date == departure.date
   }
 }
+
+// No extension is ignored for being late. If the report for its day shows a frequency that it covers
+// as lost, that report also shows one that it covers with a deadline, on or after `until`.
+pub proof fn extensions_are_in_time(
+  office_rules: Rules,
+  events: [Event],
+  event: Event,
+  name: Name,
+  frequency: Mhz,
+) {
+  require events.has(event)
+  claim if replay(office_rules, events, event.date()) returns register
+      and event.extends(name, frequency) is some(until)
+      and register.report(name) is some(report)
+      and report.at(frequency)?.standing is some(:lost(_)) {
+    any other: Mhz {
+      event.extends(name, other) is not none
+        and dates_of(report.at(other))?.deadline is some(deadline)
+        and until <= deadline
+    }
+  }
+}

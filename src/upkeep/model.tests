@@ -5,7 +5,7 @@ import time { Date }
 import ./agenda { Asks, Item }
 import ./band { Band }
 import ./deadlines { Deadlines }
-import ./history { Agreement, Amendment, Arrival, Departure, Event, Extension, Submission }
+import ./history { Agreement, Amendment, Arrival, Departure, Event, Extension, Refusal, Submission }
 import ./orbit { Degrees, Spacing }
 import ./register { replay }
 import ./rules { Rules }
@@ -150,12 +150,17 @@ fn span(low: Int, high: Int) -> Band { Band.read("{low}-{high}") else panic("a r
 
 fn as_bands(numbers: [Int]) -> List<Band> { numbers.map(number => span(number, number + 1)) }
 
+// An extension that's left out of the history, and the day on which each of its lost channels was
+// lost.
+type LateExtension { event: Event, losses: List<(Int, Date)> }
+
 // Makes up a valid history, and keeps the model in step with it.
 type Story {
   rng: random.Rng,
   model: Model,
   history: List<Event> = [],
   arrived_today: List<Satellite> = [],
+  late_extensions: List<LateExtension> = [],
 }
 
 fn Story.some_channels(edit self) -> List<Int> {
@@ -265,19 +270,28 @@ fn Story.extend(edit self) {
   numbers = wanted.filter(number => @model.channels.has((network, number)))
   if numbers.is_empty() { return }
   until = days_after(@model.today, @rng.below(90))
-  @history.push(:extend(Extension {
+  event = Event.extend(Extension {
     date: @model.today,
     filing: network.name,
     bands: if is_whole { none } else { as_bands(numbers) },
     until,
-  }))
+  })
 
-  for number in numbers {
+  losses = numbers.filter_map(number => (number, (try @model.channels[(network, number)].loss).on))
+  with_deadlines = numbers.filter(number => {
+    channel = @model.channels[(network, number)]
+    channel.loss is none and channel.days_served < @model.office.deadlines.continuous_use_days
+  })
+
+  if with_deadlines.is_empty() and not losses.is_empty() {
+    @late_extensions.push(LateExtension { event, losses })
+    return
+  }
+
+  @history.push(event)
+  for number in with_deadlines {
     edit channel = @model.channels[(network, number)]
-    is_in_use = channel.days_served >= @model.office.deadlines.continuous_use_days
-    if channel.loss is none and not is_in_use and channel.deadline < until {
-      channel.deadline = until
-    }
+    if channel.deadline < until { channel.deadline = until }
   }
 }
 
@@ -374,6 +388,16 @@ fn compare_reports(office: Office, seed: u32, calm: Calm) {
       expect register.agenda(network.name) == model.agenda(network)
     }
   }
+
+  story.rng.shuffle(edit story.late_extensions)
+  for late in story.late_extensions.first_items(4) {
+    expect refusal_of(office, [late.event] + history, late.event.date())?.index == 0
+  }
+}
+
+fn refusal_of(office: Office, history: [Event], on: Date) -> Refusal? {
+  _ = replay(office.rules(), history, on) catch refusal { return refusal }
+  none
 }
 
 // Joins each run of channels that have the same status.
