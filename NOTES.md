@@ -1,10 +1,7 @@
 # Notes
 
 ## Open questions about the spec
-- Should an extension that's decided after a slice has lapsed bring it back? The regulator may take
-  months, and the ticket for extensions covers "every frequency that has yet to be brought into use or
-  resumed". But it doesn't name rule 6, and later filings have been told that the slice no longer
-  blocks them. So the slice stays lost, and the extension is accepted and has no effect on it.
+None.
 
 ## Rules that must always hold
 1. A filing's slices never overlap, and cover exactly what was filed.
@@ -14,7 +11,8 @@
    never both protected on one frequency without an agreement.
 5. I never lose a slice unless I withdraw it, or the previous day's report showed a deadline for it
    and that deadline has passed.
-6. A lost slice stays lost. Only filing it again brings it back, with a new date.
+6. A lost slice stays lost. Only filing it again brings it back, with a new date. An extension never
+   does.
 7. In the report, `--due-by` never leaves out a held slice whose deadline is on or before the day that
    I give.
 8. The agenda and the report agree. Before `--with` and `--due-by` narrow it, the agenda shows a filing
@@ -22,7 +20,9 @@
    side's agenda I read. No frequency appears twice for one filing and neighbor.
 9. "They lapse" comes true. If the history has no later event, the neighbor holds that band until the
    day before, and it's lost from that very day.
-10. An extension never brings a deadline forward, and never changes a priority date.
+10. An extension never brings a deadline forward, and never changes a priority date, with one
+    exception. It can keep a slice held, so that adding it again gives it no new dates, and the slice
+    may then have an earlier priority date and deadline than it would have had.
 11. An extension moves no deadline outside its own filing and bands.
 
 ## Other rules
@@ -46,8 +46,6 @@
 - An extension only moves the deadlines that are running at the end of its day. It does nothing for a
   frequency that's in use or lost, even one that's lost on that very day. A frequency that's
   suspended, added or filed again on a later day gets the usual period.
-- A frequency that an extension has kept from lapsing is still held, so an amendment that adds it again
-  gives it no new date or deadline.
 - A satellite serves only the filings that it has arrived at. They have to share one position, and it
   leaves them all at once.
 - If a satellite already carries a frequency that an amendment adds, its stay counts from the amendment.
@@ -65,6 +63,9 @@
   - names a filing that doesn't exist yet, or has a filing agree with itself
   - withdraws a frequency that was never filed, or both adds and withdraws one
   - extends a frequency that was never filed in that filing, or has an `until` before its own date
+  - is an extension that, at the end of its day, covers a lost frequency and none that has a deadline.
+    Withdrawn frequencies count as lost, and the deadline behind an unfinished stay as a deadline. The
+    message gives the lowest of its lost bands, as far as that was lost on one day
   - has a satellite arrive with no frequency that the filing has filed by the end of that day. That
     day's amendments count, and so do lost frequencies
   - has a satellite arrive at a filing that it already serves, arrive at another position before it has

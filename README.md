@@ -112,7 +112,12 @@ An extension records that the regulator has granted more time, and is dated the 
 
 From that day, `until` is the last day to bring those frequencies into use or to resume them, unless
 their deadline is already later. It moves the deadline behind an unfinished stay too. It does nothing
-for a frequency that's in use, and it doesn't bring back one that has lapsed by the day of the decision.
+for a frequency that's in use. It has two limits:
+- It never brings back a slice that's lost by the end of the day of the decision. It's refused if it
+  covers a lost or withdrawn frequency and none that has a deadline. If it covers both, it's accepted,
+  and nothing says that the lost ones were left out.
+- It can keep a slice held, so that adding it again gives it no new dates. The slice may then have an
+  earlier priority date and deadline than it would have had without the extension.
 
 [NOTES.md](NOTES.md) has the finer rules.
 
@@ -192,6 +197,8 @@ start it afresh.
 - Each arrival carries a frequency that its filing had filed or added by the end of the arrival's day.
 - No arrival is followed in the list by a departure of that satellite on that day. So at the end of
   that day, the filing has a satellite on each frequency that arrived.
+- If the report for an extension's own day shows a frequency that it covers as lost, it also shows one
+  that it covers with a deadline on or after `until`.
 
 **The agenda** ([laws.stet](src/upkeep/laws.stet), [lifetime.stet](src/upkeep/lifetime.stet) and
 [register.stet](src/upkeep/register.stet))

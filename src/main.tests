@@ -605,11 +605,17 @@ test "an extended neighbor stays in the agenda until its new deadline has passed
 
 test "an extension that comes after a lapse doesn't bring the slice back" with scenarios {
   with_tool(() => {
+    late = extend("2028-02-02", "MERIDIAN", until: "2029-01-31")
+    add_to_example([late])
+    expect_refusal("2028-02-02", "event [9] on 2028-02-02: {too_late("11700-12200", "2028-02-02")}")
+
+    // With a deadline in another band, it's accepted.
+    other_band = add("2027-01-08", "MERIDIAN", "12200-12300")
+    add_to_example([other_band])
     lapsed = rows_on("2028-02-02")
-    add_to_example([extend("2028-02-02", "MERIDIAN", until: "2029-01-31")])
+    add_to_example([other_band, late])
     expect rows_on("2028-02-02") == lapsed
-    expect lapsed.last()
-      == "MERIDIAN 11700-12200 2021-02-01 lost 2028-02-02 (never used) file again"
+    expect lapsed.has("MERIDIAN 11700-12200 2021-02-01 lost 2028-02-02 (never used) file again")
   })
 }
 

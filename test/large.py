@@ -116,14 +116,24 @@ def extended(row, until):
     return {**row, "next": {action: max(dates, until)}}
 
 
+def is_late(granted_rows):
+    has_loss = any("lost" in row["standing"] for row in granted_rows)
+    return has_loss and all(isinstance(row["next"], str) for row in granted_rows)
+
+
 # On the report's day, every filing gets extensions for a few channels, and one in three gets
-# another for all of them.
+# another for all of them. Where one would come too late, it's for channels that are still held.
 expected = by_channel(rows)
 for name, numbers in filed.items():
     for is_whole in (False, False, False, rng.randrange(3) == 0):
         until = f"{rng.randint(2027, 2031)}-06-30"
         event = {"date": "2027-01-01", "event": "extend", "filing": name, "until": until}
         granted = numbers if is_whole else rng.choices(sorted(numbers), k=3)
+        if is_late([expected[name, channel] for channel in granted]):
+            held = [low for low in sorted(numbers) if "lost" not in expected[name, low]["standing"]]
+            if not held:
+                continue
+            is_whole, granted = False, rng.choices(held, k=3)
         if not is_whole:
             event["bands"] = [f"{low}-{low + CHANNEL_MHZ}" for low in granted]
         history.append(event)

@@ -31,10 +31,15 @@ pub fn Filing.new(position: Longitude) -> Filing {
 // Says whether the frequency was ever filed, even if it has been lost since.
 pub fn Filing.has(self, frequency: Mhz) -> Bool { @holdings.at(frequency) is not none }
 
-pub fn Filing.has_any(self, band: Band) -> Bool {
-  claim result == any frequency: Mhz { band.has(frequency) and @has(frequency) }
+// Says whether any frequency of the bands has been filed, and passes the test on that day.
+pub fn Filing.any_stage(self, bands: [Band], day: Date, passes: pure fn(Stage) -> Bool) -> Bool {
+  claim result == any frequency: Mhz {
+    covers(bands, frequency)
+      and @holdings.at(frequency) is some(holding)
+      and passes(holding.stage.on(day))
+  }
 
-  @holdings.any_in(band, _ => true)
+  bands.any(band => @holdings.any_in(band, holding => passes(holding.stage.on(day))))
 }
 
 // Returns the filing's holding of a frequency, unless it was never filed or is lost by that day.

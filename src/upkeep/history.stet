@@ -148,6 +148,7 @@ pub type Problem =
   | agrees_with_itself(Name)
   | extended_but_never_filed(Band)
   | extended_into_the_past(until: Date)
+  | extended_too_late(band: Band, lost_on: Date)
   | carries_nothing_filed(satellite: Name, filing: Name)
   | still_in_place(satellite: Name, filing: Name)
   | not_in_place(Name)
@@ -168,6 +169,7 @@ Refusal is Shown {
       :agrees_with_itself(name) => "{name} can't agree with itself"
       :extended_but_never_filed(band) => "{band} MHz can't be extended, as it was never filed"
       :extended_into_the_past(until) => "it can't extend until {until}, which is before its date"
+      :extended_too_late(band, day) => "{band} MHz can't be extended, as it was lost on {day}"
       :carries_nothing_filed(satellite, filing) =>
         "{satellite} carries no frequency that {filing} has filed"
       :still_in_place(satellite, filing) => "{satellite} hasn't left {filing}"

@@ -1,14 +1,15 @@
 // Mistakes that would lose a slice in silence, and that no accepted history has. Nothing here runs.
 part of register
 
-spec fn is_mistake(history: [Event], index: Int) -> Bool {
+spec fn is_mistake(deadlines: Deadlines, history: [Event], index: Int) -> Bool {
   opaque
 
   event = history.get(index) else return false
   match event {
     :arrive(arrival) => not carries_something_filed(history, arrival)
     :leave(departure) => has_arrived_that_day(history[..index], departure)
-    :file(_) | :amend(_) | :agree(_) | :extend(_) => false
+    :extend(extension) => comes_too_late(deadlines, history, extension)
+    :file(_) | :amend(_) | :agree(_) => false
   }
 }
 
@@ -67,8 +68,8 @@ spec fn has_arrived_that_day(listed_before: [Event], departure: Departure) -> Bo
   }
 }
 
-// No extension is ignored for being late. If the report for its day shows a frequency that it covers
-// as lost, that report also shows one that it covers with a deadline, on or after `until`.
+// No extension is ignored for being late. If the report for its day shows a frequency that it
+// covers as lost, that report also shows one that it covers with a deadline, on or after `until`.
 pub proof fn extensions_are_in_time(
   office_rules: Rules,
   events: [Event],
@@ -87,4 +88,35 @@ pub proof fn extensions_are_in_time(
         and until <= deadline
     }
   }
+
+  spec day = event.date()
+  if replay(office_rules, events, day) returns register
+      and event is :extend(extension)
+      and event.extends(name, frequency) is some(until) {
+    prove not comes_too_late(office_rules.deadlines, events, extension)
+    report_has_tracks_dates(register, events, name, frequency)
+    prove every other: Mhz {
+      if event.extends(name, other) is not none
+          and has_deadline(register.track(events, name, other).on(day), day) {
+        dates_of(register.report(name)?.at(other))?.deadline is some(deadline) and until <= deadline
+      }
+    } by {
+      report_has_tracks_dates(register, events, name, other)
+      extension_is_honored(register.track(events, name, other), event, until)
+    }
+  }
+}
+
+spec fn comes_too_late(deadlines: Deadlines, history: [Event], extension: Extension) -> Bool {
+  name = extension.filing
+  day = extension.date
+  event = Event.extend(extension)
+  (any frequency: Mhz {
+    event.extends(name, frequency) is not none
+      and is_lost(Track { deadlines, history, name, frequency }.on(day), day)
+  })
+    and not any frequency: Mhz {
+      event.extends(name, frequency) is not none
+        and has_deadline(Track { deadlines, history, name, frequency }.on(day), day)
+    }
 }

@@ -5,7 +5,9 @@ import time { Date }
 import ./agenda { Asks, Item }
 import ./band { Band }
 import ./deadlines { Deadlines }
-import ./history { Agreement, Amendment, Arrival, Departure, Event, Extension, Refusal, Submission }
+import ./history {
+  Agreement, Amendment, Arrival, Departure, Event, Extension, Problem, Refusal, Submission,
+}
 import ./orbit { Degrees, Spacing }
 import ./register { replay }
 import ./rules { Rules }
@@ -153,6 +155,14 @@ fn as_bands(numbers: [Int]) -> List<Band> { numbers.map(number => span(number, n
 // An extension that's left out of the history, and the day on which each of its lost channels was
 // lost.
 type LateExtension { event: Event, losses: List<(Int, Date)> }
+
+// Names the lowest run of channels that were lost on one day.
+fn LateExtension.problem(self) -> Problem {
+  (low, lost_on) = @losses[0]
+  var high = low
+  while @losses.has((high, lost_on)) { high += 1 }
+  :extended_too_late(span(low, high), lost_on)
+}
 
 // Makes up a valid history, and keeps the model in step with it.
 type Story {
@@ -391,7 +401,9 @@ fn compare_reports(office: Office, seed: u32, calm: Calm) {
 
   story.rng.shuffle(edit story.late_extensions)
   for late in story.late_extensions.first_items(4) {
-    expect refusal_of(office, [late.event] + history, late.event.date())?.index == 0
+    refusal = refusal_of(office, [late.event] + history, late.event.date())
+    expect refusal?.index == 0
+    expect refusal?.problem == late.problem()
   }
 }
 

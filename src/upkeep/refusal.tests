@@ -58,9 +58,44 @@ fn Step.rank(self) -> Int {
   }
 }
 
-type World { filed: List<(Network, Channel)> = [], in_place: List<(Satellite, Network)> = [] }
+// Everything happens on 1 January, so a deadline is a year. `is_in_use` is as of the day before.
+type Life { deadline: Int, is_in_use: Bool = false, is_lost: Bool = false }
 
-fn World.has(self, network: Network) -> Bool { @filed.any(((other, _)) => other == network) }
+type World {
+  year: Int = 1999,
+  filed: Map<(Network, Channel), Life> = Map(),
+  in_place: List<(Satellite, Network, Channel)> = [],
+}
+
+fn World.has(self, network: Network) -> Bool { @filed.any(((other, _), _) => other == network) }
+
+fn World.is_served(self, network: Network, channel: Channel) -> Bool {
+  @in_place.any(((_, at, carried)) => at == network and carried == channel)
+}
+
+fn World.has_deadline(self, network: Network, channel: Channel) -> Bool {
+  life = @filed[(network, channel)]
+  not life.is_lost and not (life.is_in_use and @is_served(network, channel))
+}
+
+// Returns the filed channels that an extension is about.
+fn World.covered(self, network: Network, named: Channel?) -> List<Channel> {
+  Channel.all.filter(channel => @filed.has((network, channel)) and (named else channel) == channel)
+}
+
+// Returns the new year's date.
+fn World.pass_year(edit self) -> Text {
+  @year += 1
+  for (network, channel) in @filed.keys() {
+    is_served = @is_served(network, channel)
+    edit life = @filed[(network, channel)]
+    life.is_in_use = is_served
+    if is_served { life.deadline = @year + 3 }
+    if life.deadline < @year { life.is_lost = true }
+  }
+
+  "{@year}-01-01"
+}
 
 // `earlier` and `later` have the steps of the same day that apply before this one, and after it.
 fn World.allows(self, step: Step, earlier: [Step] = [], later: [Step] = []) -> Bool {
@@ -73,23 +108,35 @@ fn World.allows(self, step: Step, earlier: [Step] = [], later: [Step] = []) -> B
     :arrive(satellite, network, channel) => @has(network)
       and (@filed.has((network, channel))
         or later.any(other => other is :amend(to, added, _) and to == network and added == channel))
-      and @in_place.all(((name, at)) => {
+      and @in_place.all(((name, at, _)) => {
         name != satellite or (at != network and at.east == network.east)
       })
-    :leave(satellite) => @in_place.any(((name, _)) => name == satellite)
+    :leave(satellite) => @in_place.any(((name, _, _)) => name == satellite)
       and not earlier.any(other => other is :arrive(name, _, _) and name == satellite)
-    :extend(network, channel, days) => @has(network)
-      and days >= 0
-      and if channel is some(named) { @filed.has((network, named)) } else { true }
+    :extend(network, named, days) => {
+      covered = @covered(network, named)
+      is_late = covered.any(channel => @filed[(network, channel)].is_lost)
+        and not covered.any(channel => @has_deadline(network, channel))
+      days >= 0 and not covered.is_empty() and not is_late
+    }
   }
 }
 
 fn World.apply(edit self, step: Step) {
   match step {
-    :file(network, channel) | :amend(network, channel, _) => @filed.push((network, channel))
-    :agree(_, _) | :extend(_, _, _) => {}
-    :arrive(satellite, network, _) => @in_place.push((satellite, network))
-    :leave(satellite) => @in_place.retain(((name, _)) => name != satellite)
+    :file(network, channel) | :amend(network, channel, _) => {
+      is_held = @filed.get((network, channel)) is some(life) and not life.is_lost
+      if not is_held { @filed[(network, channel)] = Life { deadline: @year + 7 } }
+      if step is :amend(_, _, some(gone)) { @filed[(network, gone)].is_lost = true }
+    }
+    :agree(_, _) => {}
+    :extend(network, named, days) => for channel in @covered(network, named) {
+      if not @has_deadline(network, channel) { continue }
+      edit life = @filed[(network, channel)]
+      life.deadline = max(life.deadline, @year + days / 365)
+    }
+    :arrive(satellite, network, channel) => @in_place.push((satellite, network, channel))
+    :leave(satellite) => @in_place.retain(((name, _, _)) => name != satellite)
   }
 }
 
@@ -114,8 +161,8 @@ fn every_step() -> List<Step> {
 // A step is taken each year, so slices also lapse along the way.
 test "after any valid history, just the events that can't happen next are refused" (seed: u32) {
   var rng = random.new(seed), world = World {}, history = List<Event>()
-  for year in 2000..2012 {
-    date = "{year}-01-01"
+  for _ in 0..12 {
+    date = world.pass_year()
     for step in every_step() {
       expected = if world.allows(step) { none } else { some(history.size) }
       expect refused_index(history + [step.event(date)], date) == expected
@@ -153,8 +200,8 @@ test "on a busy day, the first event that can't happen is refused, however they'
   ]
 
   var rng = random.new(seed), world = World {}, history = List<Event>()
-  for year in 2000..2012 {
-    date = "{year}-01-01"
+  for _ in 0..12 {
+    date = world.pass_year()
     var accepted = List<Step>()
     for _ in 0..60 {
       // Each try adds a step or two, anywhere among those that have been accepted.

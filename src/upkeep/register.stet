@@ -57,7 +57,9 @@ pub fn replay(rules: Rules, history: [Event], on: Date) -> Register {
   }
 
   claim if succeeds {
-    every index, event in history { on < event.date() or not is_mistake(history, index) }
+    every index, event in history {
+      on < event.date() or not is_mistake(rules.deadlines, history, index)
+    }
   }
 
   var register = Register { rules, on }
@@ -93,7 +95,7 @@ pub fn replay(rules: Rules, history: [Event], on: Date) -> Register {
     invariant register.is_on_track(history, next_date(history, order, at, on), order[..at])
     invariant every done in order[..at] { rules.deadlines.terms(history[done].date()) is not none }
     invariant every done in order[..at] { rules.allow(history[done]) }
-    invariant every done in order[..at] { not is_mistake(history, done) }
+    invariant every done in order[..at] { not is_mistake(rules.deadlines, history, done) }
     invariant register.has_arrivals_of(history, order[..at], next_date(history, order, at, on))
 
     // Moves are only left unfinished in the middle of their turn.
@@ -112,6 +114,7 @@ pub fn replay(rules: Rules, history: [Event], on: Date) -> Register {
     proof next_in_order(history, on, order, at)
     proof arrival_is_no_mistake(before, history, additions, order[..at], index)
     proof departure_is_no_mistake(before, register, history, order[..at], index)
+    proof extension_is_no_mistake(before, history, order[..at], index)
     proof satellites_follow(before, register, history, order[..at], index)
     proof record_stays_on_track(before, register, history, order[..at], index, terms)
     prove order[..at + 1] == order[..at] + [index]
@@ -265,6 +268,18 @@ spec fn Register.has_use_for(self, arrival: Arrival, additions: Additions) -> Bo
       and (@priority(arrival.filing, frequency) is not none
         or covers(additions.on(arrival.filing, arrival.date), frequency))
   }
+}
+
+// Says that the extension covers a frequency that's lost by that day, and none that has a deadline.
+spec fn Register.is_too_late(self, extension: Extension, day: Date) -> Bool {
+  name = extension.filing
+  event = Event.extend(extension)
+  (any frequency: Mhz {
+    event.extends(name, frequency) is not none and is_lost(@holding(name, frequency), day)
+  })
+    and not any frequency: Mhz {
+      event.extends(name, frequency) is not none and has_deadline(@holding(name, frequency), day)
+    }
 }
 
 // Returns the names of the filings, in the order that they were filed.
@@ -452,6 +467,10 @@ fn Register.record(edit self, event: Event, terms: Terms, additions: Additions) 
   claim if succeeds and (old self).is_up_to_date() { @is_up_to_date() }
   claim if not event.is_move() { identical(@moved, old @moved) }
   claim if succeeds { @has_noted_arrivals(old self, event) }
+  claim if succeeds and event is :extend(extension) {
+    not (old self).is_too_late(extension, terms.today)
+  }
+
   claim if succeeds and event is :arrive(arrival) { (old self).has_use_for(arrival, additions) }
 
   match event {
@@ -505,9 +524,11 @@ fn Register.arrive(edit self, arrival: Arrival, additions: Additions) {
 
 fn Register.extend(edit self, extension: Extension, terms: Terms) {
   edit filing = @filings.get(extension.filing) else fail Problem.unknown_filing(extension.filing)
+  bands = extension.bands else [every_frequency]
   check_extension(filing, extension)
+  check_in_time(filing, bands, terms.today)
 
-  filing.extend(extension.bands else [every_frequency], terms.today, extension.until)
+  filing.extend(bands, terms.today, extension.until)
 }
 
 // Slices only see the outcome of a day's moves, so that a handover on one day leaves no gap.
@@ -583,8 +604,9 @@ fn check_arrival(filing: Filing, arrival: Arrival, added_today: [Band]) {
     covers(arrival.bands, frequency) and (filing.has(frequency) or covers(added_today, frequency))
   }
 
+  if filing.any_stage(arrival.bands, arrival.date, _ => true) { return }
   for band in arrival.bands {
-    if filing.has_any(band) or added_today.any(added => added.overlap(band) is not none) { return }
+    if added_today.any(added => added.overlap(band) is not none) { return }
   }
 
   fail Problem.carries_nothing_filed(arrival.satellite, arrival.filing)
@@ -595,6 +617,30 @@ fn check_extension(filing: Filing, extension: Extension) {
   bands = extension.bands else return
   filed = filing.holdings.slices.map(slice => slice.band)
   if first_gap(bands, filed) is some(gap) { fail Problem.extended_but_never_filed(gap) }
+}
+
+// An extension never brings back what's lost, so with no deadline to move, it would be ignored.
+// Extensions come last in a day, so the filing is as it will be at the end of today.
+fn check_in_time(filing: Filing, bands: [Band], today: Date) {
+  spec covers_a_loss = any frequency: Mhz {
+    covers(bands, frequency) and is_lost(filing.holdings.at(frequency), today)
+  }
+
+  spec covers_a_deadline = any frequency: Mhz {
+    covers(bands, frequency) and has_deadline(filing.holdings.at(frequency), today)
+  }
+
+  claim fails == (covers_a_loss and not covers_a_deadline)
+
+  if filing.any_stage(bands, today, stage => stage.has_deadline()) { return }
+  if not filing.any_stage(bands, today, stage => stage is :lost(_)) { return }
+
+  losses = tabulate(filing.holdings.edges() + edges_of(bands), frequency => {
+    :lost(loss) = (try filing.holdings.at(frequency)).stage.on(today) else return none
+    if covers(bands, frequency) { some(loss.on) } else { none }
+  })
+
+  if losses.slices.first() is some(lost) { fail Problem.extended_too_late(lost.band, lost.value) }
 }
 
 // Returns the lowest part of `wanted` that isn't in `allowed`.

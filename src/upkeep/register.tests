@@ -200,5 +200,19 @@ test "extensions that can't be right are refused" {
   expect problem_with([extend(date, "A", until: "2020-12-31")])
     == :extended_into_the_past(day("2020-12-31"))
   expect problem_with([extend(date, "A", until: each(date, "9999-12-31"))]) is none
-  expect problem_with([extend("2030-01-01", "A", until: "2031-01-01", extended: "10-20")]) is none
+  expect problem_with([extend("2030-01-01", "A", until: "2031-01-01", extended: "12-18")])
+    == :extended_too_late(mhz("12-18"), day("2027-01-02"))
+}
+
+test "an extension is too late for what's withdrawn, unless it also covers a deadline" {
+  date = "2021-01-01"
+  withdrawal = amend(date, "A", withdraw: "10-15")
+  whole = extend(date, "A", until: date)
+  too_late = Problem.extended_too_late(mhz("10-15"), day(date))
+  expect problem_with([extend(date, "A", until: date, extended: "10-15"), withdrawal]) == too_late
+  expect problem_with([whole, withdrawal]) is none
+
+  // The first stay has its last day to go, and the second is complete at the end of today.
+  expect problem_with([whole, withdrawal, arrive("2020-10-05", "one", "A", "10-20")]) is none
+  expect problem_with([whole, withdrawal, arrive("2020-10-04", "one", "A", "10-20")]) == too_late
 }

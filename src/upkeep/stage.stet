@@ -48,6 +48,14 @@ pub fn Stage.lapses_on(self) -> Date? {
   deadline.last_day.plus_days(1)
 }
 
+// Says whether an extension has anything to move. The deadline behind an unfinished stay counts.
+pub fn Stage.has_deadline(self) -> Bool {
+  match self {
+    :waiting(_) | :settling(_, _) => true
+    :in_use | :lost(_) => false
+  }
+}
+
 // Returns the stage once all of today's satellites have come and gone. `is_served` says whether
 // one that carries the frequency is then in place.
 pub fn Stage.after_moves(self, terms: Terms, is_served: Bool) -> Stage {

@@ -18,7 +18,7 @@ proof fn arrival_is_no_mistake(
   }
 
   require if history[index] is :arrive(arrival) { before.has_use_for(arrival, additions) }
-  claim if history[index] is :arrive(_) { not is_mistake(history, index) }
+  claim if history[index] is :arrive(_) { not is_mistake(before.rules.deadlines, history, index) }
 }
 
 // Says that the fleet knows of each satellite that the events in `done` have brought on this day.
@@ -45,5 +45,69 @@ proof fn departure_is_no_mistake(
   require after.has_noted_arrivals(before, event)
 
   claim after.has_arrivals_of(history, done + [index], event.date())
-  claim if event is :leave(_) { not is_mistake(history, index) }
+  claim if event is :leave(_) { not is_mistake(before.rules.deadlines, history, index) }
+}
+
+// Only extensions are left of the day, and those neither lose a frequency nor give it a deadline.
+proof fn extension_sees_the_days_end(
+  track: Track,
+  holding: Holding?,
+  day: Date,
+  done: [Int],
+  index: Int,
+) {
+  require is_next(track.history, done, index) and track.history.size <= Int.max_value()
+  require track.history[index] is :extend(extension) and extension.date == day
+  require track.is_at(holding, day, done) and fits(holding, track.is_served(day))
+  claim is_lost(track.on(day), day) == is_lost(holding, day)
+  claim has_deadline(track.on(day), day) == has_deadline(holding, day)
+
+  prove every other in 0..track.history.size {
+    if track.files(other, day) or track.withdraws(other, day) {
+      precedes(track.history, other, index)
+    }
+  }
+
+  amendments_are_done(track, track.moved(track.before(day), day), day, done)
+  only_time_passes(track, holding, day)
+  day_in_phases(track, day)
+}
+
+proof fn extension_is_no_mistake(before: Register, history: [Event], done: [Int], index: Int) {
+  require is_next(history, done, index) and history.size <= Int.max_value()
+
+  spec event = history[index]
+  spec day = event.date()
+
+  require before.has_satellites_of(history, done) and before.is_up_to_date()
+  require before.moved.is_empty() or event.is_move()
+  require before.is_on_track(history, day, done)
+  require if event is :extend(extension) { not before.is_too_late(extension, day) }
+
+  claim if event is :extend(_) { not is_mistake(before.rules.deadlines, history, index) }
+
+  if event is :extend(extension) {
+    spec name = extension.filing
+    prove are_moves_done(history, done, day)
+    prove every frequency: Mhz {
+      tracked = before.track(history, name, frequency).on(day)
+      is_lost(tracked, day) == is_lost(before.holding(name, frequency), day)
+        and has_deadline(tracked, day) == has_deadline(before.holding(name, frequency), day)
+    } by {
+      filing_is_served_as_in_history(before, history, done, name, frequency, day)
+      track = before.track(history, name, frequency)
+      extension_sees_the_days_end(track, before.holding(name, frequency), day, done, index)
+    }
+
+    prove not comes_too_late(before.rules.deadlines, history, extension)
+  }
+}
+
+proof fn extension_is_honored(track: Track, event: Event, until: Date) {
+  require track.history.has(event) and event.extends(track.name, track.frequency) == until
+  claim if tracked_dates(track.on(event.date()))?.deadline is some(deadline) { until <= deadline }
+
+  granted_by_events(track, event.date())
+  day_in_phases(track, event.date())
+  prove track.was_extended_until(until, event.date().day_number(), event.date().day_number())
 }

@@ -150,6 +150,23 @@ proof fn event_stays_on_track(
     == track.after(track.moved(holding, day), event, terms, track.is_served(day))
 }
 
+proof fn amendments_are_done(track: Track, start: Holding?, day: Date, done: [Int]) {
+  require every index in 0..track.history.size {
+    if track.files(index, day) or track.withdraws(index, day) { done.has(index) }
+  }
+
+  spec all = range_list(0, track.history.size)
+  claim track.amended(start, day, done) == track.amended(start, day, all)
+
+  prove every index: Int {
+    if track.files(index, day) or track.withdraws(index, day) { all.has(index) }
+  }
+
+  prove track.is_filed(day, done) == track.is_filed(day, all)
+  prove track.is_filed_again(day, done) == track.is_filed_again(day, all)
+  prove track.ends_withdrawn(day, done) == track.ends_withdrawn(day, all)
+}
+
 proof fn day_ends_on_track(track: Track, holding: Holding?, day: Date, done: [Int]) {
   require is_through(track.history, done, day) and track.is_at(holding, day, done)
   require fits(holding, track.is_served(day))
@@ -164,9 +181,7 @@ proof fn day_ends_on_track(track: Track, holding: Holding?, day: Date, done: [In
     }
   }
 
-  prove track.is_filed(day, done) == track.is_filed(day, all)
-  prove track.is_filed_again(day, done) == track.is_filed_again(day, all)
-  prove track.ends_withdrawn(day, done) == track.ends_withdrawn(day, all)
+  amendments_are_done(track, track.moved(track.before(day), day), day, done)
   prove track.granted(day, done) == track.granted(day, all)
   only_time_passes(track, holding, day)
 }
