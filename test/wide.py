@@ -67,10 +67,25 @@ def expect_no_difference(title):
         assert wide == usual, title
 
 
-write("usual", USUAL, REGISTER)
-write("wide", {**USUAL, L_BAND: 180}, REGISTER)
-expect_no_difference("nobody has the band")
+def amend(filing, **bands):
+    return {"date": "2026-06-01", "event": "amend", "filing": filing["filing"], **bands}
 
+
+# In each of these, no two filings that are far apart both hold one of the bands.
+given_up = [amend(each, **{verb: [L_BAND]}) for verb in ("add", "withdraw") for each in REGISTER]
+huddle = [amend(each, add=[L_BAND]) for each in REGISTER[:36]]
+KINDS = [
+    ("nobody has the band", [L_BAND], []),
+    ("it's between the transponders", ["3736-3740", "10736-10740"], []),
+    ("everybody has withdrawn it", [L_BAND], given_up),
+    ("a few close neighbors have it", [L_BAND], huddle),
+]
+for title, bands, events in KINDS:
+    write("usual", {**USUAL, **({L_BAND: 7} if events else {})}, REGISTER + events)
+    write("wide", {**USUAL, **dict.fromkeys(bands, 180)}, REGISTER + events)
+    expect_no_difference(title)
+
+write("usual", USUAL, REGISTER)
 far_apart = [file("2025-01-01", "L1", 0, [L_BAND]), file("2026-01-01", "L2", 180, [L_BAND])]
 write("wide", {**USUAL, L_BAND: 180}, REGISTER + far_apart)
 usual, wide = map(json.loads, compare("two filings have it"))

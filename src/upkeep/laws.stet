@@ -86,6 +86,55 @@ pub proof fn lists_who_is_left_to_coordinate_with(
   }
 }
 
+// A spacing rule only affects the frequencies that have been filed in its band. So one for a band
+// that nobody has filed changes no slice's dates, standing, action or neighbors.
+pub proof fn unfiled_bands_change_no_report(
+  office_rules: Rules,
+  with_it: Rules,
+  rule: Spacing,
+  events: [Event],
+  on: Date,
+  name: Name,
+  frequency: Mhz,
+) {
+  require with_it.deadlines == office_rules.deadlines
+  require every other: Spacing {
+    with_it.spacing.has(other) == (office_rules.spacing.has(other) or other == rule)
+  }
+
+  require not (rule.band.has(frequency)
+    and any event in events { event.files(name, frequency) and event.date() <= on })
+  claim if replay(office_rules, events, on) returns first
+      and replay(with_it, events, on) returns second {
+    are_alike(first.report(name)?.at(frequency), second.report(name)?.at(frequency))
+  }
+
+  if replay(office_rules, events, on) returns first and replay(with_it, events, on) returns second {
+    slices_cover_what_was_filed(office_rules, events, on, name, frequency)
+    slices_cover_what_was_filed(with_it, events, on, name, frequency)
+    if not rule.band.has(frequency) {
+      prove every other: Name {
+        first.must_coordinate(name, other, frequency)
+          == second.must_coordinate(name, other, frequency)
+      } by {
+        same_spacing_same_duties(first, second, events, name, other, frequency)
+      }
+
+      same_duties_same_status(first, second, name, frequency)
+    }
+  }
+}
+
+// Says that the statuses are the same, leaving aside the order of the neighbors.
+spec fn are_alike(one: Status?, another: Status?) -> Bool {
+  a = one else return another is none
+  b = another else return false
+  a.priority == b.priority
+    and a.standing == b.standing
+    and a.next == b.next
+    and every name: Name { a.coordinate_with.has(name) == b.coordinate_with.has(name) }
+}
+
 // An agreement that names no bands is about every frequency that can be filed.
 pub proof fn agreements_cover_all_by_default(date: Date, a: Name, b: Name, filed: Band) {
   claim every frequency: Mhz {

@@ -17,7 +17,7 @@ import ./status { Action, Standing, Status, Stay }
 const channels = 6
 
 // Channels below 3 are under the first spacing rule, those above it under the second, and channel 3
-// is under both.
+// is under both. The widest rule is for a band that nobody files, so the model doesn't know of it.
 type Office { deadlines: Deadlines, low_degrees: Arc = 2, high_degrees: Arc = 4 }
 type Arc = Int where 0 <= it <= 5
 
@@ -27,6 +27,7 @@ fn Office.rules(self) -> Rules {
     spacing: [
       Spacing { band: span(0, 4), within_degrees: Degrees.units(@low_degrees * 1000) },
       Spacing { band: span(3, 6), within_degrees: Degrees.units(@high_degrees * 1000) },
+      Spacing { band: span(6, 7), within_degrees: 180 },
     ],
   }
 }

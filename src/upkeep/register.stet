@@ -14,7 +14,7 @@ import ./history {
   Submission, is_served,
 }
 import ./neighbor { Neighbor, are_distinct, assess }
-import ./orbit { Longitude, are_neighbors, contested_bands, separation }
+import ./orbit { Longitude, Spacing, are_neighbors, contested_bands, separation }
 import ./rules { Rules }
 import ./spectrum { Spectrum, tabulate }
 import ./stage { Cause, Deadline, Duty, Loss, Stage }

@@ -45,6 +45,53 @@ proof fn protected_neighbors_have_agreed(register: Register, a: Name, b: Name, f
   report_lists_blockers(register, b, a, frequency)
 }
 
+proof fn same_spacing_same_duties(
+  first: Register,
+  second: Register,
+  events: [Event],
+  name: Name,
+  other: Name,
+  frequency: Mhz,
+) {
+  require first.on == second.on and first.rules.deadlines == second.rules.deadlines
+  require first.has_positions_of(events) and second.has_positions_of(events)
+  require first.has_agreements_of(events) and second.has_agreements_of(events)
+  require first.has_holdings_of(events) and second.has_holdings_of(events)
+  require every rule: Spacing {
+    if rule.band.has(frequency) {
+      first.rules.spacing.has(rule) == second.rules.spacing.has(rule)
+    }
+  }
+
+  claim first.must_coordinate(name, other, frequency)
+    == second.must_coordinate(name, other, frequency)
+
+  prove first.position(name) == second.position(name)
+  prove first.position(other) == second.position(other)
+  prove first.are_close(name, other, frequency) == second.are_close(name, other, frequency)
+  prove first.held(name, frequency)?.priority == second.held(name, frequency)?.priority
+  prove first.held(other, frequency)?.priority == second.held(other, frequency)?.priority
+}
+
+proof fn same_duties_same_status(first: Register, second: Register, name: Name, frequency: Mhz) {
+  require first.on == second.on
+  require aged(first.holding(name, frequency), first.on)
+    == aged(second.holding(name, frequency), first.on)
+  require every other: Name {
+    first.must_coordinate(name, other, frequency) == second.must_coordinate(name, other, frequency)
+  }
+
+  claim are_alike(first.report(name)?.at(frequency), second.report(name)?.at(frequency))
+
+  if first.report(name)?.at(frequency) is some(a)
+      and second.report(name)?.at(frequency) is some(b) {
+    prove every other: Name { a.coordinate_with.has(other) == b.coordinate_with.has(other) }
+    if a.coordinate_with.first() is some(other) { prove b.coordinate_with.has(other) }
+    if b.coordinate_with.first() is some(other) { prove a.coordinate_with.has(other) }
+    prove a.coordinate_with.is_empty() == b.coordinate_with.is_empty()
+  }
+}
+
 // Says that `done` has the indexes of just those events that take effect before this one.
 spec fn is_next(history: [Event], done: [Int], index: Int) -> Bool {
   0 <= index < history.size
