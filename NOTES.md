@@ -24,6 +24,7 @@ None.
     exception. It can keep a slice held, so that adding it again gives it no new dates, and the slice
     may then have an earlier priority date and deadline than it would have had.
 11. An extension moves no deadline outside its own filing and bands.
+12. A spacing rule for a band that nobody has filed changes no answer.
 
 ## Other rules
 - Within a day, new filings apply first, then arrivals and departures, then amendments, then
@@ -80,3 +81,5 @@ None.
 - In the agenda, neighbors that are equally far and were filed on one day come in the order listed.
 - `--with` without `--agenda` is refused as a wrong option before any file is read.
 - In a register of 5,000 filings, one filing's agenda takes about as long as its report.
+- However wide a spacing rule is, it makes no noticeable difference to the time of the report or the
+  agenda for the filings that don't hold its band.

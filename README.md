@@ -152,6 +152,8 @@ A rule that compares two days' reports is for the days on which the history is a
   apart from those with which the history has an agreement about it, made on or after the slice's
   priority date. A slice that's reported as lost blocks nobody.
 - An agreement that names no bands is about every frequency.
+- A spacing rule for a band that nobody has filed changes no slice's dates, standing, action or
+  neighbors. It's only tested that it changes no agenda, and no order in a list.
 - Two neighbors are never both protected on one frequency, unless the history has an agreement about
   it that was made once both had their priority dates, and by the report's day.
 

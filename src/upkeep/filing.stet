@@ -54,6 +54,15 @@ pub fn Filing.held(self, frequency: Mhz, day: Date) -> Holding? {
   if holding.stage.on(day) is :lost(_) { none } else { holding }
 }
 
+// Says whether any frequency of the bands is held on that day.
+pub fn Filing.holds_any(self, bands: [Band], day: Date) -> Bool {
+  claim result == any frequency: Mhz {
+    covers(bands, frequency) and @held(frequency, day) is not none
+  }
+
+  @any_stage(bands, day, stage => stage is not :lost(_))
+}
+
 // Returns the priority dates of what's held on that day.
 pub fn Filing.priorities(self, day: Date) -> Spectrum<Date> {
   claim every frequency: Mhz { result.at(frequency) == @held(frequency, day)?.priority }

@@ -375,35 +375,67 @@ spec fn Register.are_close(self, a: Name, b: Name, frequency: Mhz) -> Bool {
     and are_neighbors(@rules.spacing, first, second, frequency)
 }
 
+spec fn Register.could_interfere(self, one: Filing, other: Filing) -> Bool {
+  any frequency: Mhz {
+    are_neighbors(@rules.spacing, one.position, other.position, frequency)
+      and one.held(frequency, @on) is not none
+      and other.held(frequency, @on) is not none
+  }
+}
+
 spec fn Register.have_agreed(self, a: Name, b: Name, frequency: Mhz, since: Date) -> Bool {
   any agreement in @agreements_between(a, b) {
     since <= agreement.date and covers(agreement.bands, frequency)
   }
 }
 
-// Returns the other filings that are close enough to interfere in some band.
+// Returns the other filings that are close enough to interfere, under a rule in whose band both
+// hold something. A neighbor is costly to compare with, and a wide rule alone would make one of
+// everybody.
 fn Register.neighbors(self, name: Name, own: Filing) -> List<Neighbor> {
   claim are_distinct(result)
   claim every neighbor in result {
     neighbor.name != name
       and @filings.get(neighbor.name) == neighbor.filing
       and neighbor.agreements == @agreements_between(name, neighbor.name)
-      and neighbor.contested
-        == contested_bands(@rules.spacing, own.position, neighbor.filing.position)
+      and every frequency: Mhz {
+        if own.held(frequency, @on) is not none {
+          covers(neighbor.contested, frequency)
+            == are_neighbors(@rules.spacing, own.position, neighbor.filing.position, frequency)
+        }
+      }
   }
 
   claim every other, filing in @filings {
     other == name
-      or contested_bands(@rules.spacing, own.position, filing.position).is_empty()
+      or not @could_interfere(own, filing)
       or any neighbor in result { neighbor.name == other }
+  }
+
+  spacing = @rules.spacing.filter(rule => own.holds_any([rule.band], @on))
+  prove every position: Longitude, frequency: Mhz {
+    if own.held(frequency, @on) is not none {
+      are_neighbors(spacing, own.position, position, frequency)
+        == are_neighbors(@rules.spacing, own.position, position, frequency)
+    }
   }
 
   var neighbors = List<Neighbor>()
   for other, filing in @filings {
     invariant are_distinct(neighbors) and every done in neighbors { not _rest.has(done.name) }
+    invariant every done, theirs in @filings {
+      _rest.has(done)
+        or done == name
+        or not @could_interfere(own, theirs)
+        or any neighbor in neighbors { neighbor.name == done }
+    }
 
-    contested = contested_bands(@rules.spacing, own.position, filing.position)
-    if contested.is_empty() or other == name { continue }
+    contested = contested_bands(spacing, own.position, filing.position)
+    prove if @could_interfere(own, filing) {
+      not contested.is_empty() and filing.holds_any(contested, @on)
+    }
+
+    if contested.is_empty() or other == name or not filing.holds_any(contested, @on) { continue }
     neighbors.push(Neighbor {
       name: other,
       filing,
