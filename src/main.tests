@@ -865,3 +865,32 @@ test "an extension can keep a slice held, so that adding it again gives it no ne
     expect rows_on("2027-03-01") == ["N 3700-4200 2020-01-10 pending bring into use by 2027-06-30"]
   })
 }
+
+const stray_blank = "can't begin or end with a blank"
+
+test "a name with a stray space is refused, even on a day before its event" with scenarios {
+  agreement = `{"date": "2026-01-01", "event": "agree", "filing": "N", "neighbor": "NAME"}`
+  (event, field) = each(
+    (arrive("2026-01-01", "S ", "N"), "satellite"),
+    (file("2026-01-01", " A"), "filing"),
+    (agreement.replace("NAME", `M\t`), "neighbor"),
+    (agreement.replace("NAME", `M\u00a0`), "neighbor"),
+  )
+
+  with_tool(() => {
+    write_after_n([event])
+    for on in ["2025-01-01", "2026-01-01"] { expect_refusal(on, "\"[1].{field}\": {stray_blank}") }
+  })
+}
+
+test "a name with a stray space is a wrong option, as a blank one is" with scenarios {
+  option = each("--filing", "--with")
+  with_tool(() => {
+    write_after_n([])
+    for (name, message) in [("N ", stray_blank), (" ", "can't be blank")] {
+      outcome = run_command("rules history --on 2026-01-01 --agenda {option} \"{name}\"")
+      expect outcome.exit_code == 2 and outcome.stdout == ""
+      expect outcome.stderr.contains(message)
+    }
+  })
+}
