@@ -73,8 +73,9 @@ None.
     left, or leave when it isn't in place
   - has a satellite leave, and is listed after an arrival of that satellite on that day, at any filing
   - is so late that one of the rules' periods would run past the year 9999
-- Names are compared exactly as written, and an unknown field in the JSON is an error. So is a null
-  for an extension's `bands`.
+- The blanks that a name can't begin or end with are Unicode's white space, and the zero-width U+200B
+  to U+200D, U+2060 and U+FEFF. Such a name is refused as it's read, whatever its event's date.
+- An unknown field in the JSON is an error. So is a null for an extension's `bands`.
 - Adjacent slices whose rows would be the same are reported as one. Those whose stays have different
   deadlines are reported apart.
 - The agenda's "They lapse" is given even if our own slice would lapse sooner.

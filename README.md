@@ -81,6 +81,10 @@ use the report to see every deadline.
 A band is a range in MHz, such as `"3700-4200"`, exact to the hertz. Bands that only touch don't
 overlap. A position is in degrees east, from -180 to 180, with up to three decimal places.
 
+A filing's or a satellite's name can't be blank, or begin or end with a blank such as a space, a tab or
+a no-break space. Names are otherwise compared exactly as written. So "Nord 1", "NORD 1" and "Nord1"
+are three satellites, and so are names that only look the same. Each could protect its own position.
+
 **The rules** ([example](examples/rules.json)) have three `deadlines`, and a list for `spacing`.
 - `first_use_months`: a satellite has to arrive within this time of a slice's priority date.
 - `suspension_months`: one has to be back within this time of the last one leaving.
@@ -232,8 +236,8 @@ compared with a model that follows each channel a day at a time, under random pe
 Refusals are compared with a second model.
 
 **These are checked at run time,** as each value is read or built: a band rises, a position and a
-spacing are in range, a period is at least 1, a name isn't blank, and a filing, an arrival, an
-agreement or an extension's `bands` has at least one band.
+spacing are in range, a period is at least 1, a name isn't blank and has no blank at either end, and
+a filing, an arrival, an agreement or an extension's `bands` has at least one band.
 
 A register of 5,000 filings and 140,000 events takes about 2 seconds and 160 MB if its bands follow
 a common channel plan (test/large.py). If they don't, its report is far longer, at 170 MB of JSON,

@@ -1,12 +1,23 @@
 // One filing, with a priority date and a stage for each slice of its spectrum.
 import time { Date }
+import unicode
 import ./band { Band, Mhz, covers, edges_of }
 import ./deadlines { Terms }
 import ./orbit { Longitude }
 import ./spectrum { Spectrum, tabulate }
 import ./stage { Stage }
 
-pub type Name = Text where not it.is_blank(), "can't be blank"
+// Names are compared exactly, so a blank at either end would make another that looks the same.
+pub type Name = Text
+  where not it.is_blank(), "can't be blank",
+    unicode.trim_where(it, is_blank).size == it.size, "can't begin or end with a blank"
+
+// These are the characters that `Str.is_blank` counts, which are more than `unicode.trim` removes.
+fn is_blank(char: Char) -> Bool {
+  claim result == is_blank_char(Int(char))
+
+  char.is_space() or char is '\u{200b}'..='\u{200d}' | '\u{2060}' | '\u{feff}'
+}
 
 pub data Holding { priority: Date, stage: Stage }
 
