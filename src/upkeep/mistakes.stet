@@ -89,21 +89,9 @@ pub proof fn extensions_are_in_time(
     }
   }
 
-  spec day = event.date()
-  if replay(office_rules, events, day) returns register
-      and event is :extend(extension)
-      and event.extends(name, frequency) is some(until) {
+  if replay(office_rules, events, event.date()) returns register and event is :extend(extension) {
     prove not comes_too_late(office_rules.deadlines, events, extension)
-    report_has_tracks_dates(register, events, name, frequency)
-    prove every other: Mhz {
-      if event.extends(name, other) is not none
-          and has_deadline(register.track(events, name, other).on(day), day) {
-        dates_of(register.report(name)?.at(other))?.deadline is some(deadline) and until <= deadline
-      }
-    } by {
-      report_has_tracks_dates(register, events, name, other)
-      extension_is_honored(register.track(events, name, other), event, until)
-    }
+    report_shows_a_deadline(register, events, extension, frequency)
   }
 }
 

@@ -499,11 +499,10 @@ fn Register.record(edit self, event: Event, terms: Terms, additions: Additions) 
   claim if succeeds and (old self).is_up_to_date() { @is_up_to_date() }
   claim if not event.is_move() { identical(@moved, old @moved) }
   claim if succeeds { @has_noted_arrivals(old self, event) }
+  claim if succeeds and event is :arrive(arrival) { (old self).has_use_for(arrival, additions) }
   claim if succeeds and event is :extend(extension) {
     not (old self).is_too_late(extension, terms.today)
   }
-
-  claim if succeeds and event is :arrive(arrival) { (old self).has_use_for(arrival, additions) }
 
   match event {
     :file(submission) => @file(submission, terms)

@@ -111,3 +111,47 @@ proof fn extension_is_honored(track: Track, event: Event, until: Date) {
   day_in_phases(track, event.date())
   prove track.was_extended_until(until, event.date().day_number(), event.date().day_number())
 }
+
+proof fn report_shows_a_deadline(
+  register: Register,
+  events: [Event],
+  extension: Extension,
+  frequency: Mhz,
+) {
+  spec event = Event.extend(extension)
+  spec name = extension.filing
+  spec day = extension.date
+
+  require events.has(event) and register.on == day and register.has_holdings_of(events)
+  require not comes_too_late(register.rules.deadlines, events, extension)
+
+  claim if event.extends(name, frequency) is not none
+      and dates_of(register.report(name)?.at(frequency))?.loss is not none {
+    any other: Mhz {
+      event.extends(name, other) is not none
+        and dates_of(register.report(name)?.at(other))?.deadline is some(deadline)
+        and extension.until <= deadline
+    }
+  }
+
+  if event.extends(name, frequency) is not none
+      and dates_of(register.report(name)?.at(frequency))?.loss is not none {
+    report_has_tracks_dates(register, events, name, frequency)
+    prove is_lost(register.track(events, name, frequency).on(day), day)
+    prove any other: Mhz {
+      event.extends(name, other) is not none
+        and has_deadline(register.track(events, name, other).on(day), day)
+    }
+
+    prove every other: Mhz {
+      if event.extends(name, other) is not none
+          and has_deadline(register.track(events, name, other).on(day), day) {
+        dates_of(register.report(name)?.at(other))?.deadline is some(deadline)
+          and extension.until <= deadline
+      }
+    } by {
+      report_has_tracks_dates(register, events, name, other)
+      extension_is_honored(register.track(events, name, other), event, extension.until)
+    }
+  }
+}
