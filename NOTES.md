@@ -59,6 +59,7 @@ None.
 - An agreement binds both filings, and covers only what both had filed by its date. One that covers
   nothing is accepted, and has no effect.
 - Where spacing rules overlap, the widest applies.
+- Of several events that can't have happened, a refusal names the one that would apply first.
 - A history is refused, with no report, if an event up to the report's day:
   - files a frequency that no spacing rule covers, or reuses a filing's name
   - names a filing that doesn't exist yet, or has a filing agree with itself
@@ -82,5 +83,3 @@ None.
 - In the agenda, neighbors that are equally far and were filed on one day come in the order listed.
 - `--with` without `--agenda` is refused as a wrong option before any file is read.
 - In a register of 5,000 filings, one filing's agenda takes about as long as its report.
-- However wide a spacing rule is, it makes no noticeable difference to the time of the report or the
-  agenda for the filings that don't hold its band.

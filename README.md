@@ -199,7 +199,8 @@ On later days, an extended slice can have an earlier priority date and deadline 
 without the extension. If the extension keeps it from lapsing, an amendment that adds it again doesn't
 start it afresh.
 
-**Mistakes that are refused** ([mistakes.stet](src/upkeep/mistakes.stet)). Up to the report's day:
+**Mistakes that are refused** ([mistakes.stet](src/upkeep/mistakes.stet)). These hold of the events up
+to the report's day.
 - Each arrival carries a frequency that its filing had filed or added by the end of the arrival's day.
 - No arrival is followed in the list by a departure of that satellite on that day. So at the end of
   that day, the filing has a satellite on each frequency that arrived.
@@ -228,12 +229,12 @@ report's or an agenda's values. They don't say that a valid history is accepted,
 names each filing only once. They share the code's definitions of which frequencies a list of bands
 has and of an event's date, and rely on Stet's own library, such as its calendar.
 
-**These are only tested:** which histories are refused and with what message, joining equal slices or
-rows, the order of filings in a list and of neighbors that are equally far, "They lapse" in a history
-that has later events, reading and writing JSON, and the rest of the command, with its tables, options
-and exit codes. Besides the examples in the tests, whole reports and agendas on random histories are
-compared with a model that follows each channel a day at a time, under random periods and spacing.
-Refusals are compared with a second model.
+**These are only tested:** the other refusals, that nothing else is refused, the event and the message
+that a refusal gives, joining equal slices or rows, the order of filings in a list and of neighbors
+that are equally far, "They lapse" in a history that has later events, reading and writing JSON, and
+the rest of the command, with its tables, options and exit codes. Besides the examples in the tests,
+whole reports and agendas on random histories are compared with a model that follows each channel a
+day at a time, under random periods and spacing. Refusals are compared with a second model.
 
 **These are checked at run time,** as each value is read or built: a band rises, a position and a
 spacing are in range, a period is at least 1, a name isn't blank and has no blank at either end, and
@@ -244,3 +245,4 @@ a common channel plan (test/large.py). If they don't, its report is far longer, 
 and it takes about 3 seconds and 1.1 GB. Time grows with the square of the number of filings, and of
 the slices in one filing. One filing's agenda takes about as long as its report. The agenda of that
 whole register has a million rows, and takes about 3 seconds and up to 700 MB.
+A wide spacing rule adds no noticeable time for the filings that don't hold its band (test/wide.py).
