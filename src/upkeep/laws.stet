@@ -111,7 +111,6 @@ pub proof fn unfiled_bands_change_no_report(
 
   if replay(office_rules, events, on) returns first and replay(with_it, events, on) returns second {
     slices_cover_what_was_filed(office_rules, events, on, name, frequency)
-    slices_cover_what_was_filed(with_it, events, on, name, frequency)
     if not rule.band.has(frequency) {
       prove every other: Name {
         first.must_coordinate(name, other, frequency)

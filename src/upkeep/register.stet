@@ -92,10 +92,13 @@ pub fn replay(rules: Rules, history: [Event], on: Date) -> Register {
     // for each step below.
     invariant register.has_satellites_of(history, order[..at]) and register.is_up_to_date()
 
+    // Each frequency is where following it a day at a time would have it by now.
     invariant register.is_on_track(history, next_date(history, order, at, on), order[..at])
     invariant every done in order[..at] { rules.deadlines.terms(history[done].date()) is not none }
     invariant every done in order[..at] { rules.allow(history[done]) }
     invariant every done in order[..at] { not is_mistake(rules.deadlines, history, done) }
+
+    // The fleet knows which satellites have arrived so far today.
     invariant register.has_arrivals_of(history, order[..at], next_date(history, order, at, on))
 
     // Moves are only left unfinished in the middle of their turn.

@@ -42,11 +42,7 @@ pub fn Spectrum.any_in<Value: Copy>(self, band: Band, passes: pure fn(Value) -> 
 
     slice = @slices[at]
     if band.high <= slice.band.low { break }
-    if passes(slice.value) {
-      spec shared_low = max(band.low, slice.band.low)
-      prove band.has(shared_low) and identical(@at(shared_low), some(slice.value))
-      return true
-    }
+    if passes(slice.value) { return true }
   }
 
   false

@@ -62,12 +62,6 @@ proof fn extension_sees_the_days_end(
   claim is_lost(track.on(day), day) == is_lost(holding, day)
   claim has_deadline(track.on(day), day) == has_deadline(holding, day)
 
-  prove every other in 0..track.history.size {
-    if track.files(other, day) or track.withdraws(other, day) {
-      precedes(track.history, other, index)
-    }
-  }
-
   amendments_are_done(track, track.moved(track.before(day), day), day, done)
   only_time_passes(track, holding, day)
   day_in_phases(track, day)
