@@ -131,6 +131,9 @@ pub proof fn their_lapses_come_true(
     track_only_ages(track, on, later)
     if track.on(on) is some(held) and is_held(held, on) {
       stage_lapses_on_its_day(held.stage, on, later)
+
+      // Naming the later stage saves the prover a long search.
+      prove track.on(later)?.stage == held.stage.on(later)
     }
   }
 }

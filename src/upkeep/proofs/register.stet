@@ -152,4 +152,11 @@ proof fn fleet_serves_as_in_history(
   require register.has_satellites_of(history, done)
   require are_moves_done(history, done, day)
   claim register.fleet.serves(name, frequency) == is_served(history, name, frequency, day)
+
+  // Taking one satellite at a time saves the prover a long search.
+  prove every satellite: Name {
+    if is_carried(history, done, satellite, name, frequency) {
+      is_served(history, name, frequency, day)
+    }
+  }
 }
