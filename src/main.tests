@@ -2,6 +2,7 @@
 import json
 import time
 import server/scenarios { CommandResult, run_command, start_command, write_file }
+import ./tests/events { add, agree, arrive, extend, file, leave }
 
 const example_rules: Str = embed "../examples/rules.json"
 const example_history: Str = embed "../examples/history.json"
@@ -40,10 +41,7 @@ test "with no date, the report is for today" with scenarios {
   with_tool(() => {
     today = time.date(Clock.now())
     tomorrow = today.plus_days(1) else panic("the clock is far from the year 9999")
-    filing = `{"date":"DATE","event":"file","filing":"NAME","position":0,"bands":["3700-3800"]}`
-    now = filing.replace("DATE", "{today}").replace("NAME", "NOW")
-    soon = filing.replace("DATE", "{tomorrow}").replace("NAME", "SOON")
-    write_file("history", "[{now},{soon}]")
+    write_history([file("{today}", "NOW"), file("{tomorrow}", "SOON")])
     report = run_command("rules history").stdout
     expect report.contains("NOW") and not report.contains("SOON")
   })
@@ -104,31 +102,6 @@ test "--due-by lists every kind of action that has a date, and no other" with sc
     expect listed("--due-by 2021-02-28", on: "2020-12-31") == ["C 4100-4200"]
     expect listed("--due-by 2021-02-27", on: "2020-12-31").is_empty()
   })
-}
-
-// These write one event each, with a band of 3700-4200 unless another is given.
-fn file(date: Str, filing: Str, position: upkeep.Longitude = 10, band: Str = "3700-4200") -> Text {
-  json.object()
-    .put("date", date)
-    .put("event", "file")
-    .put("filing", filing)
-    .put("position", position)
-    .put("bands", [band])
-    .finish()
-}
-
-fn arrive(date: Str, satellite: Str, filing: Str, bands: Str = "3700-4200") -> Text {
-  json.object()
-    .put("date", date)
-    .put("event", "arrive")
-    .put("satellite", satellite)
-    .put("filing", filing)
-    .put("bands", bands.words().list())
-    .finish()
-}
-
-fn leave(date: Str, satellite: Str) -> Text {
-  json.object().put("date", date).put("event", "leave").put("satellite", satellite).finish()
 }
 
 fn write_history(events: [Text]) { write_file("history", "[{events.join(",")}]") }
@@ -458,7 +431,7 @@ fn ahead_and_behind() -> List<Text> {
     file("2021-01-10", "N", 12, "3700-4000"),
     file("2021-06-01", "K", 11, "3700-3800"),
     file("2022-05-10", "M"),
-    `{"date": "2023-02-01", "event": "amend", "filing": "N", "add": ["3700-4200"]}`,
+    add("2023-02-01", "N", "3700-4200"),
   ]
 }
 
@@ -513,9 +486,7 @@ test "--with is a wrong option without --agenda, whatever the files hold" with s
 
 test "an agreement about the middle of a band leaves a row on each side" with scenarios {
   with_tool(() => {
-    agreement = `{"date": "2027-01-08", "event": "agree", "filing": "MERIDIAN",`
-      + ` "neighbor": "AURORA", "bands": ["11750-11800"]}`
-    add_to_example([agreement])
+    add_to_example([agree("2027-01-08", "MERIDIAN", "AURORA", "11750-11800")])
     expect agenda("--filing AURORA --with MERIDIAN") == [
       "AURORA MERIDIAN 4.3 11700-11750 we 2029-04-20 2028-02-02",
       "AURORA MERIDIAN 4.3 11800-11900 we 2029-04-20 2028-02-02",
@@ -558,17 +529,10 @@ test "an agenda's row for an unfinished stay is due by its deadline, even once i
   })
 }
 
-// With no band, it extends the whole filing.
-fn extend(date: Str, filing: Str, until: Str, band: Str? = none) -> Text {
-  event =
-    json.object().put("date", date).put("event", "extend").put("filing", filing).put("until", until)
-  if band is some(only) { event.put("bands", [only]).finish() } else { event.finish() }
-}
-
 test "an extended band has its new deadline from the day of the decision" with scenarios {
   with_tool(() => {
     eve = rows_on("2027-01-07")
-    add_to_example([extend("2027-01-08", "AURORA", until: "2028-06-30", band: "4000-4100")])
+    add_to_example([extend("2027-01-08", "AURORA", until: "2028-06-30", bands: "4000-4100")])
     extended = "AURORA 4000-4100 2020-09-15 pending bring into use by 2028-06-30"
     expect rows_on("2027-01-07") == eve
     expect rows_on("2027-01-08")[3..5]
@@ -638,7 +602,7 @@ test "a band that's extended while it's in use is later suspended for the usual 
     with scenarios {
   with_tool(() => {
     add_to_example([
-      extend("2027-01-08", "AURORA", until: "2035-01-01", band: "10950-11700"),
+      extend("2027-01-08", "AURORA", until: "2035-01-01", bands: "10950-11700"),
       leave("2027-03-01", "Aurora K"),
     ])
 
@@ -655,9 +619,9 @@ test "an extension covers what's added on its own day, but not later" with scena
   with_tool(() => {
     add_to_example([
       extend("2027-01-08", "MERIDIAN", until: "2035-01-01"),
-      `{"date": "2027-01-08", "event": "amend", "filing": "MERIDIAN", "add": ["12200-12300"]}`,
+      add("2027-01-08", "MERIDIAN", "12200-12300"),
       extend("2027-02-01", "MERIDIAN", until: "2030-01-01"),
-      `{"date": "2027-03-01", "event": "amend", "filing": "MERIDIAN", "add": ["12300-12400"]}`,
+      add("2027-03-01", "MERIDIAN", "12300-12400"),
     ])
 
     expect rows_on("2027-03-01")[8..] == [
@@ -692,15 +656,6 @@ test "an extension until its own day is accepted" with scenarios {
     add_to_example([extend("2027-01-08", "AURORA", until: "2027-01-08")])
     expect run_command("rules history --on 2027-01-08") == CommandResult { stdout: example_report }
   })
-}
-
-fn add(date: Str, filing: Str, band: Str) -> Text {
-  json.object()
-    .put("date", date)
-    .put("event", "amend")
-    .put("filing", filing)
-    .put("add", [band])
-    .finish()
 }
 
 // Begins the history with N, whose first use is due by 2027-01-10.
@@ -758,9 +713,7 @@ test "an arrival may carry just what's lost, and doesn't bring it back" with sce
 
 test "an agreement that covers nothing filed is accepted, and changes nothing" with scenarios {
   with_tool(() => {
-    agreement = `{"date": "2027-01-08", "event": "agree", "filing": "MERIDIAN",`
-      + ` "neighbor": "AURORA", "bands": ["1170-1190"]}`
-    add_to_example([agreement])
+    add_to_example([agree("2027-01-08", "MERIDIAN", "AURORA", "1170-1190")])
     expect run_command("rules history --on 2027-01-08") == CommandResult { stdout: example_report }
   })
 }
@@ -845,7 +798,7 @@ test "an extension of a partly lost filing needs a deadline, or has to leave out
     write_after_n([arrival, whole])
     expect_refusal("2027-02-01", "event [2] on 2027-02-01: {too_late("4000-4200", "2027-01-11")}")
 
-    write_after_n([arrival, extend("2027-02-01", "N", until: "2030-01-01", band: "3700-4000")])
+    write_after_n([arrival, extend("2027-02-01", "N", until: "2030-01-01", bands: "3700-4000")])
     expect rows_on("2027-02-01") == ["N 3700-4000 2020-01-10 protected none", lost]
 
     write_after_n([arrival, leave("2026-06-01", "S"), whole])
@@ -869,12 +822,11 @@ test "an extension can keep a slice held, so that adding it again gives it no ne
 const stray_blank = "can't begin or end with a blank"
 
 test "a name with a stray space is refused, even on a day before its event" with scenarios {
-  agreement = `{"date": "2026-01-01", "event": "agree", "filing": "N", "neighbor": "NAME"}`
   (event, field) = each(
     (arrive("2026-01-01", "S ", "N"), "satellite"),
     (file("2026-01-01", " A"), "filing"),
-    (agreement.replace("NAME", `M\t`), "neighbor"),
-    (agreement.replace("NAME", `M\u00a0`), "neighbor"),
+    (agree("2026-01-01", "N", "M\t"), "neighbor"),
+    (agree("2026-01-01", "N", "M\u{a0}"), "neighbor"),
   )
 
   with_tool(() => {
