@@ -17,8 +17,39 @@ fn with_tool(scene: fn()) {
   )
 }
 
+fn write_history(events: [Text]) { write_file("history", "[{events.join(",")}]") }
+
+// Begins the history with N, whose first use is due by 2027-01-10.
+fn write_after_n(events: [Text]) { write_history([file("2020-01-10", "N", 12)] + events) }
+
+fn add_to_example(events: [Text]) {
+  write_file("history", "{example_history.trim().trim_suffix("]")}, {events.join(",")}]")
+}
+
+// A's first use is due by 2027-01-10, and its satellite comes just in time.
+fn late_arrival() -> List<Text> { [file("2020-01-10", "A"), arrive("2027-01-05", "S", "A")] }
+
+// Returns each row of the table that the command prints, with one space between its cells.
+fn rows(options: Str = "", on: Str = "2027-01-08") -> List<Text> {
+  outcome = run_command("rules history --on {on} {options}")
+  expect outcome.exit_code == 0 and outcome.stderr == ""
+  outcome.stdout.lines()[1..].map(row => row.words().list().join(" "))
+}
+
+// Returns just the filing and the band of each of the report's rows.
+fn slices(options: Str = "", on: Str = "2027-01-08") -> List<Text> {
+  rows(options, on).map(row => row.words().list()[..2].join(" "))
+}
+
 fn refused(exit_code: u8, message: Str) -> CommandResult {
   CommandResult { exit_code, stderr: "upkeep: {message}\n" }
+}
+
+fn expect_refusal(on: Str, message: Str) {
+  for listing in ["", "--agenda", "--json"] {
+    expect run_command("rules history --on {on} {listing}")
+      == refused(1, "in the history: {message}")
+  }
 }
 
 test "the example's report" with scenarios {
@@ -47,15 +78,9 @@ test "with no date, the report is for today" with scenarios {
   })
 }
 
-// Returns the filing and the band of each row.
-fn listed(options: Str, on: Str = "2027-01-08") -> List<Text> {
-  rows = run_command("rules history --on {on} {options}").stdout
-  rows.lines()[1..].map(row => row.words().list()[..2].join(" "))
-}
-
 test "--filing lists only the filings that it names" with scenarios {
   with_tool(() => {
-    expect listed("--filing MERIDIAN --filing NORDSAT --filing MERIDIAN")
+    expect slices("--filing MERIDIAN --filing NORDSAT --filing MERIDIAN")
       == ["MERIDIAN 11700-12200", "NORDSAT 10950-11200", "NORDSAT 11200-11450"]
     expect run_command("rules history --on 2020-01-01 --filing AURORA")
       == refused(1, "AURORA hasn't been filed by 2020-01-01")
@@ -64,10 +89,10 @@ test "--filing lists only the filings that it names" with scenarios {
 
 test "--due-by lists what has to be done by then, soonest first" with scenarios {
   with_tool(() => {
-    expect listed("--due-by 2028-08-01")
+    expect slices("--due-by 2028-08-01")
       == ["AURORA 4000-4200", "MERIDIAN 11700-12200", "AURORA 3700-4000"]
-    expect listed("--due-by 2028-07-31 --filing AURORA") == ["AURORA 4000-4200"]
-    expect listed("--due-by 2027-09-14").is_empty()
+    expect slices("--due-by 2028-07-31 --filing AURORA") == ["AURORA 4000-4200"]
+    expect slices("--due-by 2027-09-14").is_empty()
   })
 }
 
@@ -97,37 +122,21 @@ test "the table shows every action, and every filing to coordinate with" with sc
 test "--due-by lists every kind of action that has a date, and no other" with scenarios {
   with_tool(() => {
     write_file("history", busy_history)
-    expect listed("--filing C --due-by 9999-12-31", on: "2020-12-31")
+    expect slices("--filing C --due-by 9999-12-31", on: "2020-12-31")
       == ["C 4100-4200", "C 3600-3700", "C 3900-4000", "C 4000-4100"]
-    expect listed("--due-by 2021-02-28", on: "2020-12-31") == ["C 4100-4200"]
-    expect listed("--due-by 2021-02-27", on: "2020-12-31").is_empty()
+    expect slices("--due-by 2021-02-28", on: "2020-12-31") == ["C 4100-4200"]
+    expect slices("--due-by 2021-02-27", on: "2020-12-31").is_empty()
   })
 }
-
-fn write_history(events: [Text]) { write_file("history", "[{events.join(",")}]") }
-
-fn add_to_example(events: [Text]) {
-  write_file("history", "{example_history.trim().trim_suffix("]")}, {events.join(",")}]")
-}
-
-// A's first use is due by 2027-01-10, and its satellite comes just in time.
-fn late_arrival() -> List<Text> { [file("2020-01-10", "A"), arrive("2027-01-05", "S", "A")] }
 
 test "--due-by lists a slice that cutting a stay short would lose" with scenarios {
   with_tool(() => {
     write_history(late_arrival() + [leave("2027-01-20", "S")])
     expect run_command("rules history --on 2027-01-20").stdout
       .contains("lost 2027-01-20 (never used)")
-    expect listed("--due-by 2027-03-01") == ["A 3700-4200"]
-    expect listed("--due-by 2027-01-19", on: "2027-01-19") == ["A 3700-4200"]
+    expect slices("--due-by 2027-03-01") == ["A 3700-4200"]
+    expect slices("--due-by 2027-01-19", on: "2027-01-19") == ["A 3700-4200"]
   })
-}
-
-// Returns each row of the table, with one space between its cells.
-fn rows_on(date: Str) -> List<Text> {
-  run_command("rules history --on {date}").stdout
-    .lines()[1..]
-    .map(row => row.words().list().join(" "))
 }
 
 test "an unfinished stay shows its deadline, and is due by it even once it has passed"
@@ -136,31 +145,31 @@ test "an unfinished stay shows its deadline, and is due by it even once it has p
   with_tool(() => {
     write_history(late_arrival())
     action = "keep a satellite in place through 2027-04-04 (deadline 2027-01-10)"
-    expect rows_on(on) == ["A 3700-4200 2020-01-10 pending {action}"]
+    expect rows(on: on) == ["A 3700-4200 2020-01-10 pending {action}"]
     expect json.parse(run_command("rules history --on {on} --json").stdout)
         .root()
         .item(0)
         .at("next")
         .json()
       == `{"keep_in_place":{"through":"2027-04-04","deadline":"2027-01-10"}}`
-    expect listed("--due-by 2027-01-10", on) == ["A 3700-4200"]
-    expect listed("--due-by 2027-04-03", on) == ["A 3700-4200"]
-    expect listed("--due-by 2027-01-09", on).is_empty()
+    expect slices("--due-by 2027-01-10", on) == ["A 3700-4200"]
+    expect slices("--due-by 2027-04-03", on) == ["A 3700-4200"]
+    expect slices("--due-by 2027-01-09", on).is_empty()
   })
 }
 
 test "a finished stay leaves nothing due" with scenarios {
   with_tool(() => {
     write_history(late_arrival())
-    expect rows_on("2027-04-04") == ["A 3700-4200 2020-01-10 protected none"]
-    expect listed("--due-by 9999-12-31", on: "2027-04-04").is_empty()
+    expect rows(on: "2027-04-04") == ["A 3700-4200 2020-01-10 protected none"]
+    expect slices("--due-by 9999-12-31", on: "2027-04-04").is_empty()
   })
 }
 
 test "a stay that's cut short in time goes back to the deadline that it showed" with scenarios {
   with_tool(() => {
     write_history(late_arrival() + [leave("2027-01-09", "S")])
-    expect rows_on("2027-01-09") == ["A 3700-4200 2020-01-10 pending bring into use by 2027-01-10"]
+    expect rows(on: "2027-01-09") == ["A 3700-4200 2020-01-10 pending bring into use by 2027-01-10"]
   })
 }
 
@@ -168,9 +177,9 @@ test "a stay whose deadline is years away shows it, and is due on its last day" 
   with_tool(() => {
     write_history([file("2026-06-01", "B"), arrive("2027-01-05", "S", "B")])
     action = "keep a satellite in place through 2027-04-04 (deadline 2033-06-01)"
-    expect rows_on("2027-01-08") == ["B 3700-4200 2026-06-01 pending {action}"]
-    expect listed("--due-by 2027-04-04") == ["B 3700-4200"]
-    expect listed("--due-by 2027-04-03").is_empty()
+    expect rows(on: "2027-01-08") == ["B 3700-4200 2026-06-01 pending {action}"]
+    expect slices("--due-by 2027-04-04") == ["B 3700-4200"]
+    expect slices("--due-by 2027-04-03").is_empty()
   })
 }
 
@@ -186,12 +195,12 @@ test "slices whose stays have different deadlines are apart until the stay is ov
     ])
 
     staying = "2020-01-10 suspended keep a satellite in place through 2027-04-04"
-    expect rows_on("2027-01-08") == [
+    expect rows(on: "2027-01-08") == [
       "C 3700-4000 {staying} (deadline 2027-02-28)",
       "C 4000-4200 {staying} (deadline 2027-01-06)",
     ]
-    expect listed("--due-by 2027-03-01") == ["C 4000-4200", "C 3700-4000"]
-    expect rows_on("2027-04-04") == ["C 3700-4200 2020-01-10 protected none"]
+    expect slices("--due-by 2027-03-01") == ["C 4000-4200", "C 3700-4000"]
+    expect rows(on: "2027-04-04") == ["C 3700-4200 2020-01-10 protected none"]
   })
 }
 
@@ -203,9 +212,9 @@ test "--due-by sorts a stay among other actions, and keeps the order of a tie" w
       file("2020-02-01", "F", 140),
     ]
     write_history(late_arrival() + others)
-    expect listed("--due-by 2027-03-01")
+    expect slices("--due-by 2027-03-01")
       == ["D 3700-4200", "A 3700-4200", "E 3700-4200", "F 3700-4200"]
-    expect listed("--due-by 2027-03-01 --filing F --filing E --filing A")
+    expect slices("--due-by 2027-03-01 --filing F --filing E --filing A")
       == ["E 3700-4200", "A 3700-4200", "F 3700-4200"]
   })
 }
@@ -223,8 +232,8 @@ test "JSON has every filing to coordinate with, and follows the same options" wi
 test "JSON has a name for every standing, cause and action" with scenarios {
   with_tool(() => {
     write_file("history", busy_history)
-    rows = json.parse(run_command("rules history --on 2020-12-31 --filing C --json").stdout)
-    expect rows.root().items().map(row => "{row.at("standing").json()} {row.at("next").json()}")
+    listing = json.parse(run_command("rules history --on 2020-12-31 --filing C --json").stdout)
+    expect listing.root().items().map(row => "{row.at("standing").json()} {row.at("next").json()}")
       == [
         `{"lost":{"on":"2020-01-02","cause":"never_used"}} "file_again"`,
         `{"lost":{"on":"2014-01-01","cause":"withdrawn"}} "nothing"`,
@@ -244,7 +253,7 @@ test "JSON has a name for every standing, cause and action" with scenarios {
 test "an agreement with no bands covers all that the two share" with scenarios {
   with_tool(() => {
     write_file("history", example_history.replace(`, "bands": ["10950-11100"]`, ""))
-    expect listed("--filing AURORA")
+    expect slices("--filing AURORA")
       == ["AURORA 3700-4000", "AURORA 4000-4200", "AURORA 10950-11700", "AURORA 11700-11900"]
   })
 }
@@ -311,13 +320,6 @@ test "a damaged history is refused or reported on, and never crashes" (position:
   expect output.agenda_as_json(agenda_rows(register, register.names())).ends_with("]\n")
 }
 
-// Returns each row of the agenda, with one space between its cells.
-fn agenda(options: Str, on: Str = "2027-01-08") -> List<Text> {
-  outcome = run_command("rules history --on {on} --agenda {options}")
-  expect outcome.exit_code == 0
-  outcome.stdout.lines()[1..].map(row => row.words().list().join(" "))
-}
-
 test "the example's agenda" with scenarios {
   with_tool(() => {
     expected = """
@@ -327,7 +329,7 @@ test "the example's agenda" with scenarios {
       """
     expect run_command("rules history --on 2027-01-08 --agenda --filing AURORA")
       == CommandResult { stdout: "{expected}\n" }
-    expect agenda("") == [
+    expect rows("--agenda") == [
       "NORDSAT AURORA 3.2 11100-11200 they - -",
       "AURORA NORDSAT 3.2 11100-11200 we - -",
       "AURORA MERIDIAN 4.3 11700-11900 we 2029-04-20 2028-02-02",
@@ -358,7 +360,7 @@ test "an empty agenda is the heading alone, or an empty list" with scenarios {
 
 test "--filing chooses whose agenda is listed, in the order that it names them" with scenarios {
   with_tool(() => {
-    expect agenda("--filing MERIDIAN --filing NORDSAT --filing MERIDIAN") == [
+    expect rows("--agenda --filing MERIDIAN --filing NORDSAT --filing MERIDIAN") == [
       "MERIDIAN AURORA 4.3 11700-11900 they - 2029-04-21",
       "NORDSAT AURORA 3.2 11100-11200 they - -",
     ]
@@ -369,8 +371,9 @@ test "--filing chooses whose agenda is listed, in the order that it names them" 
 
 test "a neighbor leaves the agenda on the day that it lapses" with scenarios {
   with_tool(() => {
-    expect agenda("--filing AURORA", on: "2028-02-01") == agenda("--filing AURORA")
-    expect agenda("--filing AURORA", on: "2028-02-02") == ["AURORA NORDSAT 3.2 11100-11200 we - -"]
+    expect rows("--agenda --filing AURORA", on: "2028-02-01") == rows("--agenda --filing AURORA")
+    expect rows("--agenda --filing AURORA", on: "2028-02-02")
+      == ["AURORA NORDSAT 3.2 11100-11200 we - -"]
   })
 }
 
@@ -389,16 +392,16 @@ fn around_the_meridian() -> List<Text> {
 test "neighbors come nearest first, the short way round" with scenarios {
   with_tool(() => {
     write_history(around_the_meridian())
-    expect agenda("--filing M") == [
+    expect rows("--agenda --filing M") == [
       "M T 0 3700-4200 they - 2030-01-02",
       "M Q 3.5 3700-4200 we 2029-05-10 2028-06-02",
       "M R 3.5 3700-4200 both 2029-05-10 2029-05-11",
       "M P 6 3700-4200 we 2029-05-10 2027-03-02",
     ]
 
-    rows =
+    listing =
       json.parse(run_command("rules history --on 2027-01-08 --agenda --filing M --json").stdout)
-    expect rows.root().items().map(row => "{row.at("apart").json()} {row.at("asks").json()}")
+    expect listing.root().items().map(row => "{row.at("apart").json()} {row.at("asks").json()}")
       == [`0 "they"`, `3.5 "we"`, `3.5 "both"`, `6 "we"`]
   })
 }
@@ -418,10 +421,10 @@ test "one slice has several rows if its neighbor's slices would lapse on differe
     suspended = "M N 2 3700-3900 we 2029-05-10 2028-08-02"
     unused = "M N 2 3900-4100 we 2029-05-10 2027-01-11"
     staying = "M N 2 4100-4200 we 2029-05-10 -"
-    expect listed("--filing M") == ["M 3700-4200"]
-    expect agenda("--filing M") == [suspended, unused, staying]
-    expect agenda("--filing M", on: "2027-01-11") == [suspended, staying]
-    expect agenda("--filing M", on: "2027-01-20") == [suspended]
+    expect slices("--filing M") == ["M 3700-4200"]
+    expect rows("--agenda --filing M") == [suspended, unused, staying]
+    expect rows("--agenda --filing M", on: "2027-01-11") == [suspended, staying]
+    expect rows("--agenda --filing M", on: "2027-01-20") == [suspended]
   })
 }
 
@@ -439,8 +442,8 @@ test "bands whose rows would be the same are one row, though the report splits t
     with scenarios {
   with_tool(() => {
     write_history(ahead_and_behind())
-    expect listed("--filing M") == ["M 3700-3800", "M 3800-4000", "M 4000-4200"]
-    expect agenda("--filing M") == [
+    expect slices("--filing M") == ["M 3700-3800", "M 3800-4000", "M 4000-4200"]
+    expect rows("--agenda --filing M") == [
       "M K 1 3700-3800 we 2029-05-10 2028-06-02",
       "M N 2 3700-4000 we 2029-05-10 2028-01-11",
       "M N 2 4000-4200 they - 2030-02-02",
@@ -450,7 +453,7 @@ test "bands whose rows would be the same are one row, though the report splits t
 
 test "--with lists only the rows with those neighbors, in the same order" with scenarios {
   with_tool(() => {
-    expect agenda("--with AURORA") == [
+    expect rows("--agenda --with AURORA") == [
       "NORDSAT AURORA 3.2 11100-11200 they - -",
       "MERIDIAN AURORA 4.3 11700-11900 they - 2029-04-21",
     ]
@@ -459,7 +462,7 @@ test "--with lists only the rows with those neighbors, in the same order" with s
 
     write_history(around_the_meridian())
     for options in ["--with P --with T", "--with T --with P --with T"] {
-      expect agenda("--filing M {options}")
+      expect rows("--agenda --filing M {options}")
         == ["M T 0 3700-4200 they - 2030-01-02", "M P 6 3700-4200 we 2029-05-10 2027-03-02"]
     }
   })
@@ -487,7 +490,7 @@ test "--with is a wrong option without --agenda, whatever the files hold" with s
 test "an agreement about the middle of a band leaves a row on each side" with scenarios {
   with_tool(() => {
     add_to_example([agree("2027-01-08", "MERIDIAN", "AURORA", "11750-11800")])
-    expect agenda("--filing AURORA --with MERIDIAN") == [
+    expect rows("--agenda --filing AURORA --with MERIDIAN") == [
       "AURORA MERIDIAN 4.3 11700-11750 we 2029-04-20 2028-02-02",
       "AURORA MERIDIAN 4.3 11800-11900 we 2029-04-20 2028-02-02",
     ]
@@ -500,10 +503,10 @@ test "--due-by lists the agenda's rows that are due by then, soonest first" with
     staying = "M N 2 3900-4000 we 2027-04-04 2028-01-11"
     with_k = "M K 1 3700-3800 we 2029-05-10 2028-06-02"
     with_n = "M N 2 3700-3900 we 2029-05-10 2028-01-11"
-    expect agenda("--filing M --due-by 2029-05-10") == [staying, with_k, with_n]
-    expect agenda("--filing M --due-by 2027-04-04") == [staying]
-    expect agenda("--filing M --due-by 2027-04-03").is_empty()
-    expect agenda("--filing M --due-by 9999-12-31 --with N") == [staying, with_n]
+    expect rows("--agenda --filing M --due-by 2029-05-10") == [staying, with_k, with_n]
+    expect rows("--agenda --filing M --due-by 2027-04-04") == [staying]
+    expect rows("--agenda --filing M --due-by 2027-04-03").is_empty()
+    expect rows("--agenda --filing M --due-by 9999-12-31 --with N") == [staying, with_n]
   })
 }
 
@@ -511,13 +514,14 @@ test "--due-by sorts across filings, and rows that are due together keep their o
     with scenarios {
   with_tool(() => {
     write_history(around_the_meridian())
-    expect agenda("--filing T --filing R --filing M --with Q --with M --due-by 2030-01-01") == [
-      "R M 3.5 3700-4200 both 2029-05-10 2029-05-11",
-      "R Q 7 3700-4200 we 2029-05-10 2028-06-02",
-      "M Q 3.5 3700-4200 we 2029-05-10 2028-06-02",
-      "T M 0 3700-4200 we 2030-01-01 2029-05-11",
-      "T Q 3.5 3700-4200 we 2030-01-01 2028-06-02",
-    ]
+    expect rows("--agenda --filing T --filing R --filing M --with Q --with M --due-by 2030-01-01")
+      == [
+        "R M 3.5 3700-4200 both 2029-05-10 2029-05-11",
+        "R Q 7 3700-4200 we 2029-05-10 2028-06-02",
+        "M Q 3.5 3700-4200 we 2029-05-10 2028-06-02",
+        "T M 0 3700-4200 we 2030-01-01 2029-05-11",
+        "T Q 3.5 3700-4200 we 2030-01-01 2028-06-02",
+      ]
   })
 }
 
@@ -525,20 +529,21 @@ test "an agenda's row for an unfinished stay is due by its deadline, even once i
     with scenarios {
   with_tool(() => {
     write_history(late_arrival() + [file("2020-01-09", "N"), arrive("2021-01-01", "S2", "N")])
-    expect agenda("--due-by 2027-01-10", on: "2027-02-01") == ["A N 0 3700-4200 we 2027-01-10 -"]
+    expect rows("--agenda --due-by 2027-01-10", on: "2027-02-01")
+      == ["A N 0 3700-4200 we 2027-01-10 -"]
   })
 }
 
 test "an extended band has its new deadline from the day of the decision" with scenarios {
   with_tool(() => {
-    eve = rows_on("2027-01-07")
+    eve = rows(on: "2027-01-07")
     add_to_example([extend("2027-01-08", "AURORA", until: "2028-06-30", bands: "4000-4100")])
     extended = "AURORA 4000-4100 2020-09-15 pending bring into use by 2028-06-30"
-    expect rows_on("2027-01-07") == eve
-    expect rows_on("2027-01-08")[3..5]
+    expect rows(on: "2027-01-07") == eve
+    expect rows(on: "2027-01-08")[3..5]
       == [extended, "AURORA 4100-4200 2020-09-15 pending bring into use by 2027-09-15"]
-    expect rows_on("2028-06-30")[3] == extended
-    expect rows_on("2028-07-01")[3]
+    expect rows(on: "2028-06-30")[3] == extended
+    expect rows(on: "2028-07-01")[3]
       == "AURORA 4000-4100 2020-09-15 lost 2028-07-01 (never used) file again"
   })
 }
@@ -546,12 +551,12 @@ test "an extended band has its new deadline from the day of the decision" with s
 test "an extension with no bands moves each of the filing's deadlines that's sooner"
     with scenarios {
   with_tool(() => {
-    var expected = rows_on("2027-01-08")
+    var expected = rows(on: "2027-01-08")
     expected[2] = "AURORA 3700-4000 2020-09-15 suspended resume use by 2028-12-31"
     expected[3] = "AURORA 4000-4200 2020-09-15 pending bring into use by 2028-12-31"
     add_to_example([extend("2027-01-08", "AURORA", until: "2028-12-31")])
-    expect rows_on("2027-01-08") == expected
-    expect listed("--due-by 2028-12-30") == ["MERIDIAN 11700-12200"]
+    expect rows(on: "2027-01-08") == expected
+    expect slices("--due-by 2028-12-30") == ["MERIDIAN 11700-12200"]
   })
 }
 
@@ -559,11 +564,11 @@ test "an extended neighbor stays in the agenda until its new deadline has passed
   with_tool(() => {
     add_to_example([extend("2028-02-01", "MERIDIAN", until: "2029-01-31")])
     for on in ["2028-02-02", "2029-01-31"] {
-      expect agenda("--filing AURORA --with MERIDIAN", on)
+      expect rows("--agenda --filing AURORA --with MERIDIAN", on)
         == ["AURORA MERIDIAN 4.3 11700-11900 we 2029-04-20 2029-02-01"]
     }
 
-    expect agenda("--filing AURORA --with MERIDIAN", on: "2029-02-01").is_empty()
+    expect rows("--agenda --filing AURORA --with MERIDIAN", on: "2029-02-01").is_empty()
   })
 }
 
@@ -576,9 +581,9 @@ test "an extension that comes after a lapse doesn't bring the slice back" with s
     // With a deadline in another band, it's accepted.
     other_band = add("2027-01-08", "MERIDIAN", "12200-12300")
     add_to_example([other_band])
-    lapsed = rows_on("2028-02-02")
+    lapsed = rows(on: "2028-02-02")
     add_to_example([other_band, late])
-    expect rows_on("2028-02-02") == lapsed
+    expect rows(on: "2028-02-02") == lapsed
     expect lapsed.has("MERIDIAN 11700-12200 2021-02-01 lost 2028-02-02 (never used) file again")
   })
 }
@@ -593,8 +598,8 @@ test "an extension moves the deadline behind a stay, and not the stay's last day
     ])
 
     action = "keep a satellite in place through 2027-04-04 (deadline 2027-06-30)"
-    expect rows_on("2027-01-08") == ["N 3700-4200 2020-01-10 pending {action}"]
-    expect rows_on("2027-02-01") == ["N 3700-4200 2020-01-10 pending bring into use by 2027-06-30"]
+    expect rows(on: "2027-01-08") == ["N 3700-4200 2020-01-10 pending {action}"]
+    expect rows(on: "2027-02-01") == ["N 3700-4200 2020-01-10 pending bring into use by 2027-06-30"]
   })
 }
 
@@ -607,7 +612,7 @@ test "a band that's extended while it's in use is later suspended for the usual 
     ])
 
     expect run_command("rules history --on 2027-01-08") == CommandResult { stdout: example_report }
-    expect rows_on("2027-03-01")[4..7] == [
+    expect rows(on: "2027-03-01")[4..7] == [
       "AURORA 10950-11100 2020-09-15 suspended resume use by 2030-03-01",
       "AURORA 11100-11200 2020-09-15 suspended resume use by 2030-03-01 NORDSAT",
       "AURORA 11200-11700 2020-09-15 suspended resume use by 2030-03-01",
@@ -624,7 +629,7 @@ test "an extension covers what's added on its own day, but not later" with scena
       add("2027-03-01", "MERIDIAN", "12300-12400"),
     ])
 
-    expect rows_on("2027-03-01")[8..] == [
+    expect rows(on: "2027-03-01")[8..] == [
       "MERIDIAN 11700-12200 2021-02-01 pending bring into use by 2035-01-01",
       "MERIDIAN 12200-12300 2027-01-08 pending bring into use by 2035-01-01",
       "MERIDIAN 12300-12400 2027-03-01 pending bring into use by 2034-03-01",
@@ -658,21 +663,11 @@ test "an extension until its own day is accepted" with scenarios {
   })
 }
 
-// Begins the history with N, whose first use is due by 2027-01-10.
-fn write_after_n(events: [Text]) { write_history([file("2020-01-10", "N", 12)] + events) }
-
-fn expect_refusal(on: Str, message: Str) {
-  for listing in ["", "--agenda", "--json"] {
-    expect run_command("rules history --on {on} {listing}")
-      == refused(1, "in the history: {message}")
-  }
-}
-
 test "an arrival that carries nothing filed is refused, from its own day" with scenarios {
   band = each("370-420", "4200-4300")
   with_tool(() => {
     write_after_n([arrive("2026-02-01", "S", "N", band)])
-    expect rows_on("2026-01-31") == ["N 3700-4200 2020-01-10 pending bring into use by 2027-01-10"]
+    expect rows(on: "2026-01-31") == ["N 3700-4200 2020-01-10 pending bring into use by 2027-01-10"]
     for on in ["2026-02-01", "2027-01-11"] {
       expect_refusal(on, "event [1] on 2026-02-01: S carries no frequency that N has filed")
     }
@@ -682,7 +677,7 @@ test "an arrival that carries nothing filed is refused, from its own day" with s
 test "an arrival needs only one frequency that's filed" with scenarios {
   with_tool(() => {
     write_after_n([arrive("2026-02-01", "S", "N", "370-420 4100-4300")])
-    expect rows_on("2026-05-01") == [
+    expect rows(on: "2026-05-01") == [
       "N 3700-4100 2020-01-10 pending bring into use by 2027-01-10",
       "N 4100-4200 2020-01-10 protected none",
     ]
@@ -694,7 +689,7 @@ test "an arrival may carry just what's added on its own day, but not on the next
     arrival = arrive("2026-02-01", "S", "N", "11700-11900")
     write_after_n([arrival, add("2026-02-01", "N", "11700-11900")])
     action = "keep a satellite in place through 2026-05-01 (deadline 2033-02-01)"
-    expect rows_on("2026-02-01")[1] == "N 11700-11900 2026-02-01 pending {action}"
+    expect rows(on: "2026-02-01")[1] == "N 11700-11900 2026-02-01 pending {action}"
 
     write_after_n([arrival, add("2026-02-02", "N", "11700-11900")])
     for on in ["2026-02-01", "2026-02-02"] {
@@ -706,7 +701,7 @@ test "an arrival may carry just what's added on its own day, but not on the next
 test "an arrival may carry just what's lost, and doesn't bring it back" with scenarios {
   with_tool(() => {
     write_after_n([arrive("2027-02-01", "S", "N")])
-    expect rows_on("2027-02-01")
+    expect rows(on: "2027-02-01")
       == ["N 3700-4200 2020-01-10 lost 2027-01-11 (never used) file again"]
   })
 }
@@ -724,14 +719,14 @@ test "a move on one day is refused unless its departure is listed first" with sc
     arrival = arrive("2022-01-01", "S", "M")
     departure = leave("2022-01-01", "S")
     write_after_n(start + [arrival, departure])
-    expect listed("", on: "2021-12-31") == ["N 3700-4200", "M 3700-4200"]
+    expect slices(on: "2021-12-31") == ["N 3700-4200", "M 3700-4200"]
     for on in ["2022-01-01", "2027-02-02"] {
       expect_refusal(on, "event [4] on 2022-01-01: {departure_first}")
     }
 
     write_after_n(start + [departure, arrival])
     staying = "keep a satellite in place through 2022-03-31 (deadline 2027-02-01)"
-    expect rows_on("2022-01-01") == [
+    expect rows(on: "2022-01-01") == [
       "N 3700-4200 2020-01-10 suspended resume use by 2025-01-01",
       "M 3700-4200 2020-02-01 pending {staying} N",
     ]
@@ -747,7 +742,7 @@ test "a satellite can't arrive and then leave on one day, but can leave on the n
     expect_refusal("2026-02-01", "event [2] on 2026-02-01: {departure_first}")
 
     write_after_n([arrive("2026-02-01", "S", "N"), leave("2026-02-02", "S")])
-    expect rows_on("2026-02-02") == ["N 3700-4200 2020-01-10 pending bring into use by 2027-01-10"]
+    expect rows(on: "2026-02-02") == ["N 3700-4200 2020-01-10 pending bring into use by 2027-01-10"]
   })
 }
 
@@ -758,13 +753,13 @@ fn too_late(band: Str, lost_on: Str) -> Text {
 test "an extension that comes a day late is refused, from its own day" with scenarios {
   with_tool(() => {
     write_after_n([extend("2027-01-11", "N", until: "2028-06-30")])
-    expect rows_on("2027-01-10") == ["N 3700-4200 2020-01-10 pending bring into use by 2027-01-10"]
+    expect rows(on: "2027-01-10") == ["N 3700-4200 2020-01-10 pending bring into use by 2027-01-10"]
     for on in ["2027-01-11", "2030-01-01"] {
       expect_refusal(on, "event [1] on 2027-01-11: {too_late("3700-4200", "2027-01-11")}")
     }
 
     write_after_n([extend("2027-01-10", "N", until: "2028-06-30")])
-    expect rows_on("2027-01-11") == ["N 3700-4200 2020-01-10 pending bring into use by 2028-06-30"]
+    expect rows(on: "2027-01-11") == ["N 3700-4200 2020-01-10 pending bring into use by 2028-06-30"]
   })
 }
 
@@ -774,7 +769,7 @@ test "an extension is in time for a lost band that's added again on its day" wit
       extend("2027-01-11", "N", until: "2035-06-30"),
       add("2027-01-11", "N", "3700-4200"),
     ])
-    expect rows_on("2027-01-11") == ["N 3700-4200 2027-01-11 pending bring into use by 2035-06-30"]
+    expect rows(on: "2027-01-11") == ["N 3700-4200 2027-01-11 pending bring into use by 2035-06-30"]
   })
 }
 
@@ -785,7 +780,7 @@ test "an extension is in time during a stay, until the day that it's cut short" 
     expect_refusal("2027-02-01", "event [3] on 2027-02-01: {too_late("3700-4200", "2027-02-01")}")
 
     write_after_n(stay + [extend("2027-01-31", "N", until: "2028-06-30")])
-    expect rows_on("2027-02-01") == ["N 3700-4200 2020-01-10 pending bring into use by 2028-06-30"]
+    expect rows(on: "2027-02-01") == ["N 3700-4200 2020-01-10 pending bring into use by 2028-06-30"]
   })
 }
 
@@ -799,10 +794,10 @@ test "an extension of a partly lost filing needs a deadline, or has to leave out
     expect_refusal("2027-02-01", "event [2] on 2027-02-01: {too_late("4000-4200", "2027-01-11")}")
 
     write_after_n([arrival, extend("2027-02-01", "N", until: "2030-01-01", bands: "3700-4000")])
-    expect rows_on("2027-02-01") == ["N 3700-4000 2020-01-10 protected none", lost]
+    expect rows(on: "2027-02-01") == ["N 3700-4000 2020-01-10 protected none", lost]
 
     write_after_n([arrival, leave("2026-06-01", "S"), whole])
-    expect rows_on("2027-02-01")
+    expect rows(on: "2027-02-01")
       == ["N 3700-4000 2020-01-10 suspended resume use by 2030-01-01", lost]
   })
 }
@@ -812,10 +807,10 @@ test "an extension can keep a slice held, so that adding it again gives it no ne
   with_tool(() => {
     again = add("2027-03-01", "N", "3700-4200")
     write_after_n([again])
-    expect rows_on("2027-03-01") == ["N 3700-4200 2027-03-01 pending bring into use by 2034-03-01"]
+    expect rows(on: "2027-03-01") == ["N 3700-4200 2027-03-01 pending bring into use by 2034-03-01"]
 
     write_after_n([again, extend("2027-01-08", "N", until: "2027-06-30")])
-    expect rows_on("2027-03-01") == ["N 3700-4200 2020-01-10 pending bring into use by 2027-06-30"]
+    expect rows(on: "2027-03-01") == ["N 3700-4200 2020-01-10 pending bring into use by 2027-06-30"]
   })
 }
 
