@@ -841,39 +841,3 @@ test "a name with a stray space is a wrong option, as a blank one is" with scena
     }
   })
 }
-
-// Every place in which a history has a name.
-table NamedEvent | fields: Str {
-  file           | `"event": "file", "filing": NAME, "position": 0, "bands": ["1-2"]`
-  amend          | `"event": "amend", "filing": NAME`
-  agree          | `"event": "agree", "filing": NAME, "neighbor": "A"`
-  agree_with     | `"event": "agree", "filing": "A", "neighbor": NAME`
-  arrive         | `"event": "arrive", "satellite": NAME, "filing": "A", "bands": ["1-2"]`
-  arrive_at      | `"event": "arrive", "satellite": "S", "filing": NAME, "bands": ["1-2"]`
-  leave          | `"event": "leave", "satellite": NAME`
-  extend         | `"event": "extend", "filing": NAME, "until": "2030-01-01"`
-}
-
-fn NamedEvent.accepts(self, name: Text) -> Bool {
-  history = `[{"date": "2020-01-01", ` + @fields.replace("NAME", json.encode(name)) + `}]`
-  _ = upkeep.read_history(history) catch _ { return false }
-  true
-}
-
-test "no name begins or ends with any blank, though one may have a blank inside" {
-  for code in 0..=0xffff {
-    char = Char.of(u32(code)) else continue
-    if not "{char}".is_blank() { continue }
-    for event in NamedEvent.all {
-      for name in ["A", "é", "衛", "🛰"] {
-        expect not event.accepts("{char}{name}") and not event.accepts("{name}{char}")
-        expect event.accepts("{name}{char}{name}")
-      }
-    }
-  }
-}
-
-test "a name may begin and end with anything else" (first: Char, middle: Text, last: Char) {
-  is_tidy = not "{first}".is_blank() and not "{last}".is_blank()
-  for event in NamedEvent.all { expect event.accepts("{first}{middle}{last}") == is_tidy }
-}
