@@ -1,14 +1,15 @@
-// These tests run the real main on a simulated machine.
+// Runs the real main on a simulated machine. This file has the helpers that do that, and tests what
+// holds of the whole command. Each subject has a file of its own in tests/.
 import json
 import time
 import server/scenarios { CommandResult, run_command, start_command, write_file }
 import ./tests/events { add, agree, arrive, extend, file, leave }
 
-const example_rules: Str = embed "../examples/rules.json"
-const example_history: Str = embed "../examples/history.json"
-const example_report: Str = embed "../examples/report.txt"
+pub const example_rules: Str = embed "../examples/rules.json"
+pub const example_history: Str = embed "../examples/history.json"
+pub const example_report: Str = embed "../examples/report.txt"
 
-fn with_tool(scene: fn()) {
+pub fn with_tool(scene: fn()) {
   scenarios.run(
     main,
     autostart: false,
@@ -17,55 +18,39 @@ fn with_tool(scene: fn()) {
   )
 }
 
-fn write_history(events: [Text]) { write_file("history", "[{events.join(",")}]") }
+pub fn write_history(events: [Text]) { write_file("history", "[{events.join(",")}]") }
 
 // Begins the history with N, whose first use is due by 2027-01-10.
-fn write_after_n(events: [Text]) { write_history([file("2020-01-10", "N", 12)] + events) }
+pub fn write_after_n(events: [Text]) { write_history([file("2020-01-10", "N", 12)] + events) }
 
-fn add_to_example(events: [Text]) {
+pub fn add_to_example(events: [Text]) {
   write_file("history", "{example_history.trim().trim_suffix("]")}, {events.join(",")}]")
 }
 
 // A's first use is due by 2027-01-10, and its satellite comes just in time.
-fn late_arrival() -> List<Text> { [file("2020-01-10", "A"), arrive("2027-01-05", "S", "A")] }
+pub fn late_arrival() -> List<Text> { [file("2020-01-10", "A"), arrive("2027-01-05", "S", "A")] }
 
 // Returns each row of the table that the command prints, with one space between its cells.
-fn rows(options: Str = "", on: Str = "2027-01-08") -> List<Text> {
+pub fn rows(options: Str = "", on: Str = "2027-01-08") -> List<Text> {
   outcome = run_command("rules history --on {on} {options}")
   expect outcome.exit_code == 0 and outcome.stderr == ""
   outcome.stdout.lines()[1..].map(row => row.words().list().join(" "))
 }
 
 // Returns just the filing and the band of each of the report's rows.
-fn slices(options: Str = "", on: Str = "2027-01-08") -> List<Text> {
+pub fn slices(options: Str = "", on: Str = "2027-01-08") -> List<Text> {
   rows(options, on).map(row => row.words().list()[..2].join(" "))
 }
 
-fn refused(exit_code: u8, message: Str) -> CommandResult {
+pub fn refused(exit_code: u8, message: Str) -> CommandResult {
   CommandResult { exit_code, stderr: "upkeep: {message}\n" }
 }
 
-fn expect_refusal(on: Str, message: Str) {
+pub fn expect_refusal(on: Str, message: Str) {
   for listing in ["", "--agenda", "--json"] {
     expect run_command("rules history --on {on} {listing}")
       == refused(1, "in the history: {message}")
   }
-}
-
-test "the example's report" with scenarios {
-  with_tool(() => {
-    expect run_command("rules history --on 2027-01-08") == CommandResult { stdout: example_report }
-  })
-}
-
-test "the report as JSON" with scenarios {
-  with_tool(() => {
-    expected = `[{"filing":"NORDSAT","band":"10950-11450","priority":"2017-03-01",`
-      + `"standing":"pending","coordinate_with":[],"next":{"bring_into_use":"2024-03-01"}}]`
-    expect run_command("rules history --on 2018-01-01 --json")
-      == CommandResult { stdout: "{expected}\n" }
-    expect run_command("rules history --on 2000-01-01 --json") == CommandResult { stdout: "[]\n" }
-  })
 }
 
 test "with no date, the report is for today" with scenarios {
@@ -75,186 +60,6 @@ test "with no date, the report is for today" with scenarios {
     write_history([file("{today}", "NOW"), file("{tomorrow}", "SOON")])
     report = run_command("rules history").stdout
     expect report.contains("NOW") and not report.contains("SOON")
-  })
-}
-
-test "--filing lists only the filings that it names" with scenarios {
-  with_tool(() => {
-    expect slices("--filing MERIDIAN --filing NORDSAT --filing MERIDIAN")
-      == ["MERIDIAN 11700-12200", "NORDSAT 10950-11200", "NORDSAT 11200-11450"]
-    expect run_command("rules history --on 2020-01-01 --filing AURORA")
-      == refused(1, "AURORA hasn't been filed by 2020-01-01")
-  })
-}
-
-test "--due-by lists what has to be done by then, soonest first" with scenarios {
-  with_tool(() => {
-    expect slices("--due-by 2028-08-01")
-      == ["AURORA 4000-4200", "MERIDIAN 11700-12200", "AURORA 3700-4000"]
-    expect slices("--due-by 2028-07-31 --filing AURORA") == ["AURORA 4000-4200"]
-    expect slices("--due-by 2027-09-14").is_empty()
-  })
-}
-
-// At the end of 2020, the slices of C need each of the next actions, and two have to coordinate
-// with both A and B.
-const busy_history: Str = embed "../examples/every_action.json"
-
-test "the table shows every action, and every filing to coordinate with" with scenarios {
-  with_tool(() => {
-    write_file("history", busy_history)
-    expected = """
-      Filing  MHz        Priority    Standing                      Next action                                                         Coordinate with
-      C       3400-3500  2013-01-01  lost 2020-01-02 (never used)  file again
-      C       3500-3600  2013-01-01  lost 2014-01-01 (withdrawn)   none
-      C       3600-3700  2013-01-01  suspended                     resume use by 2022-03-01
-      C       3700-3800  2013-01-01  protected                     none
-      C       3800-3900  2018-01-01  pending                       coordinate                                                          B, A
-      C       3900-4000  2018-01-01  pending                       coordinate, and bring into use by 2025-01-01                        B, A
-      C       4000-4100  2018-01-01  pending                       bring into use by 2025-01-01
-      C       4100-4200  2018-01-01  pending                       keep a satellite in place through 2021-02-28 (deadline 2025-01-01)
-      """
-    expect run_command("rules history --on 2020-12-31 --filing C")
-      == CommandResult { stdout: "{expected}\n" }
-  })
-}
-
-test "--due-by lists every kind of action that has a date, and no other" with scenarios {
-  with_tool(() => {
-    write_file("history", busy_history)
-    expect slices("--filing C --due-by 9999-12-31", on: "2020-12-31")
-      == ["C 4100-4200", "C 3600-3700", "C 3900-4000", "C 4000-4100"]
-    expect slices("--due-by 2021-02-28", on: "2020-12-31") == ["C 4100-4200"]
-    expect slices("--due-by 2021-02-27", on: "2020-12-31").is_empty()
-  })
-}
-
-test "--due-by lists a slice that cutting a stay short would lose" with scenarios {
-  with_tool(() => {
-    write_history(late_arrival() + [leave("2027-01-20", "S")])
-    expect run_command("rules history --on 2027-01-20").stdout
-      .contains("lost 2027-01-20 (never used)")
-    expect slices("--due-by 2027-03-01") == ["A 3700-4200"]
-    expect slices("--due-by 2027-01-19", on: "2027-01-19") == ["A 3700-4200"]
-  })
-}
-
-test "an unfinished stay shows its deadline, and is due by it even once it has passed"
-    with scenarios {
-  on = each("2027-01-08", "2027-04-03")
-  with_tool(() => {
-    write_history(late_arrival())
-    action = "keep a satellite in place through 2027-04-04 (deadline 2027-01-10)"
-    expect rows(on: on) == ["A 3700-4200 2020-01-10 pending {action}"]
-    expect json.parse(run_command("rules history --on {on} --json").stdout)
-        .root()
-        .item(0)
-        .at("next")
-        .json()
-      == `{"keep_in_place":{"through":"2027-04-04","deadline":"2027-01-10"}}`
-    expect slices("--due-by 2027-01-10", on) == ["A 3700-4200"]
-    expect slices("--due-by 2027-04-03", on) == ["A 3700-4200"]
-    expect slices("--due-by 2027-01-09", on).is_empty()
-  })
-}
-
-test "a finished stay leaves nothing due" with scenarios {
-  with_tool(() => {
-    write_history(late_arrival())
-    expect rows(on: "2027-04-04") == ["A 3700-4200 2020-01-10 protected none"]
-    expect slices("--due-by 9999-12-31", on: "2027-04-04").is_empty()
-  })
-}
-
-test "a stay that's cut short in time goes back to the deadline that it showed" with scenarios {
-  with_tool(() => {
-    write_history(late_arrival() + [leave("2027-01-09", "S")])
-    expect rows(on: "2027-01-09") == ["A 3700-4200 2020-01-10 pending bring into use by 2027-01-10"]
-  })
-}
-
-test "a stay whose deadline is years away shows it, and is due on its last day" with scenarios {
-  with_tool(() => {
-    write_history([file("2026-06-01", "B"), arrive("2027-01-05", "S", "B")])
-    action = "keep a satellite in place through 2027-04-04 (deadline 2033-06-01)"
-    expect rows(on: "2027-01-08") == ["B 3700-4200 2026-06-01 pending {action}"]
-    expect slices("--due-by 2027-04-04") == ["B 3700-4200"]
-    expect slices("--due-by 2027-04-03").is_empty()
-  })
-}
-
-test "slices whose stays have different deadlines are apart until the stay is over" with scenarios {
-  with_tool(() => {
-    write_history([
-      file("2020-01-10", "C"),
-      arrive("2021-01-01", "S1", "C", "3700-4000"),
-      arrive("2021-01-01", "S2", "C", "4000-4200"),
-      leave("2024-01-06", "S2"),
-      leave("2024-02-29", "S1"),
-      arrive("2027-01-05", "S3", "C"),
-    ])
-
-    staying = "2020-01-10 suspended keep a satellite in place through 2027-04-04"
-    expect rows(on: "2027-01-08") == [
-      "C 3700-4000 {staying} (deadline 2027-02-28)",
-      "C 4000-4200 {staying} (deadline 2027-01-06)",
-    ]
-    expect slices("--due-by 2027-03-01") == ["C 4000-4200", "C 3700-4000"]
-    expect rows(on: "2027-04-04") == ["C 3700-4200 2020-01-10 protected none"]
-  })
-}
-
-test "--due-by sorts a stay among other actions, and keeps the order of a tie" with scenarios {
-  with_tool(() => {
-    others = [
-      file("2020-01-09", "D", 100),
-      file("2020-01-10", "E", 120),
-      file("2020-02-01", "F", 140),
-    ]
-    write_history(late_arrival() + others)
-    expect slices("--due-by 2027-03-01")
-      == ["D 3700-4200", "A 3700-4200", "E 3700-4200", "F 3700-4200"]
-    expect slices("--due-by 2027-03-01 --filing F --filing E --filing A")
-      == ["E 3700-4200", "A 3700-4200", "F 3700-4200"]
-  })
-}
-
-test "JSON has every filing to coordinate with, and follows the same options" with scenarios {
-  with_tool(() => {
-    write_file("history", busy_history)
-    expected = `[{"filing":"C","band":"3900-4000","priority":"2018-01-01","standing":"pending",`
-      + `"coordinate_with":["B","A"],"next":{"coordinate_and_use":"2025-01-01"}},`
-    report = run_command("rules history --on 2022-12-31 --filing C --due-by 2025-01-01 --json")
-    expect report.stdout.starts_with(expected)
-  })
-}
-
-test "JSON has a name for every standing, cause and action" with scenarios {
-  with_tool(() => {
-    write_file("history", busy_history)
-    listing = json.parse(run_command("rules history --on 2020-12-31 --filing C --json").stdout)
-    expect listing.root().items().map(row => "{row.at("standing").json()} {row.at("next").json()}")
-      == [
-        `{"lost":{"on":"2020-01-02","cause":"never_used"}} "file_again"`,
-        `{"lost":{"on":"2014-01-01","cause":"withdrawn"}} "nothing"`,
-        `"suspended" {"resume_use":"2022-03-01"}`,
-        `"protected" "nothing"`,
-        `"pending" "coordinate"`,
-        `"pending" {"coordinate_and_use":"2025-01-01"}`,
-        `"pending" {"bring_into_use":"2025-01-01"}`,
-        `"pending" {"keep_in_place":{"through":"2021-02-28","deadline":"2025-01-01"}}`,
-      ]
-
-    expect run_command("rules history --on 2022-03-02 --filing C --json").stdout
-      .contains(`{"lost":{"on":"2022-03-02","cause":"not_resumed"}}`)
-  })
-}
-
-test "an agreement with no bands covers all that the two share" with scenarios {
-  with_tool(() => {
-    write_file("history", example_history.replace(`, "bands": ["10950-11100"]`, ""))
-    expect slices("--filing AURORA")
-      == ["AURORA 3700-4000", "AURORA 4000-4200", "AURORA 10950-11700", "AURORA 11700-11900"]
   })
 }
 
