@@ -1,10 +1,11 @@
-// Short ways for tests to write values.
+// Short ways for tests to write values, and to read the library's answers.
 import time { Date }
 import ./band { Band }
 import ./deadlines { Deadlines, Terms }
 import ./filing { Filing }
-import ./history { Agreement, Amendment, Arrival, Departure, Event, Extension, Submission }
+import ./history { Agreement, Amendment, Arrival, Departure, Event, Extension, Refusal, Submission }
 import ./orbit { Longitude, Spacing }
+import ./register { replay }
 import ./rules { Rules }
 
 pub const usual_deadlines = Deadlines {
@@ -77,4 +78,9 @@ pub fn summary(filing: Filing, date: Str) -> List<Text> {
 
     "{slice.band} {slice.value.priority} {stage}"
   })
+}
+
+pub fn refusal_of(history: [Event], on: Date, rules: Rules = usual_rules()) -> Refusal? {
+  _ = replay(rules, history, on) catch refusal { return refusal }
+  none
 }

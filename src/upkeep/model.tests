@@ -5,9 +5,8 @@ import time { Date }
 import ./agenda { Asks, Item }
 import ./band { Band }
 import ./deadlines { Deadlines }
-import ./history {
-  Agreement, Amendment, Arrival, Departure, Event, Extension, Problem, Refusal, Submission,
-}
+import ./helpers { refusal_of }
+import ./history { Agreement, Amendment, Arrival, Departure, Event, Extension, Problem, Submission }
 import ./orbit { Degrees, Spacing }
 import ./register { replay }
 import ./rules { Rules }
@@ -402,15 +401,10 @@ fn compare_reports(office: Office, seed: u32, calm: Calm) {
 
   story.rng.shuffle(edit story.late_extensions)
   for late in story.late_extensions.first_items(4) {
-    refusal = refusal_of(office, [late.event] + history, late.event.date())
+    refusal = refusal_of([late.event] + history, late.event.date(), office.rules())
     expect refusal?.index == 0
     expect refusal?.problem == late.problem()
   }
-}
-
-fn refusal_of(office: Office, history: [Event], on: Date) -> Refusal? {
-  _ = replay(office.rules(), history, on) catch refusal { return refusal }
-  none
 }
 
 // Joins each run of channels that have the same status.

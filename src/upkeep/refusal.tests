@@ -1,10 +1,129 @@
-// Checks which histories are refused against a plain reading of NOTES.md. Events are drawn from so
-// few names and channels that most of them touch each other.
+// Checks which histories are refused: first by examples, and then against a model that's a plain
+// reading of NOTES.md and README.md.
 import random
-import ./helpers { agree, amend, arrive, day, extend, file, leave, mhz, usual_rules }
+import ./helpers { agree, amend, arrive, day, extend, file, leave, mhz, refusal_of, usual_rules }
 import ./history { Event, Problem, Refusal }
 import ./orbit { Longitude }
 import ./register { replay }
+
+// Returns why an event is refused after A has filed 10-20.
+fn problem_with(events: [Event]) -> Problem? {
+  refusal_of([file("2020-01-01", "A", 10, "10-20")] + events, day("9999-12-31"))?.problem
+}
+
+test "a refusal names the event by its place in the history as given" {
+  history = [file("2020-01-01", "A", 10, "10-20"), amend("2019-12-31", "A", add: "20-30")]
+  refusal = Refusal { index: 1, date: day("2019-12-31"), problem: :unknown_filing("A") }
+  expect replay(usual_rules(), history, day("2020-01-01")) fails refusal
+  expect "{refusal}" == "event [1] on 2019-12-31: A hasn't been filed by then"
+}
+
+test "a mistake after the report's day is ignored, and the earliest of several is named" {
+  history = [
+    leave("2022-01-01", "one"),
+    file("2020-01-01", "A", 10, "10-20"),
+    agree("2021-01-01", "A", "A"),
+  ]
+  expect refusal_of(history, day("2020-12-31")) is none
+  expect refusal_of(history, day(each("2021-01-01", "2022-01-01")))?.index == 2
+}
+
+test "filings and amendments that can't be right are refused" {
+  date = "2021-01-01"
+  expect problem_with([file(date, "A", 50, "30-40")]) == :already_filed("A")
+  expect problem_with([file(date, "B", 50, "90-210")]) == :no_spacing_rule(mhz("200-210"))
+  expect problem_with([amend(date, "A", add: "300-310")]) == :no_spacing_rule(mhz("300-310"))
+  expect problem_with([amend(date, "A", withdraw: "15-25")]) == :never_filed(mhz("20-25"))
+  expect problem_with([amend(date, "A", add: "15-30", withdraw: "10-18")])
+    == :added_and_withdrawn(mhz("15-18"))
+  expect problem_with([amend(date, "A", add: "18-30", withdraw: "10-18")]) is none
+  expect problem_with([amend("9999-01-01", "A", add: "20-30")]) == :past_the_calendar
+}
+
+test "an agreement needs two different filings that exist" {
+  expect problem_with([agree("2021-01-01", "A", "B")]) == :unknown_filing("B")
+  expect problem_with([agree("2021-01-01", "B", "A")]) == :unknown_filing("B")
+  expect problem_with([agree("2021-01-01", "A", "A")]) == :agrees_with_itself("A")
+}
+
+test "a satellite can't be in two places, or leave where it isn't" {
+  date = "2021-01-01"
+  at_a = arrive(date, "one", "A", "10-20")
+  at_b = arrive(date, "one", "B", "10-20")
+  b = file(date, "B", 50, "10-20")
+  expect problem_with([at_b]) == :unknown_filing("B")
+  expect problem_with([at_a, at_a]) == :still_in_place("one", "A")
+  expect problem_with([b, at_a, at_b]) == :still_in_place("one", "A")
+  earlier_at_a = arrive("2020-12-31", "one", "A", "10-20")
+  expect problem_with([b, earlier_at_a, leave(date, "one"), at_b]) is none
+  expect problem_with([leave(date, "one")]) == :not_in_place("one")
+}
+
+test "a satellite can't leave after it has arrived that day, at any filing" {
+  date = "2021-01-01"
+  start = [file("2020-01-01", "B", 10, "10-20"), arrive("2020-06-01", "one", "A", "10-20")]
+  at_b = arrive(date, "one", "B", "10-20")
+  gone = leave(date, "one")
+  expect problem_with(start + [at_b, gone]) == :left_after_arriving("one")
+  expect problem_with(start + [gone, at_b, gone]) == :left_after_arriving("one")
+  expect problem_with(start + [gone, at_b]) is none
+  expect problem_with(start + [arrive(date, "two", "B", "10-20"), gone]) is none
+}
+
+test "an arrival has to carry something that its own filing has filed by the end of the day" {
+  date = "2021-01-01"
+  elsewhere = [file(date, "B", 10, "20-30"), amend(date, "B", add: "30-40")]
+  arrival = arrive(date, "one", "A", "20-40")
+  expect problem_with(elsewhere + [arrival]) == :carries_nothing_filed("one", "A")
+  expect problem_with([arrival, amend(date, "A", add: "39-50")]) is none
+  expect problem_with([
+    amend("2020-06-01", "A", withdraw: "10-20"),
+    arrive(date, "one", "A", "10-11"),
+  ]) is none
+}
+
+test "extensions that can't be right are refused" {
+  date = "2021-01-01"
+  expect problem_with([extend(date, "B", until: date)]) == :unknown_filing("B")
+  expect problem_with([extend(date, "A", until: date, extended: "15-25")])
+    == :extended_but_never_filed(mhz("20-25"))
+  expect problem_with([extend(date, "A", until: "2020-12-31")])
+    == :extended_into_the_past(day("2020-12-31"))
+  expect problem_with([extend(date, "A", until: each(date, "9999-12-31"))]) is none
+  expect problem_with([extend("2030-01-01", "A", until: "2031-01-01", extended: "12-18")])
+    == :extended_too_late(mhz("12-18"), day("2027-01-02"))
+}
+
+test "an extension is too late for what's withdrawn, unless it also covers a deadline" {
+  date = "2021-01-01"
+  withdrawal = amend(date, "A", withdraw: "10-15")
+  whole = extend(date, "A", until: date)
+  too_late = Problem.extended_too_late(mhz("10-15"), day(date))
+  expect problem_with([extend(date, "A", until: date, extended: "10-15"), withdrawal]) == too_late
+  expect problem_with([whole, withdrawal]) is none
+
+  // The first stay has its last day to go, and the second is complete at the end of today.
+  expect problem_with([whole, withdrawal, arrive("2020-10-05", "one", "A", "10-20")]) is none
+  expect problem_with([whole, withdrawal, arrive("2020-10-04", "one", "A", "10-20")]) == too_late
+}
+
+fn reason(problem: Problem) -> Text {
+  refusal = Refusal { index: 0, date: day("2020-01-01"), problem }
+  "{refusal}".trim_prefix("event [0] on 2020-01-01: ")
+}
+
+test reason {
+  :already_filed("A")              => "A has already been filed"
+  :never_filed(mhz("1-2"))         => "1-2 MHz can't be withdrawn, as it was never filed"
+  :added_and_withdrawn(mhz("1-2")) => "1-2 MHz is both added and withdrawn"
+  :agrees_with_itself("A")         => "A can't agree with itself"
+  :still_in_place("one", "A")      => "one hasn't left A"
+  :not_in_place("one")             => "one can't leave, as it isn't in place"
+  :past_the_calendar               => "its deadlines would fall after the year 9999"
+}
+
+// The rest of this file is the model. Its events are drawn from so few names and channels that most
+// of them touch each other.
 
 // A and B are in one place, and C is in another.
 table Network | east: Int | position: Longitude {
@@ -165,7 +284,7 @@ test "after any valid history, just the events that can't happen next are refuse
     date = world.pass_year()
     for step in every_step() {
       expected = if world.allows(step) { none } else { some(history.size) }
-      expect refused_index(history + [step.event(date)], date) == expected
+      expect refusal_of(history + [step.event(date)], day(date))?.index == expected
     }
 
     allowed = every_step().filter(step => world.allows(step))
@@ -213,41 +332,12 @@ test "on a busy day, the first event that can't happen is refused, however they'
 
       var tried = copy world
       expected = tried.pass_day(steps).map(place => history.size + place)
-      expect refused_index(history + steps.map(step => step.event(date)), date) == expected
+      events = steps.map(step => step.event(date))
+      expect refusal_of(history + events, day(date))?.index == expected
       if expected is none and steps.size <= 3 { accepted = steps }
     }
 
     _ = world.pass_day(accepted)
     history += accepted.map(step => step.event(date))
   }
-}
-
-fn refused_index(history: [Event], date: Str) -> Int? {
-  _ = replay(usual_rules(), history, day(date)) catch refusal { return refusal.index }
-  none
-}
-
-test "a mistake after the report's day is ignored, and the earliest of several is named" {
-  history = [
-    leave("2022-01-01", "one"),
-    file("2020-01-01", "A", 10, "10-20"),
-    agree("2021-01-01", "A", "A"),
-  ]
-  expect refused_index(history, "2020-12-31") is none
-  expect refused_index(history, each("2021-01-01", "2022-01-01")) == 2
-}
-
-fn reason(problem: Problem) -> Text {
-  refusal = Refusal { index: 0, date: day("2020-01-01"), problem }
-  "{refusal}".trim_prefix("event [0] on 2020-01-01: ")
-}
-
-test reason {
-  :already_filed("A")              => "A has already been filed"
-  :never_filed(mhz("1-2"))         => "1-2 MHz can't be withdrawn, as it was never filed"
-  :added_and_withdrawn(mhz("1-2")) => "1-2 MHz is both added and withdrawn"
-  :agrees_with_itself("A")         => "A can't agree with itself"
-  :still_in_place("one", "A")      => "one hasn't left A"
-  :not_in_place("one")             => "one can't leave, as it isn't in place"
-  :past_the_calendar               => "its deadlines would fall after the year 9999"
 }
