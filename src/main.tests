@@ -69,6 +69,22 @@ test "a missing file or a wrong option exits with 2" with scenarios {
   })
 }
 
+test "a missing file is named before wrong rules, and those before a wrong history" with scenarios {
+  with_tool(() => {
+    write_file("empty", `{}`)
+    expect run_command("empty x") == refused(2, `"x": no such file or folder`)
+    expect run_command("empty empty") == refused(1, `in the rules: "deadlines": is needed`)
+  })
+}
+
+test "an unknown --with is named before an unknown --filing" with scenarios {
+  with_tool(() => {
+    write_after_n([])
+    expect run_command("rules history --on 2027-01-01 --agenda --filing X --with Y")
+      == refused(1, "Y hasn't been filed by 2027-01-01")
+  })
+}
+
 test "a reader that goes away ends the command with 141" with scenarios {
   with_tool(() => {
     process = start_command("rules history")

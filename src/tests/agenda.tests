@@ -2,7 +2,7 @@
 import json
 import server/scenarios { CommandResult, run_command }
 import ../main { add_to_example, late_arrival, refused, rows, slices, with_tool, write_history }
-import ./events { add, agree, arrive, file, leave }
+import ./events { agree, amend, arrive, file, leave }
 
 // M's neighbors are on both sides of the 180th meridian, and U is just too far.
 fn around_the_meridian() -> List<Text> {
@@ -22,7 +22,7 @@ fn ahead_and_behind() -> List<Text> {
     file("2021-01-10", "N", 12, "3700-4000"),
     file("2021-06-01", "K", 11, "3700-3800"),
     file("2022-05-10", "M"),
-    add("2023-02-01", "N", "3700-4200"),
+    amend("2023-02-01", "N", add: "3700-4200"),
   ]
 }
 

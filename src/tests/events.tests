@@ -9,8 +9,9 @@ pub fn file(date: Str, filing: Str, position: Longitude = 10, bands: Str = usual
   event(date, "file", bands).put("filing", filing).put("position", position).finish()
 }
 
-pub fn add(date: Str, filing: Str, bands: Str) -> Text {
-  event(date, "amend").put("filing", filing).put("add", bands.words().list()).finish()
+pub fn amend(date: Str, filing: Str, add: Str? = none, withdraw: Str? = none) -> Text {
+  writer = event(date, "amend").put("filing", filing)
+  with_bands(with_bands(writer, "add", add), "withdraw", withdraw).finish()
 }
 
 pub fn agree(date: Str, filing: Str, neighbor: Str, bands: Str? = none) -> Text {
@@ -30,6 +31,9 @@ pub fn extend(date: Str, filing: Str, until: Str, bands: Str? = none) -> Text {
 }
 
 fn event(date: Str, kind: Str, bands: Str? = none) -> json.Writer {
-  writer = json.object().put("date", date).put("event", kind)
-  if bands is some(named) { writer.put("bands", named.words().list()) } else { writer }
+  with_bands(json.object().put("date", date).put("event", kind), "bands", bands)
+}
+
+fn with_bands(take writer: json.Writer, field: Str, bands: Str?) -> json.Writer {
+  if bands is some(named) { writer.put(field, named.words().list()) } else { writer }
 }

@@ -4,7 +4,7 @@ import ../main {
   add_to_example, example_report, expect_refusal, rows, slices, with_tool, write_after_n,
   write_history,
 }
-import ./events { add, arrive, extend, file, leave }
+import ./events { amend, arrive, extend, file, leave }
 
 test "an extended band has its new deadline from the day of the decision" with scenarios {
   with_tool(() => {
@@ -87,9 +87,9 @@ test "an extension covers what's added on its own day, but not later" with scena
   with_tool(() => {
     add_to_example([
       extend("2027-01-08", "MERIDIAN", until: "2035-01-01"),
-      add("2027-01-08", "MERIDIAN", "12200-12300"),
+      amend("2027-01-08", "MERIDIAN", add: "12200-12300"),
       extend("2027-02-01", "MERIDIAN", until: "2030-01-01"),
-      add("2027-03-01", "MERIDIAN", "12300-12400"),
+      amend("2027-03-01", "MERIDIAN", add: "12300-12400"),
     ])
 
     expect rows(on: "2027-03-01")[8..] == [
@@ -103,7 +103,7 @@ test "an extension covers what's added on its own day, but not later" with scena
 test "an extension can keep a slice held, so that adding it again gives it no new dates"
     with scenarios {
   with_tool(() => {
-    again = add("2027-03-01", "N", "3700-4200")
+    again = amend("2027-03-01", "N", add: "3700-4200")
     write_after_n([again])
     expect rows(on: "2027-03-01") == ["N 3700-4200 2027-03-01 pending bring into use by 2034-03-01"]
 
@@ -136,7 +136,7 @@ test "an extension that comes after a lapse doesn't bring the slice back" with s
     expect_refusal("2028-02-02", "event [9] on 2028-02-02: {too_late("11700-12200", "2028-02-02")}")
 
     // With a deadline in another band, it's accepted.
-    other_band = add("2027-01-08", "MERIDIAN", "12200-12300")
+    other_band = amend("2027-01-08", "MERIDIAN", add: "12200-12300")
     add_to_example([other_band])
     lapsed = rows(on: "2028-02-02")
     add_to_example([other_band, late])
@@ -149,7 +149,7 @@ test "an extension is in time for a lost band that's added again on its day" wit
   with_tool(() => {
     write_after_n([
       extend("2027-01-11", "N", until: "2035-06-30"),
-      add("2027-01-11", "N", "3700-4200"),
+      amend("2027-01-11", "N", add: "3700-4200"),
     ])
     expect rows(on: "2027-01-11") == ["N 3700-4200 2027-01-11 pending bring into use by 2035-06-30"]
   })
@@ -181,5 +181,53 @@ test "an extension of a partly lost filing needs a deadline, or has to leave out
     write_after_n([arrival, leave("2026-06-01", "S"), whole])
     expect rows(on: "2027-02-01")
       == ["N 3700-4000 2020-01-10 suspended resume use by 2030-01-01", lost]
+  })
+}
+
+test "an extension's until is checked first, and then its bands, before it's found to be late"
+    with scenarios {
+  (until, message) = each(
+    ("2027-12-31", "it can't extend until 2027-12-31, which is before its date"),
+    ("2029-01-01", "3600-3700 MHz can't be extended, as it was never filed"),
+  )
+
+  with_tool(() => {
+    write_after_n([extend("2028-01-01", "N", until, bands: "3600-3800")])
+    expect_refusal("2028-01-01", "event [1] on 2028-01-01: {message}")
+  })
+}
+
+test "a late extension is refused with its lowest lost band, as far as that was lost on one day"
+    with scenarios {
+  with_tool(() => {
+    withdrawal = amend("2022-01-01", "N", withdraw: "3900-4000")
+    write_after_n([withdrawal, extend("2028-01-01", "N", until: "2029-01-01")])
+    expect_refusal("2028-01-01", "event [2] on 2028-01-01: {too_late("3700-3900", "2027-01-11")}")
+
+    write_after_n([
+      withdrawal,
+      extend("2028-01-01", "N", until: "2029-01-01", bands: "4100-4200 3950-4050"),
+    ])
+    expect_refusal("2028-01-01", "event [2] on 2028-01-01: {too_late("3950-4000", "2022-01-01")}")
+  })
+}
+
+test "an extension that's dated in the wrong year is ignored until that day" with scenarios {
+  with_tool(() => {
+    write_after_n([extend("2072-01-08", "N", until: "2028-06-30")])
+    expect rows(on: "2027-01-11")
+      == ["N 3700-4200 2020-01-10 lost 2027-01-11 (never used) file again"]
+    message = "it can't extend until 2028-06-30, which is before its date"
+    expect_refusal("2072-01-08", "event [1] on 2072-01-08: {message}")
+  })
+}
+
+test "an until that's too late isn't put right by another extension" with scenarios {
+  with_tool(() => {
+    write_after_n([
+      extend("2027-01-08", "N", until: "2082-06-30"),
+      extend("2027-01-09", "N", until: "2028-06-30"),
+    ])
+    expect rows(on: "2028-07-01") == ["N 3700-4200 2020-01-10 pending bring into use by 2082-06-30"]
   })
 }

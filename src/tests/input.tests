@@ -1,10 +1,10 @@
 // Tests which mistakes in the rules and the history are noticed, and how they're named.
 import server/scenarios { CommandResult, run_command, write_file }
 import ../main {
-  add_to_example, example_history, example_report, example_rules, expect_refusal, refused,
+  add_to_example, example_history, example_report, example_rules, expect_refusal, refused, rows,
   with_tool, write_after_n,
 }
-import ./events { agree, arrive, file }
+import ./events { agree, amend, arrive, file }
 
 table Mistake | file: Str | right: Str        | wrong: Str   | message: Str {
   no_period   | "rules"   | "90"              | "0"          | `"deadlines.continuous_use_days": must be at least 1`
@@ -94,5 +94,40 @@ test "a name with a stray space is a wrong option, as a blank one is" with scena
       expect outcome.exit_code == 2 and outcome.stdout == ""
       expect outcome.stderr.contains(message)
     }
+  })
+}
+
+test "names that differ only in case are different names" with scenarios {
+  with_tool(() => {
+    write_after_n([
+      file("2020-02-01", "M", 40),
+      arrive("2021-01-01", "Nord 1", "N"),
+      arrive("2021-01-01", "NORD 1", "M"),
+    ])
+
+    expect rows(on: "2021-03-31")
+      == ["N 3700-4200 2020-01-10 protected none", "M 3700-4200 2020-02-01 protected none"]
+    expect run_command("rules history --on 2021-03-31 --filing n")
+      == refused(1, "n hasn't been filed by 2021-03-31")
+  })
+}
+
+test "of two mistakes in a filing or an amendment, the same one is always named" with scenarios {
+  date = "2022-01-01"
+  (event, message) = each(
+    (file(date, "N", 12, "4200-4300"), "N has already been filed"),
+    (
+      amend(date, "N", add: "4200-4300", withdraw: "3600-3700"),
+      "no spacing rule covers 4200-4300 MHz",
+    ),
+    (
+      amend(date, "N", add: "3600-3800", withdraw: "3600-3800"),
+      "3600-3700 MHz can't be withdrawn, as it was never filed",
+    ),
+  )
+
+  with_tool(() => {
+    write_after_n([event])
+    expect_refusal(date, "event [1] on {date}: {message}")
   })
 }

@@ -1,7 +1,10 @@
 // Tests the report, as a table and as JSON, and the options that narrow it.
 import json
 import server/scenarios { CommandResult, run_command, write_file }
-import ../main { example_history, example_report, refused, slices, with_tool }
+import ../main {
+  example_history, example_report, example_rules, refused, rows, slices, with_tool, write_history,
+}
+import ./events { arrive, file, leave }
 
 // At the end of 2020, the slices of C need each of the next actions, and two have to coordinate
 // with both A and B.
@@ -106,5 +109,20 @@ test "--due-by lists every kind of action that has a date, and no other" with sc
       == ["C 4100-4200", "C 3600-3700", "C 3900-4000", "C 4000-4100"]
     expect slices("--due-by 2021-02-28", on: "2020-12-31") == ["C 4100-4200"]
     expect slices("--due-by 2021-02-27", on: "2020-12-31").is_empty()
+  })
+}
+
+test "a period that's changed applies to the past too" with scenarios {
+  with_tool(() => {
+    write_history([
+      file("2005-01-10", "P", 12),
+      arrive("2006-01-01", "S", "P"),
+      leave("2010-01-01", "S"),
+      arrive("2012-07-01", "T", "P"),
+    ])
+    expect rows() == ["P 3700-4200 2005-01-10 protected none"]
+
+    write_file("rules", example_rules.replace(`"suspension_months": 36`, `"suspension_months": 24`))
+    expect rows() == ["P 3700-4200 2005-01-10 lost 2012-01-02 (not resumed) file again"]
   })
 }
