@@ -21,6 +21,18 @@ fn is_blank(char: Char) -> Bool {
 
 pub data Holding { priority: Date, stage: Stage }
 
+internal spec fn is_held(holding: Holding?, day: Date) -> Bool {
+  holding is some(filed) and filed.stage.on(day) is not :lost(_)
+}
+
+internal spec fn is_lost(holding: Holding?, day: Date) -> Bool {
+  holding is some(filed) and filed.stage.on(day) is :lost(_)
+}
+
+internal spec fn has_deadline(holding: Holding?, day: Date) -> Bool {
+  holding is some(filed) and filed.stage.on(day) is :waiting(_) | :settling(_, _)
+}
+
 pub type Filing {
   pub readonly position: Longitude,
   pub readonly holdings: Spectrum<Holding>,

@@ -2,8 +2,9 @@
 import time { Date }
 import ./band { Band, Mhz, covers }
 import ./filing { Name }
-import ./history { Arrival, Departure, Problem }
+import ./history { Arrival, Departure }
 import ./orbit { Longitude, separation }
+import ./refusal { Problem }
 
 type Station { position: Longitude, filings: List<Name>, last_arrival: Date }
 type Payload { satellite: Name, bands: List<Band> }

@@ -3,8 +3,9 @@ import time { Date }
 import ./band { Band }
 import ./deadlines { Deadlines, Terms }
 import ./filing { Filing }
-import ./history { Agreement, Amendment, Arrival, Departure, Event, Extension, Refusal, Submission }
+import ./history { Agreement, Amendment, Arrival, Departure, Event, Extension, Submission }
 import ./orbit { Longitude, Spacing }
+import ./refusal { Refusal }
 import ./register { replay }
 import ./rules { Rules }
 

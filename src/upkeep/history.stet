@@ -1,4 +1,4 @@
-// The events that the office supplies, and why one may be refused.
+// The events that the office supplies, and the order in which they take effect.
 import json { Json }
 import time { Date }
 import ./band { Band, Mhz, covers, every_frequency }
@@ -109,76 +109,5 @@ pub spec fn is_served(history: [Event], name: Name, frequency: Mhz, day: Date) -
           and departure.date <= day
           and (arrival.date < departure.date or (arrival.date == departure.date and came < went))
       }
-  }
-}
-
-// The bands that a history's amendments add, by filing and day.
-pub type Additions { bands: Map<(Name, Date), List<Band>> }
-
-pub fn Additions.new(history: [Event]) -> Additions {
-  claim result.are_those_of(history)
-
-  var additions = Additions { bands: Map() }
-  for at, event in history {
-    invariant additions.are_those_of(history[..at])
-
-    :amend(amendment) = event else continue
-    additions.bands.get_or_insert((amendment.filing, amendment.date), []).extend(amendment.add)
-  }
-
-  additions
-}
-
-pub fn Additions.on(self, name: Name, day: Date) -> [Band] { @bands.get((name, day)) else [] }
-
-pub spec fn Additions.are_those_of(self, history: [Event]) -> Bool {
-  every name: Name, day: Date, frequency: Mhz {
-    covers(@on(name, day), frequency) == any event in history {
-      event is :amend(_) and event.files(name, frequency) and event.date() == day
-    }
-  }
-}
-
-pub type Problem =
-  | unknown_filing(Name)
-  | already_filed(Name)
-  | no_spacing_rule(Band)
-  | never_filed(Band)
-  | added_and_withdrawn(Band)
-  | agrees_with_itself(Name)
-  | extended_but_never_filed(Band)
-  | extended_into_the_past(until: Date)
-  | extended_too_late(band: Band, lost_on: Date)
-  | carries_nothing_filed(satellite: Name, filing: Name)
-  | still_in_place(satellite: Name, filing: Name)
-  | not_in_place(Name)
-  | left_after_arriving(Name)
-  | past_the_calendar
-
-// `index` is the event's position in the history as it was given, counting from 0.
-pub data Refusal { index: Int, date: Date, problem: Problem }
-
-Refusal is Shown {
-  fn text(self) -> Text {
-    reason = match @problem {
-      :unknown_filing(name) => "{name} hasn't been filed by then"
-      :already_filed(name) => "{name} has already been filed"
-      :no_spacing_rule(band) => "no spacing rule covers {band} MHz"
-      :never_filed(band) => "{band} MHz can't be withdrawn, as it was never filed"
-      :added_and_withdrawn(band) => "{band} MHz is both added and withdrawn"
-      :agrees_with_itself(name) => "{name} can't agree with itself"
-      :extended_but_never_filed(band) => "{band} MHz can't be extended, as it was never filed"
-      :extended_into_the_past(until) => "it can't extend until {until}, which is before its date"
-      :extended_too_late(band, day) => "{band} MHz can't be extended, as it was lost on {day}"
-      :carries_nothing_filed(satellite, filing) =>
-        "{satellite} carries no frequency that {filing} has filed"
-      :still_in_place(satellite, filing) => "{satellite} hasn't left {filing}"
-      :not_in_place(satellite) => "{satellite} can't leave, as it isn't in place"
-      :left_after_arriving(satellite) =>
-        "{satellite} can't leave after arriving on the same day, so list the departure first"
-      :past_the_calendar => "its deadlines would fall after the year 9999"
-    }
-
-    "event [{@index}] on {@date}: {reason}"
   }
 }

@@ -6,8 +6,9 @@ import ./agenda { Asks, Item }
 import ./band { Band }
 import ./deadlines { Deadlines }
 import ./helpers { refusal_of }
-import ./history { Agreement, Amendment, Arrival, Departure, Event, Extension, Problem, Submission }
+import ./history { Agreement, Amendment, Arrival, Departure, Event, Extension, Submission }
 import ./orbit { Degrees, Spacing }
+import ./refusal { Problem }
 import ./register { replay }
 import ./rules { Rules }
 import ./stage { Cause, Loss }

@@ -2,7 +2,6 @@
 // reading of NOTES.md and README.md.
 import random
 import ./helpers { agree, amend, arrive, day, extend, file, leave, mhz, refusal_of, usual_rules }
-import ./history { Event, Problem, Refusal }
 import ./orbit { Longitude }
 import ./register { replay }
 

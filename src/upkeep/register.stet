@@ -5,18 +5,21 @@ part proofs/track
 
 import time { Date }
 import ./agenda { Item, do_bands_rise, list_items, lists }
-import ./band { Band, Mhz, covers, edges_of, every_frequency }
+import ./band { Band, Mhz, covers, every_frequency }
 import ./deadlines { Deadlines, Period, Terms }
-import ./filing { Filing, Holding, Name }
+import ./filing { Filing, Holding, Name, has_deadline, is_held, is_lost }
 import ./fleet { Fleet }
 import ./history {
-  Additions, Agreement, Amendment, Arrival, Departure, Event, Extension, Problem, Refusal,
-  Submission, is_served,
+  Agreement, Amendment, Arrival, Departure, Event, Extension, Submission, is_served,
 }
 import ./neighbor { Neighbor, are_distinct, assess }
 import ./orbit { Longitude, Spacing, are_neighbors, contested_bands, separation }
+import ./refusal {
+  Additions, Problem, Refusal, check_arrival, check_extension, check_in_time, check_spacing_covers,
+  check_withdrawal,
+}
 import ./rules { Rules }
-import ./spectrum { Spectrum, tabulate }
+import ./spectrum { Spectrum }
 import ./stage { Cause, Deadline, Duty, Loss, Stage }
 import ./status { Action, Status, due_date }
 
@@ -604,90 +607,4 @@ fn Register.finish_moves(edit self, terms: Terms) {
 
     @filings[moved].serve(@fleet.bands_for(moved), terms)
   }
-}
-
-// With no rule, a frequency would have no neighbors, and could be wrongly reported as protected.
-fn check_spacing_covers(rules: Rules, bands: [Band]) {
-  claim succeeds == every frequency: Mhz { rules.cover(frequency) or not covers(bands, frequency) }
-
-  ruled = rules.spacing.map(rule => rule.band)
-  if first_gap(bands, ruled) is some(gap) { fail Problem.no_spacing_rule(gap) }
-}
-
-// Either mistake could cost the office a priority date that it meant to keep.
-fn check_withdrawal(filing: Filing, amendment: Amendment) {
-  claim if succeeds {
-    every frequency: Mhz {
-      not (covers(amendment.add, frequency) and covers(amendment.withdraw, frequency))
-    }
-  }
-
-  filed = filing.holdings.slices.map(slice => slice.band)
-  if first_gap(amendment.withdraw, filed) is some(gap) { fail Problem.never_filed(gap) }
-  for withdrawn in amendment.withdraw {
-    for added in amendment.add {
-      if added.overlap(withdrawn) is some(both) { fail Problem.added_and_withdrawn(both) }
-    }
-  }
-}
-
-// A mistyped band would leave the filing to lapse. The day's amendments apply after its moves, so
-// the filing doesn't have `added_today` yet.
-fn check_arrival(filing: Filing, arrival: Arrival, added_today: [Band]) {
-  claim succeeds == any frequency: Mhz {
-    covers(arrival.bands, frequency) and (filing.has(frequency) or covers(added_today, frequency))
-  }
-
-  if filing.any_stage(arrival.bands, arrival.date, _ => true) { return }
-  for band in arrival.bands {
-    if added_today.any(added => added.overlap(band) is not none) { return }
-  }
-
-  fail Problem.carries_nothing_filed(arrival.satellite, arrival.filing)
-}
-
-fn check_extension(filing: Filing, extension: Extension) {
-  if extension.until < extension.date { fail Problem.extended_into_the_past(extension.until) }
-  bands = extension.bands else return
-  filed = filing.holdings.slices.map(slice => slice.band)
-  if first_gap(bands, filed) is some(gap) { fail Problem.extended_but_never_filed(gap) }
-}
-
-// An extension never brings back what's lost, so with no deadline to move, it would be ignored.
-// Extensions come last in a day, so the filing is as it will be at the end of today.
-fn check_in_time(filing: Filing, bands: [Band], today: Date) {
-  spec covers_a_loss = any frequency: Mhz {
-    covers(bands, frequency) and is_lost(filing.holdings.at(frequency), today)
-  }
-
-  spec covers_a_deadline = any frequency: Mhz {
-    covers(bands, frequency) and has_deadline(filing.holdings.at(frequency), today)
-  }
-
-  claim fails == (covers_a_loss and not covers_a_deadline)
-
-  if filing.any_stage(bands, today, stage => stage.has_deadline()) { return }
-  if not filing.any_stage(bands, today, stage => stage is :lost(_)) { return }
-
-  losses = tabulate(filing.holdings.edges() + edges_of(bands), frequency => {
-    :lost(loss) = (try filing.holdings.at(frequency)).stage.on(today) else return none
-    if covers(bands, frequency) { some(loss.on) } else { none }
-  })
-
-  if losses.slices.first() is some(lost) { fail Problem.extended_too_late(lost.band, lost.value) }
-}
-
-// Returns the lowest part of `wanted` that isn't in `allowed`.
-fn first_gap(wanted: [Band], allowed: [Band]) -> Band? {
-  claim if result is some(gap) {
-    covers(wanted, gap.low) and not covers(allowed, gap.low)
-  } else {
-    every frequency: Mhz { covers(allowed, frequency) or not covers(wanted, frequency) }
-  }
-
-  gaps = tabulate(edges_of(wanted) + edges_of(allowed), frequency => {
-    if covers(wanted, frequency) and not covers(allowed, frequency) { some(true) } else { none }
-  })
-
-  gaps.slices.first()?.band
 }

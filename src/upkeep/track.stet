@@ -119,18 +119,6 @@ spec fn after_event(
   before
 }
 
-spec fn is_held(holding: Holding?, day: Date) -> Bool {
-  holding is some(filed) and filed.stage.on(day) is not :lost(_)
-}
-
-spec fn is_lost(holding: Holding?, day: Date) -> Bool {
-  holding is some(filed) and filed.stage.on(day) is :lost(_)
-}
-
-spec fn has_deadline(holding: Holding?, day: Date) -> Bool {
-  holding is some(filed) and filed.stage.on(day) is :waiting(_) | :settling(_, _)
-}
-
 spec fn fresh(terms: Terms, has_satellite: Bool) -> Holding {
   Holding { priority: terms.today, stage: Stage.new(terms).after_moves(terms, has_satellite) }
 }

@@ -12,6 +12,7 @@ import ./deadlines
 import ./filing
 import ./history
 import ./orbit
+import ./refusal
 import ./register
 import ./rules
 import ./spectrum
@@ -53,8 +54,8 @@ pub type Loss = stage.Loss
 pub type Cause = stage.Cause
 pub type AgendaItem = agenda.Item
 pub type Asks = agenda.Asks
-pub type Refusal = history.Refusal
-pub type Problem = history.Problem
+pub type Refusal = refusal.Refusal
+pub type Problem = refusal.Problem
 
 // Both readers refuse unknown fields, since a misspelled one would silently change a report.
 pub fn read_rules(source: [u8]) -> Rules fails json.Error { json.decode_strict<Rules>(source) }

@@ -1,0 +1,164 @@
+// Why an event may be refused, and the checks that decide it.
+import time { Date }
+import ./band { Band, Mhz, covers, edges_of }
+import ./filing { Filing, Name, has_deadline, is_lost }
+import ./history { Amendment, Arrival, Event, Extension }
+import ./rules { Rules }
+import ./spectrum { tabulate }
+
+pub type Problem =
+  | unknown_filing(Name)
+  | already_filed(Name)
+  | no_spacing_rule(Band)
+  | never_filed(Band)
+  | added_and_withdrawn(Band)
+  | agrees_with_itself(Name)
+  | extended_but_never_filed(Band)
+  | extended_into_the_past(until: Date)
+  | extended_too_late(band: Band, lost_on: Date)
+  | carries_nothing_filed(satellite: Name, filing: Name)
+  | still_in_place(satellite: Name, filing: Name)
+  | not_in_place(Name)
+  | left_after_arriving(Name)
+  | past_the_calendar
+
+// `index` is the event's position in the history as it was given, counting from 0.
+pub data Refusal { index: Int, date: Date, problem: Problem }
+
+Refusal is Shown {
+  fn text(self) -> Text {
+    reason = match @problem {
+      :unknown_filing(name) => "{name} hasn't been filed by then"
+      :already_filed(name) => "{name} has already been filed"
+      :no_spacing_rule(band) => "no spacing rule covers {band} MHz"
+      :never_filed(band) => "{band} MHz can't be withdrawn, as it was never filed"
+      :added_and_withdrawn(band) => "{band} MHz is both added and withdrawn"
+      :agrees_with_itself(name) => "{name} can't agree with itself"
+      :extended_but_never_filed(band) => "{band} MHz can't be extended, as it was never filed"
+      :extended_into_the_past(until) => "it can't extend until {until}, which is before its date"
+      :extended_too_late(band, day) => "{band} MHz can't be extended, as it was lost on {day}"
+      :carries_nothing_filed(satellite, filing) =>
+        "{satellite} carries no frequency that {filing} has filed"
+      :still_in_place(satellite, filing) => "{satellite} hasn't left {filing}"
+      :not_in_place(satellite) => "{satellite} can't leave, as it isn't in place"
+      :left_after_arriving(satellite) =>
+        "{satellite} can't leave after arriving on the same day, so list the departure first"
+      :past_the_calendar => "its deadlines would fall after the year 9999"
+    }
+
+    "event [{@index}] on {@date}: {reason}"
+  }
+}
+
+// With no rule, a frequency would have no neighbors, and could be wrongly reported as protected.
+internal fn check_spacing_covers(rules: Rules, bands: [Band]) {
+  claim succeeds == every frequency: Mhz { rules.cover(frequency) or not covers(bands, frequency) }
+
+  ruled = rules.spacing.map(rule => rule.band)
+  if first_gap(bands, ruled) is some(gap) { fail Problem.no_spacing_rule(gap) }
+}
+
+// Either mistake could cost the office a priority date that it meant to keep.
+internal fn check_withdrawal(filing: Filing, amendment: Amendment) {
+  claim if succeeds {
+    every frequency: Mhz {
+      not (covers(amendment.add, frequency) and covers(amendment.withdraw, frequency))
+    }
+  }
+
+  filed = filing.holdings.slices.map(slice => slice.band)
+  if first_gap(amendment.withdraw, filed) is some(gap) { fail Problem.never_filed(gap) }
+  for withdrawn in amendment.withdraw {
+    for added in amendment.add {
+      if added.overlap(withdrawn) is some(both) { fail Problem.added_and_withdrawn(both) }
+    }
+  }
+}
+
+// A mistyped band would leave the filing to lapse. The day's amendments apply after its moves, so
+// the filing doesn't have `added_today` yet.
+internal fn check_arrival(filing: Filing, arrival: Arrival, added_today: [Band]) {
+  claim succeeds == any frequency: Mhz {
+    covers(arrival.bands, frequency) and (filing.has(frequency) or covers(added_today, frequency))
+  }
+
+  if filing.any_stage(arrival.bands, arrival.date, _ => true) { return }
+  for band in arrival.bands {
+    if added_today.any(added => added.overlap(band) is not none) { return }
+  }
+
+  fail Problem.carries_nothing_filed(arrival.satellite, arrival.filing)
+}
+
+internal fn check_extension(filing: Filing, extension: Extension) {
+  if extension.until < extension.date { fail Problem.extended_into_the_past(extension.until) }
+  bands = extension.bands else return
+  filed = filing.holdings.slices.map(slice => slice.band)
+  if first_gap(bands, filed) is some(gap) { fail Problem.extended_but_never_filed(gap) }
+}
+
+// An extension never brings back what's lost, so with no deadline to move, it would be ignored.
+// Extensions come last in a day, so the filing is as it will be at the end of today.
+internal fn check_in_time(filing: Filing, bands: [Band], today: Date) {
+  spec covers_a_loss = any frequency: Mhz {
+    covers(bands, frequency) and is_lost(filing.holdings.at(frequency), today)
+  }
+
+  spec covers_a_deadline = any frequency: Mhz {
+    covers(bands, frequency) and has_deadline(filing.holdings.at(frequency), today)
+  }
+
+  claim fails == (covers_a_loss and not covers_a_deadline)
+
+  if filing.any_stage(bands, today, stage => stage.has_deadline()) { return }
+  if not filing.any_stage(bands, today, stage => stage is :lost(_)) { return }
+
+  losses = tabulate(filing.holdings.edges() + edges_of(bands), frequency => {
+    :lost(loss) = (try filing.holdings.at(frequency)).stage.on(today) else return none
+    if covers(bands, frequency) { some(loss.on) } else { none }
+  })
+
+  if losses.slices.first() is some(lost) { fail Problem.extended_too_late(lost.band, lost.value) }
+}
+
+// Returns the lowest part of `wanted` that isn't in `allowed`.
+fn first_gap(wanted: [Band], allowed: [Band]) -> Band? {
+  claim if result is some(gap) {
+    covers(wanted, gap.low) and not covers(allowed, gap.low)
+  } else {
+    every frequency: Mhz { covers(allowed, frequency) or not covers(wanted, frequency) }
+  }
+
+  gaps = tabulate(edges_of(wanted) + edges_of(allowed), frequency => {
+    if covers(wanted, frequency) and not covers(allowed, frequency) { some(true) } else { none }
+  })
+
+  gaps.slices.first()?.band
+}
+
+// The bands that a history's amendments add, by filing and day.
+pub type Additions { bands: Map<(Name, Date), List<Band>> }
+
+pub fn Additions.new(history: [Event]) -> Additions {
+  claim result.are_those_of(history)
+
+  var additions = Additions { bands: Map() }
+  for at, event in history {
+    invariant additions.are_those_of(history[..at])
+
+    :amend(amendment) = event else continue
+    additions.bands.get_or_insert((amendment.filing, amendment.date), []).extend(amendment.add)
+  }
+
+  additions
+}
+
+pub fn Additions.on(self, name: Name, day: Date) -> [Band] { @bands.get((name, day)) else [] }
+
+pub spec fn Additions.are_those_of(self, history: [Event]) -> Bool {
+  every name: Name, day: Date, frequency: Mhz {
+    covers(@on(name, day), frequency) == any event in history {
+      event is :amend(_) and event.files(name, frequency) and event.date() == day
+    }
+  }
+}
