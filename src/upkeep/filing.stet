@@ -4,7 +4,7 @@ import unicode
 import ./band { Band, Mhz, covers, edges_of }
 import ./deadlines { Terms }
 import ./orbit { Longitude }
-import ./spectrum { Spectrum, tabulate }
+import ./spectrum { Slice, Spectrum, tabulate }
 import ./stage { Stage }
 
 // Names are compared exactly, so a blank at either end would make another that looks the same.
@@ -53,6 +53,50 @@ pub fn Filing.new(position: Longitude) -> Filing {
 
 // Says whether the frequency was ever filed, even if it has been lost since.
 pub fn Filing.has(self, frequency: Mhz) -> Bool { @holdings.at(frequency) is not none }
+
+// Says whether any frequency of the bands was ever filed.
+pub fn Filing.has_any(self, bands: [Band]) -> Bool {
+  claim result == any frequency: Mhz { covers(bands, frequency) and @has(frequency) }
+
+  bands.any(band => @holdings.overlaps(band))
+}
+
+// Returns the lowest part of the bands that was never filed.
+pub fn Filing.first_unfiled(self, bands: [Band]) -> Band? {
+  claim if result is some(gap) {
+    covers(bands, gap.low) and not @has(gap.low)
+  } else {
+    every frequency: Mhz { @has(frequency) or not covers(bands, frequency) }
+  }
+
+  gaps = tabulate(@holdings.edges() + edges_of(bands), frequency => {
+    if covers(bands, frequency) and not @has(frequency) { some(true) } else { none }
+  })
+
+  gaps.slices.first()?.band
+}
+
+// Returns the lowest part of the bands that's lost by that day, as far as it was lost on one date,
+// and that date.
+pub fn Filing.first_loss(self, bands: [Band], day: Date) -> Slice<Date>? {
+  claim (result is not none) == any frequency: Mhz {
+    covers(bands, frequency) and is_lost(@holdings.at(frequency), day)
+  }
+
+  lost = @holdings.slices.filter(slice => {
+    bands.any(band => band.overlap(slice.band) is not none)
+      and slice.value.stage.on(day) is :lost(_)
+  })
+
+  // Every extension of frequencies in use comes this way, and shouldn't pay for `tabulate`.
+  if lost.is_empty() { return none }
+  losses = tabulate(edges_of(lost.map(slice => slice.band)) + edges_of(bands), frequency => {
+    :lost(loss) = (try @holdings.at(frequency)).stage.on(day) else return none
+    if covers(bands, frequency) { some(loss.on) } else { none }
+  })
+
+  losses.slices.first()
+}
 
 // Says whether any frequency of the bands has been filed, and passes the test on that day.
 pub fn Filing.any_stage(self, bands: [Band], day: Date, passes: pure fn(Stage) -> Bool) -> Bool {

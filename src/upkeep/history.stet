@@ -19,14 +19,17 @@ pub Event is Json { tag = :member("event") }
 
 pub data Submission { date: Date, filing: Name, position: Longitude, bands: Bands }
 pub data Amendment { date: Date, filing: Name, add: List<Band> = [], withdraw: List<Band> = [] }
-pub data Agreement { date: Date, filing: Name, neighbor: Name, bands: Bands = [every_frequency] }
 pub data Arrival { date: Date, satellite: Name, filing: Name, bands: Bands }
+
+// An agreement may name frequencies that were never filed, so "no bands" can simply be all of them.
+pub data Agreement { date: Date, filing: Name, neighbor: Name, bands: Bands = [every_frequency] }
 
 // `date` is the first day on which the satellite is gone.
 pub data Departure { date: Date, satellite: Name }
 
 // `date` is the day of the regulator's decision, and `until` is the new last day to act. With no
-// `bands`, it's about the whole filing.
+// `bands`, it's about the whole filing. That can't be written as `every_frequency`, as it is in an
+// agreement, because an extension that names an unfiled frequency is refused.
 pub data Extension { date: Date, filing: Name, bands: Bands? = none, until: Date }
 
 // As in an agreement, a null doesn't stand for every band.

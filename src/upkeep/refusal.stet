@@ -1,6 +1,6 @@
 // Why an event may be refused, and the checks that decide it.
 import time { Date }
-import ./band { Band, Mhz, covers, edges_of }
+import ./band { Band, Mhz, covers, edges_of, every_frequency }
 import ./filing { Filing, Name, has_deadline, is_lost }
 import ./history { Amendment, Arrival, Event, Extension }
 import ./rules { Rules }
@@ -55,7 +55,11 @@ internal fn check_spacing_covers(rules: Rules, bands: [Band]) {
   claim succeeds == every frequency: Mhz { rules.cover(frequency) or not covers(bands, frequency) }
 
   ruled = rules.spacing.map(rule => rule.band)
-  if first_gap(bands, ruled) is some(gap) { fail Problem.no_spacing_rule(gap) }
+  gaps = tabulate(edges_of(bands) + edges_of(ruled), frequency => {
+    if covers(bands, frequency) and not covers(ruled, frequency) { some(true) } else { none }
+  })
+
+  if gaps.slices.first() is some(gap) { fail Problem.no_spacing_rule(gap.band) }
 }
 
 // Either mistake could cost the office a priority date that it meant to keep.
@@ -66,8 +70,7 @@ internal fn check_withdrawal(filing: Filing, amendment: Amendment) {
     }
   }
 
-  filed = filing.holdings.slices.map(slice => slice.band)
-  if first_gap(amendment.withdraw, filed) is some(gap) { fail Problem.never_filed(gap) }
+  if filing.first_unfiled(amendment.withdraw) is some(gap) { fail Problem.never_filed(gap) }
   for withdrawn in amendment.withdraw {
     for added in amendment.add {
       if added.overlap(withdrawn) is some(both) { fail Problem.added_and_withdrawn(both) }
@@ -82,7 +85,7 @@ internal fn check_arrival(filing: Filing, arrival: Arrival, added_today: [Band])
     covers(arrival.bands, frequency) and (filing.has(frequency) or covers(added_today, frequency))
   }
 
-  if filing.any_stage(arrival.bands, arrival.date, _ => true) { return }
+  if filing.has_any(arrival.bands) { return }
   for band in arrival.bands {
     if added_today.any(added => added.overlap(band) is not none) { return }
   }
@@ -90,16 +93,30 @@ internal fn check_arrival(filing: Filing, arrival: Arrival, added_today: [Band])
   fail Problem.carries_nothing_filed(arrival.satellite, arrival.filing)
 }
 
-internal fn check_extension(filing: Filing, extension: Extension) {
+// Returns the bands that the extension covers, if it's accepted.
+internal fn check_extension(filing: Filing, extension: Extension, today: Date) -> [Band] {
+  from extension
+
   if extension.until < extension.date { fail Problem.extended_into_the_past(extension.until) }
-  bands = extension.bands else return
-  filed = filing.holdings.slices.map(slice => slice.band)
-  if first_gap(bands, filed) is some(gap) { fail Problem.extended_but_never_filed(gap) }
+  bands = covered_bands(filing, extension)
+  check_in_time(filing, bands, today)
+  bands
+}
+
+const whole_filing = [every_frequency]
+
+// Bands that an extension names have to be filed, since a mistyped one would go without its time.
+fn covered_bands(filing: Filing, extension: Extension) -> [Band] {
+  from extension
+
+  named = extension.bands else return whole_filing
+  if filing.first_unfiled(named) is some(gap) { fail Problem.extended_but_never_filed(gap) }
+  named
 }
 
 // An extension never brings back what's lost, so with no deadline to move, it would be ignored.
 // Extensions come last in a day, so the filing is as it will be at the end of today.
-internal fn check_in_time(filing: Filing, bands: [Band], today: Date) {
+fn check_in_time(filing: Filing, bands: [Band], today: Date) {
   spec covers_a_loss = any frequency: Mhz {
     covers(bands, frequency) and is_lost(filing.holdings.at(frequency), today)
   }
@@ -111,29 +128,9 @@ internal fn check_in_time(filing: Filing, bands: [Band], today: Date) {
   claim fails == (covers_a_loss and not covers_a_deadline)
 
   if filing.any_stage(bands, today, stage => stage.has_deadline()) { return }
-  if not filing.any_stage(bands, today, stage => stage is :lost(_)) { return }
-
-  losses = tabulate(filing.holdings.edges() + edges_of(bands), frequency => {
-    :lost(loss) = (try filing.holdings.at(frequency)).stage.on(today) else return none
-    if covers(bands, frequency) { some(loss.on) } else { none }
-  })
-
-  if losses.slices.first() is some(lost) { fail Problem.extended_too_late(lost.band, lost.value) }
-}
-
-// Returns the lowest part of `wanted` that isn't in `allowed`.
-fn first_gap(wanted: [Band], allowed: [Band]) -> Band? {
-  claim if result is some(gap) {
-    covers(wanted, gap.low) and not covers(allowed, gap.low)
-  } else {
-    every frequency: Mhz { covers(allowed, frequency) or not covers(wanted, frequency) }
+  if filing.first_loss(bands, today) is some(lost) {
+    fail Problem.extended_too_late(lost.band, lost.value)
   }
-
-  gaps = tabulate(edges_of(wanted) + edges_of(allowed), frequency => {
-    if covers(wanted, frequency) and not covers(allowed, frequency) { some(true) } else { none }
-  })
-
-  gaps.slices.first()?.band
 }
 
 // The bands that a history's amendments add, by filing and day.

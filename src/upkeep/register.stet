@@ -5,7 +5,7 @@ part proofs/track
 
 import time { Date }
 import ./agenda { Item, do_bands_rise, list_items, lists }
-import ./band { Band, Mhz, covers, every_frequency }
+import ./band { Band, Mhz, covers }
 import ./deadlines { Deadlines, Period, Terms }
 import ./filing { Filing, Holding, Name, has_deadline, is_held, is_lost }
 import ./fleet { Fleet }
@@ -15,7 +15,7 @@ import ./history {
 import ./neighbor { Neighbor, are_distinct, assess }
 import ./orbit { Longitude, Spacing, are_neighbors, contested_bands, separation }
 import ./refusal {
-  Additions, Problem, Refusal, check_arrival, check_extension, check_in_time, check_spacing_covers,
+  Additions, Problem, Refusal, check_arrival, check_extension, check_spacing_covers,
   check_withdrawal,
 }
 import ./rules { Rules }
@@ -552,6 +552,8 @@ fn pair(a: Name, b: Name) -> (Name, Name) {
   if a < b { (a, b) } else { (b, a) }
 }
 
+// The bands are checked last, so that a satellite which hasn't left is the mistake that's named.
+// That leaves nothing to undo, since a refusal discards the whole register.
 fn Register.arrive(edit self, arrival: Arrival, additions: Additions) {
   filing = @filings.get(arrival.filing) else fail Problem.unknown_filing(arrival.filing)
   @fleet.arrive(arrival, filing.position)
@@ -561,9 +563,7 @@ fn Register.arrive(edit self, arrival: Arrival, additions: Additions) {
 
 fn Register.extend(edit self, extension: Extension, terms: Terms) {
   edit filing = @filings.get(extension.filing) else fail Problem.unknown_filing(extension.filing)
-  bands = extension.bands else [every_frequency]
-  check_extension(filing, extension)
-  check_in_time(filing, bands, terms.today)
+  bands = check_extension(filing, extension, terms.today)
 
   filing.extend(bands, terms.today, extension.until)
 }

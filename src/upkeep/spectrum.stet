@@ -30,6 +30,14 @@ pub fn Spectrum.at<Value: Copy>(self, frequency: Mhz) -> Value? {
   if slice.band.low <= frequency { slice.value } else { none }
 }
 
+// Says whether any frequency in the band has a value.
+internal fn Spectrum.overlaps<Value: Copy>(self, band: Band) -> Bool {
+  claim result == any frequency: Mhz { band.has(frequency) and @at(frequency) is not none }
+
+  first = @slices.partition_point(below => below.band.high <= band.low)
+  @slices.get(first) is some(slice) and slice.band.low < band.high
+}
+
 // Says whether any frequency in the band has a value that passes the test.
 pub fn Spectrum.any_in<Value: Copy>(self, band: Band, passes: pure fn(Value) -> Bool) -> Bool {
   claim result == any frequency: Mhz {
