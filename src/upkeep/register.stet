@@ -1,5 +1,6 @@
 // Replays a history, to find how every filing stands on a given day.
 part extension, laws, lifetime, mistakes, standing, track
+part vocabulary/history, vocabulary/register, vocabulary/replay
 part proofs/extension, proofs/lifetime, proofs/mistakes, proofs/register, proofs/standing
 part proofs/track
 
@@ -147,147 +148,6 @@ pub fn replay(rules: Rules, history: [Event], on: Date) -> Register {
   register
 }
 
-// Says that the filing has the frequency just if an event has filed it, and under such an event's
-// date.
-spec fn Register.matches_history(self, history: [Event], name: Name, frequency: Mhz) -> Bool {
-  if @priority(name, frequency) is some(date) {
-    date <= @on and any event in history { event.files(name, frequency) and event.date() == date }
-  } else {
-    not any event in history { event.files(name, frequency) and event.date() <= @on }
-  }
-}
-
-// Says that the register has the filings that had been made by its day, each where it was filed.
-spec fn Register.has_positions_of(self, history: [Event]) -> Bool {
-  every name: Name, position: Longitude {
-    (@position(name) == position)
-      == any event in history { event.places(name, position) and event.date() <= @on }
-  }
-}
-
-// Says that the register has the agreements that had been made by its day, and no others.
-spec fn Register.has_agreements_of(self, history: [Event]) -> Bool {
-  every a: Name, b: Name, frequency: Mhz, since: Date {
-    @have_agreed(a, b, frequency, since) == any event in history {
-      event.agrees(a, b, frequency) and since <= event.date() <= @on
-    }
-  }
-}
-
-// Says that each frequency has the date and stage that following it a day at a time would give it.
-spec fn Register.has_holdings_of(self, history: [Event]) -> Bool {
-  every name: Name, frequency: Mhz {
-    aged(@holding(name, frequency), @on) == @track(history, name, frequency).on(@on)
-  }
-}
-
-// Says that no event up to that day has a deadline past the end of the calendar.
-spec fn has_terms(deadlines: Deadlines, history: [Event], on: Date) -> Bool {
-  every event in history {
-    if event.date() <= on { deadlines.terms(event.date()) is not none }
-  }
-}
-
-spec fn Register.priority(self, name: Name, frequency: Mhz) -> Date? {
-  @holding(name, frequency)?.priority
-}
-
-spec fn Register.position(self, name: Name) -> Longitude? { @filings.get(name)?.position }
-
-spec fn Register.is_served(self, name: Name, frequency: Mhz) -> Bool {
-  @filings.get(name) is some(filing) and covers(filing.served, frequency)
-}
-
-// Says that each filing knows what its satellites carry, unless they've just moved.
-spec fn Register.is_up_to_date(self) -> Bool {
-  every name: Name, frequency: Mhz {
-    (@moved.has(name) and @filings.has(name))
-      or @is_served(name, frequency) == @fleet.serves(name, frequency)
-  }
-}
-
-// Says that the fleet is as it was before, apart from what the event brings or takes away.
-spec fn Register.is_moved_by(self, before: Register, event: Event) -> Bool {
-  every satellite: Name, name: Name, frequency: Mhz {
-    was_carried = before.fleet.carries(satellite, name, frequency)
-    @fleet.carries(satellite, name, frequency) == match event {
-      :arrive(arrival) => was_carried or arrival.brings(satellite, name, frequency)
-      :leave(departure) => was_carried and departure.satellite != satellite
-      :file(_) | :amend(_) | :agree(_) | :extend(_) => was_carried
-    }
-  }
-}
-
-// Says that the event has filed, withdrawn or extended what it names, and changed no other holding.
-spec fn Register.is_amended_by(self, before: Register, event: Event, terms: Terms) -> Bool {
-  every name: Name, frequency: Mhz {
-    was = before.holding(name, frequency)
-    @holding(name, frequency)
-        == after_event(was, event, name, frequency, terms, before.is_served(name, frequency))
-      and not (event.files(name, frequency) and event.withdraws(name, frequency))
-      and if event is :file(made) { not before.filings.has(made.filing) } else { true }
-  }
-}
-
-// Says that the filings whose satellites had moved now show that, and no other holding has changed.
-spec fn Register.shows_moves_of(self, before: Register, terms: Terms) -> Bool {
-  every name: Name, frequency: Mhz {
-    was = before.holding(name, frequency)
-    @holding(name, frequency)
-      == if before.moved.has(name) {
-        served(was, terms, before.fleet.serves(name, frequency))
-      } else {
-        was
-      }
-  }
-}
-
-// Says that whatever the event files takes today's date unless it was still held, and that no other
-// priority date changes.
-spec fn Register.is_dated_by(self, before: Register, event: Event, today: Date) -> Bool {
-  every name: Name, frequency: Mhz {
-    was_held =
-      before.filings.get(name) is some(filing) and filing.held(frequency, today) is not none
-    is_new = event.files(name, frequency) and not was_held
-    @priority(name, frequency)
-      == if is_new { some(today) } else { before.priority(name, frequency) }
-  }
-}
-
-// Says that the fleet has noted the day of an arrival, and that a departure isn't on that day.
-spec fn Register.has_noted_arrivals(self, before: Register, event: Event) -> Bool {
-  every satellite: Name {
-    was = before.fleet.last_arrival(satellite)
-    match event {
-      :arrive(arrival) if arrival.satellite == satellite =>
-        @fleet.last_arrival(satellite) == arrival.date
-      :leave(departure) if departure.satellite == satellite => was != departure.date
-      else => @fleet.last_arrival(satellite) == was
-    }
-  }
-}
-
-// Says that the satellite carries a frequency that's been filed, or will be added on its day.
-spec fn Register.has_use_for(self, arrival: Arrival, additions: Additions) -> Bool {
-  any frequency: Mhz {
-    covers(arrival.bands, frequency)
-      and (@priority(arrival.filing, frequency) is not none
-        or covers(additions.on(arrival.filing, arrival.date), frequency))
-  }
-}
-
-// Says that the extension covers a frequency that's lost by that day, and none that has a deadline.
-spec fn Register.is_too_late(self, extension: Extension, day: Date) -> Bool {
-  name = extension.filing
-  event = Event.extend(extension)
-  (any frequency: Mhz {
-    event.extends(name, frequency) is not none and is_lost(@holding(name, frequency), day)
-  })
-    and not any frequency: Mhz {
-      event.extends(name, frequency) is not none and has_deadline(@holding(name, frequency), day)
-    }
-}
-
 // Returns the names of the filings, in the order that they were filed.
 pub fn Register.names(self) -> List<Name> { @filings.keys() }
 
@@ -331,68 +191,6 @@ pub fn Register.agenda(self, name: Name) -> List<Item>? {
 
   filing = try @filings.get(name)
   list_items(name, filing, @neighbors(name, filing), @on)
-}
-
-// Says that the item gives who has to coordinate this frequency with whom, and the two sides'
-// dates.
-spec fn Register.is_true_item(self, item: Item, name: Name, frequency: Mhz) -> Bool {
-  ours = @held(name, frequency) else return false
-  theirs = @held(item.neighbor, frequency) else return false
-  item.filing == name
-    and @position(name) is some(here)
-    and @position(item.neighbor) is some(there)
-    and item.apart == separation(here, there)
-    and (item.asks is not :they) == @must_coordinate(name, item.neighbor, frequency)
-    and (item.asks is not :we) == @must_coordinate(item.neighbor, name, frequency)
-    and item.due == (if item.asks is :they { none } else { due_date(ours, @on) })
-    and item.they_lapse == theirs.stage.lapses_on()
-}
-
-// Says that the status is that of the holding, and names just those that it has to coordinate with.
-spec fn Register.is_true_status(self, reported: Status?, name: Name, frequency: Mhz) -> Bool {
-  holding = @holding(name, frequency) else return reported is none
-  status = reported else return false
-  status == Status.new(holding, status.coordinate_with, @on) and every other: Name {
-    status.coordinate_with.has(other) == @must_coordinate(name, other, frequency)
-  }
-}
-
-spec fn Register.holding(self, name: Name, frequency: Mhz) -> Holding? {
-  (try @filings.get(name)).holdings.at(frequency)
-}
-
-// Says whether the filing `name` still has to coordinate this frequency with `other`.
-spec fn Register.must_coordinate(self, name: Name, other: Name, frequency: Mhz) -> Bool {
-  @are_close(name, other, frequency)
-    and @held(name, frequency) is some(ours)
-    and @held(other, frequency) is some(theirs)
-    and theirs.priority <= ours.priority
-    and not @have_agreed(name, other, frequency, ours.priority)
-}
-
-spec fn Register.held(self, name: Name, frequency: Mhz) -> Holding? {
-  (try @filings.get(name)).held(frequency, @on)
-}
-
-spec fn Register.are_close(self, a: Name, b: Name, frequency: Mhz) -> Bool {
-  a != b
-    and @position(a) is some(first)
-    and @position(b) is some(second)
-    and are_neighbors(@rules.spacing, first, second, frequency)
-}
-
-spec fn Register.could_interfere(self, one: Filing, other: Filing) -> Bool {
-  any frequency: Mhz {
-    are_neighbors(@rules.spacing, one.position, other.position, frequency)
-      and one.held(frequency, @on) is not none
-      and other.held(frequency, @on) is not none
-  }
-}
-
-spec fn Register.have_agreed(self, a: Name, b: Name, frequency: Mhz, since: Date) -> Bool {
-  any agreement in @agreements_between(a, b) {
-    since <= agreement.date and covers(agreement.bands, frequency)
-  }
 }
 
 // Returns the other filings that are close enough to interfere, under a rule in whose band both
@@ -465,21 +263,6 @@ fn in_order_of_effect(history: [Event], on: Date) -> List<Int> {
   indexes.retain(index => history[index].date() <= on)
   indexes.sort_by(index => history[index].turn())
   indexes
-}
-
-spec fn is_in_order_of_effect(history: [Event], on: Date, order: [Int]) -> Bool {
-  (every index in order { 0 <= index < history.size and history[index].date() <= on })
-    and (every index, event in history { on < event.date() or order.has(index) })
-    and every j in 0..order.size {
-      every i in 0..j { precedes(history, order[i], order[j]) }
-    }
-}
-
-// Says whether the event with the first index takes effect before the one with the second.
-spec fn precedes(history: [Event], first: Int, second: Int) -> Bool {
-  history.get(first) is some(a)
-    and history.get(second) is some(b)
-    and (a.turn() < b.turn() or (a.turn() == b.turn() and first < second))
 }
 
 fn Register.record(edit self, event: Event, terms: Terms, additions: Additions) {

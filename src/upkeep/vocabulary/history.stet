@@ -1,0 +1,24 @@
+// What a history says, and the order in which its events take effect. Nothing here runs.
+part of register
+
+// Says that no event up to that day has a deadline past the end of the calendar.
+spec fn has_terms(deadlines: Deadlines, history: [Event], on: Date) -> Bool {
+  every event in history {
+    if event.date() <= on { deadlines.terms(event.date()) is not none }
+  }
+}
+
+// Says whether the event with the first index takes effect before the one with the second.
+spec fn precedes(history: [Event], first: Int, second: Int) -> Bool {
+  history.get(first) is some(a)
+    and history.get(second) is some(b)
+    and (a.turn() < b.turn() or (a.turn() == b.turn() and first < second))
+}
+
+spec fn is_in_order_of_effect(history: [Event], on: Date, order: [Int]) -> Bool {
+  (every index in order { 0 <= index < history.size and history[index].date() <= on })
+    and (every index, event in history { on < event.date() or order.has(index) })
+    and every j in 0..order.size {
+      every i in 0..j { precedes(history, order[i], order[j]) }
+    }
+}
