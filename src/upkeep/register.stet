@@ -4,7 +4,7 @@ part answers, replay
 part extension, laws, lifetime, mistakes, standing, track
 part vocabulary/history, vocabulary/register, vocabulary/replay
 part proofs/extension, proofs/lifetime, proofs/mistakes, proofs/register, proofs/standing
-part proofs/track
+part proofs/replay, proofs/track
 
 import time { Date }
 import ./agenda { Item, do_bands_rise, list_items, lists }

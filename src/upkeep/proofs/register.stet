@@ -98,11 +98,6 @@ spec fn is_next(history: [Event], done: [Int], index: Int) -> Bool {
     and every other: Int { done.has(other) == precedes(history, other, index) }
 }
 
-proof fn next_in_order(history: [Event], on: Date, order: [Int], at: Int) {
-  require is_in_order_of_effect(history, on, order) and 0 <= at < order.size
-  claim is_next(history, order[..at], order[at])
-}
-
 // Says that the fleet is as the events in `done` leave it.
 spec fn Register.has_satellites_of(self, history: [Event], done: [Int]) -> Bool {
   every satellite: Name, name: Name, frequency: Mhz {

@@ -1,6 +1,24 @@
 // What `replay` and each of its steps do to a register. Nothing here runs.
 part of register
 
+// Says that the register has just what the history gives it by its day.
+spec fn Register.is_replay_of(self, history: [Event]) -> Bool {
+  @has_positions_of(history)
+    and @has_agreements_of(history)
+    and @has_holdings_of(history)
+    and every name: Name, frequency: Mhz { @matches_history(history, name, frequency) }
+}
+
+// Says that each event up to that day has deadlines in the calendar, files nothing without a
+// spacing rule, and is none of the mistakes that would lose a slice in silence.
+spec fn is_acceptable(rules: Rules, history: [Event], on: Date) -> Bool {
+  has_terms(rules.deadlines, history, on)
+    and (every event in history { on < event.date() or rules.allow(event) })
+    and every index, event in history {
+      on < event.date() or not is_mistake(rules.deadlines, history, index)
+    }
+}
+
 // Says that the filing has the frequency just if an event has filed it, and under such an event's
 // date.
 spec fn Register.matches_history(self, history: [Event], name: Name, frequency: Mhz) -> Bool {
@@ -32,6 +50,46 @@ spec fn Register.has_agreements_of(self, history: [Event]) -> Bool {
 spec fn Register.has_holdings_of(self, history: [Event]) -> Bool {
   every name: Name, frequency: Mhz {
     aged(@holding(name, frequency), @on) == @track(history, name, frequency).on(@on)
+  }
+}
+
+// Says all that `record` does with an event that it accepts.
+spec fn Register.has_recorded(
+  self,
+  before: Register,
+  event: Event,
+  terms: Terms,
+  additions: Additions,
+) -> Bool {
+  @is_placed_by(before, event)
+    and @is_bound_by(before, event)
+    and @is_dated_by(before, event, terms.today)
+    and @is_amended_by(before, event, terms)
+    and @is_moved_by(before, event)
+    and @has_noted_arrivals(before, event)
+    and (@is_up_to_date() or not before.is_up_to_date())
+    and @rules.allow(event)
+    and match event {
+      :arrive(arrival) => before.has_use_for(arrival, additions)
+      :extend(extension) => not before.is_too_late(extension, terms.today)
+      :file(_) | :amend(_) | :agree(_) | :leave(_) => true
+    }
+}
+
+// Says that the filings are those that there were, and any that the event makes.
+spec fn Register.is_placed_by(self, before: Register, event: Event) -> Bool {
+  every name: Name, position: Longitude {
+    (@position(name) == position)
+      == (before.position(name) == position or event.places(name, position))
+  }
+}
+
+// Says that the agreements are those that there were, and any that the event makes.
+spec fn Register.is_bound_by(self, before: Register, event: Event) -> Bool {
+  every a: Name, b: Name, frequency: Mhz, since: Date {
+    @have_agreed(a, b, frequency, since)
+      == (before.have_agreed(a, b, frequency, since)
+        or (event.agrees(a, b, frequency) and since <= event.date()))
   }
 }
 
@@ -109,6 +167,21 @@ spec fn Register.is_too_late(self, extension: Extension, day: Date) -> Bool {
   })
     and not any frequency: Mhz {
       event.extends(name, frequency) is not none and has_deadline(@holding(name, frequency), day)
+    }
+}
+
+// Says all that `finish_moves` does.
+spec fn Register.has_finished_moves(self, before: Register, terms: Terms) -> Bool {
+  @on == before.on
+    and @rules == before.rules
+    and identical(@agreements, before.agreements)
+    and identical(@fleet, before.fleet)
+    and @moved.is_empty()
+    and @shows_moves_of(before, terms)
+    and (@is_up_to_date() or not before.is_up_to_date())
+    and (every name: Name { @position(name) == before.position(name) })
+    and every name: Name, frequency: Mhz {
+      @priority(name, frequency) == before.priority(name, frequency)
     }
 }
 
