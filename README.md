@@ -148,7 +148,8 @@ of `upkeep.AgendaItem`, in the command's order, whose fields are named as in the
 These are proved of the library's reports and agendas, for any rules and any history that it accepts.
 A rule that compares two days' reports is for the days on which the history is accepted.
 
-**Slices and coordination** ([laws.stet](src/upkeep/laws.stet))
+**Slices and coordination** ([slices.stet](src/upkeep/laws/slices.stet) and
+[coordination.stet](src/upkeep/laws/coordination.stet))
 - The register names just the filings that had been made by its day, and has a report on each.
 - A filing's slices never overlap, and cover exactly what was filed or added by the report's day.
   Each has the date of an event that filed it, and a spacing rule that covers it.
@@ -161,7 +162,7 @@ A rule that compares two days' reports is for the days on which the history is a
 - Two neighbors are never both protected on one frequency, unless the history has an agreement about
   it that was made once both had their priority dates, and by the report's day.
 
-**From one report to another** ([lifetime.stet](src/upkeep/lifetime.stet))
+**From one report to another** ([lifetime.stet](src/upkeep/laws/lifetime.stet))
 - From one day to the next, a held slice stays held under the same priority date, even if an amendment
   adds it again. Just three things end it, and each always does:
   - it's withdrawn
@@ -173,7 +174,7 @@ A rule that compares two days' reports is for the days on which the history is a
 - A lost slice stays lost, with the same dates and cause, until it's filed again. It then has a
   newer priority date.
 
-**Standings and dates** ([standing.stet](src/upkeep/standing.stet))
+**Standings and dates** ([standings.stet](src/upkeep/laws/standings.stet))
 - A held slice is protected just if nobody is left to coordinate with, and on each of the last
   `continuous_use_days` a satellite that carries it had arrived and hadn't left. Days before its
   priority date don't count.
@@ -186,7 +187,7 @@ A rule that compares two days' reports is for the days on which the history is a
 - A lapsed slice is lost from the day after its deadline. If a stay was under way at the deadline, it's
   lost from the day that the stay was cut short.
 
-**Extensions** ([extension.stet](src/upkeep/extension.stet))
+**Extensions** ([extensions.stet](src/upkeep/laws/extensions.stet))
 - A slice that keeps its priority date never has an earlier deadline than it was given the day before.
 - Adding an extension to the end of the history's list, whatever its date, does this to the reports:
   - Before its own day, no date changes.
@@ -199,7 +200,7 @@ On later days, an extended slice can have an earlier priority date and deadline 
 without the extension. If the extension keeps it from lapsing, an amendment that adds it again doesn't
 start it afresh.
 
-**Mistakes that are refused** ([mistakes.stet](src/upkeep/mistakes.stet)). These hold of the events up
+**Mistakes that are refused** ([mistakes.stet](src/upkeep/laws/mistakes.stet)). These hold of the events up
 to the report's day.
 - Each arrival carries a frequency that its filing had filed or added by the end of the arrival's day.
 - No arrival is followed in the list by a departure of that satellite on that day. So at the end of
@@ -207,8 +208,7 @@ to the report's day.
 - If the report for an extension's own day shows a frequency that it covers as lost, it also shows one
   that it covers with a deadline on or after `until`.
 
-**The agenda** ([laws.stet](src/upkeep/laws.stet), [lifetime.stet](src/upkeep/lifetime.stet) and
-[register.stet](src/upkeep/register.stet))
+**The agenda** ([agendas.stet](src/upkeep/laws/agendas.stet) and [answers.stet](src/upkeep/answers.stet))
 - An agenda shows one filing asking another on a frequency just if the first one's report lists the
   second there, whichever side's agenda it is.
 - Neighbors come nearest first, and a neighbor's bands rise, so no frequency appears twice for one.

@@ -1,10 +1,13 @@
 // How every filing stands on a given day. replay.stet builds a register, and answers.stet reads it.
-// The other parts are claims and proofs, and don't run.
 part answers, replay
-part extension, laws, lifetime, mistakes, standing, track
-part vocabulary/history, vocabulary/register, vocabulary/replay
-part proofs/extension, proofs/lifetime, proofs/mistakes, proofs/register, proofs/standing
-part proofs/replay, proofs/track
+
+// The other parts don't run. laws/ says what users can rely on, vocabulary/ defines the terms that
+// the claims share, and proofs/ has the lemmas.
+part laws/agendas, laws/coordination, laws/extensions, laws/lifetime, laws/mistakes, laws/slices
+part laws/standings
+part vocabulary/history, vocabulary/register, vocabulary/replay, vocabulary/track
+part proofs/agendas, proofs/coordination, proofs/extensions, proofs/lifetime, proofs/mistakes
+part proofs/replay, proofs/satellites, proofs/standings, proofs/track
 
 import time { Date }
 import ./agenda { Item, do_bands_rise, list_items, lists }

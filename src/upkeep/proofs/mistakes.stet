@@ -1,4 +1,4 @@
-// Shows that an event that `record` accepts is none of those in mistakes.stet. Nothing here runs.
+// Shows that `record` accepts none of the mistakes in laws/mistakes.stet. Nothing here runs.
 part of register
 
 proof fn arrival_is_no_mistake(

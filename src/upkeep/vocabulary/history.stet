@@ -22,3 +22,9 @@ spec fn is_in_order_of_effect(history: [Event], on: Date, order: [Int]) -> Bool 
       every i in 0..j { precedes(history, order[i], order[j]) }
     }
 }
+
+// Says that `done` has the indexes of just those events that take effect before this one.
+spec fn is_next(history: [Event], done: [Int], index: Int) -> Bool {
+  0 <= index < history.size
+    and every other: Int { done.has(other) == precedes(history, other, index) }
+}

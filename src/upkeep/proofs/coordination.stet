@@ -1,4 +1,4 @@
-// Steps toward the claims in register.stet and laws.stet. Nothing here runs.
+// Shows the laws in laws/coordination.stet. Nothing here runs.
 part of register
 
 proof fn neighbors_are_as_filed(
@@ -89,69 +89,5 @@ proof fn same_duties_same_status(first: Register, second: Register, name: Name, 
     if a.coordinate_with.first() is some(other) { prove b.coordinate_with.has(other) }
     if b.coordinate_with.first() is some(other) { prove a.coordinate_with.has(other) }
     prove a.coordinate_with.is_empty() == b.coordinate_with.is_empty()
-  }
-}
-
-// Says that `done` has the indexes of just those events that take effect before this one.
-spec fn is_next(history: [Event], done: [Int], index: Int) -> Bool {
-  0 <= index < history.size
-    and every other: Int { done.has(other) == precedes(history, other, index) }
-}
-
-// Says that the fleet is as the events in `done` leave it.
-spec fn Register.has_satellites_of(self, history: [Event], done: [Int]) -> Bool {
-  every satellite: Name, name: Name, frequency: Mhz {
-    @fleet.carries(satellite, name, frequency)
-      == is_carried(history, done, satellite, name, frequency)
-  }
-}
-
-spec fn is_carried(
-  history: [Event],
-  done: [Int],
-  satellite: Name,
-  name: Name,
-  frequency: Mhz,
-) -> Bool {
-  any came in done {
-    history.get(came) is some(:arrive(arrival))
-      and arrival.brings(satellite, name, frequency)
-      and not any went in done {
-        history.get(went) is some(:leave(departure))
-          and departure.satellite == satellite
-          and precedes(history, came, went)
-      }
-  }
-}
-
-proof fn satellites_follow(
-  before: Register,
-  after: Register,
-  history: [Event],
-  done: [Int],
-  index: Int,
-) {
-  require is_next(history, done, index)
-  require before.has_satellites_of(history, done) and after.is_moved_by(before, history[index])
-  claim after.has_satellites_of(history, done + [index])
-}
-
-proof fn fleet_serves_as_in_history(
-  register: Register,
-  history: [Event],
-  done: [Int],
-  name: Name,
-  frequency: Mhz,
-  day: Date,
-) {
-  require register.has_satellites_of(history, done)
-  require are_moves_done(history, done, day)
-  claim register.fleet.serves(name, frequency) == is_served(history, name, frequency, day)
-
-  // Taking one satellite at a time saves the prover a long search.
-  prove every satellite: Name {
-    if is_carried(history, done, satellite, name, frequency) {
-      is_served(history, name, frequency, day)
-    }
   }
 }

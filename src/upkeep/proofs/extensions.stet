@@ -1,5 +1,5 @@
-// Shows the laws in extension.stet, by following a frequency with and without an extension. Nothing
-// here runs.
+// Shows the laws in laws/extensions.stet, by following a frequency with and without an extension.
+// Nothing here runs.
 part of register
 
 spec fn tracked_dates(tracked: Holding?) -> Dates? {

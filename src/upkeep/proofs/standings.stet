@@ -1,4 +1,4 @@
-// Shows the laws in standing.stet, by going through a Track's days. Nothing here runs.
+// Shows the laws in laws/standings.stet, by going through a Track's days. Nothing here runs.
 part of register
 
 // Says that the history accounts for the holding at the end of the day.

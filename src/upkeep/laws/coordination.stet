@@ -1,51 +1,5 @@
-// What a reader of reports can rely on. Nothing here runs.
+// Whom a slice has to coordinate with. Nothing here runs.
 part of register
-
-// The register names just the filings that had been made by its day, and has a report on each.
-pub proof fn every_filing_is_listed(office_rules: Rules, events: [Event], on: Date, name: Name) {
-  claim if replay(office_rules, events, on) returns register {
-    register.names().has(name) == (register.report(name) is not none)
-      and register.names().has(name) == any event in events {
-        event is :file(made) and made.filing == name and made.date <= on
-      }
-  }
-}
-
-// A filing's slices cover exactly the frequencies that it had filed or added by the report's day,
-// and each has the date of an event that filed it. A Spectrum's slices never overlap.
-pub proof fn slices_cover_what_was_filed(
-  office_rules: Rules,
-  events: [Event],
-  on: Date,
-  name: Name,
-  frequency: Mhz,
-) {
-  claim if replay(office_rules, events, on) returns register {
-    if register.report(name)?.at(frequency) is some(status) {
-      status.priority <= on and any event in events {
-        event.files(name, frequency) and event.date() == status.priority
-      }
-    } else {
-      not any event in events { event.files(name, frequency) and event.date() <= on }
-    }
-  }
-}
-
-// No frequency is reported on without a spacing rule, so none is protected for lack of one.
-pub proof fn every_slice_has_a_spacing_rule(
-  office_rules: Rules,
-  events: [Event],
-  on: Date,
-  name: Name,
-  frequency: Mhz,
-) {
-  claim if replay(office_rules, events, on) returns register
-      and register.report(name)?.at(frequency) is not none {
-    office_rules.cover(frequency)
-  }
-
-  slices_cover_what_was_filed(office_rules, events, on, name, frequency)
-}
 
 // A slice that's reported as lost blocks nobody in that day's reports.
 pub proof fn lost_slices_block_nobody(register: Register, lost: Name, other: Name, frequency: Mhz) {
@@ -179,52 +133,6 @@ pub proof fn protection_is_exclusive(
         event.agrees(a, b, frequency) and later <= event.date() <= on
       }
     }
-  }
-}
-
-// The agenda and the report agree. An agenda shows one filing asking another on a frequency just if
-// the first one's report lists the second there, whichever side's agenda it is.
-pub proof fn agendas_agree_with_reports(
-  register: Register,
-  name: Name,
-  other: Name,
-  frequency: Mhz,
-) {
-  claim (register.agenda(name) is not none) == (register.report(name) is not none)
-  claim if register.agenda(name) is some(items) {
-    (register.report(name)?.at(frequency) is some(ours) and ours.coordinate_with.has(other))
-      == any item in items {
-        item.neighbor == other and item.band.has(frequency) and item.asks is :we | :both
-      }
-  }
-
-  claim if register.agenda(name) is some(items) {
-    (register.report(other)?.at(frequency) is some(theirs) and theirs.coordinate_with.has(name))
-      == any item in items {
-        item.neighbor == other and item.band.has(frequency) and item.asks is :they | :both
-      }
-  }
-}
-
-// No frequency appears twice in an agenda for one neighbor.
-pub proof fn agendas_repeat_no_frequency(register: Register, name: Name, i: Int, j: Int) {
-  claim if register.agenda(name) is some(items)
-      and 0 <= i < j < items.size
-      and items[i].neighbor == items[j].neighbor {
-    items[i].band.overlap(items[j].band) is none
-  }
-}
-
-// Where we ask, an agenda's row is due on the same day as the report's action for that frequency.
-pub proof fn agendas_are_due_as_reported(
-  register: Register,
-  name: Name,
-  item: Item,
-  frequency: Mhz,
-) {
-  claim if register.agenda(name) is some(items) and items.has(item) and item.band.has(frequency) {
-    register.report(name)?.at(frequency) is some(ours)
-      and item.due == if item.asks is :they { none } else { ours.next.due() }
   }
 }
 

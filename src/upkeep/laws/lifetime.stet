@@ -92,52 +92,6 @@ pub proof fn lapses_follow_a_due_date(
   }
 }
 
-// "They lapse" comes true. If the history has no later event, the neighbor holds the frequency
-// until the day before, and it's lost from that very day. Where no day is given, it's never lost.
-pub proof fn their_lapses_come_true(
-  office_rules: Rules,
-  events: [Event],
-  on: Date,
-  later: Date,
-  name: Name,
-  item: Item,
-  frequency: Mhz,
-) {
-  require on <= later and every event in events { event.date() <= on }
-  claim if replay(office_rules, events, on) returns first
-      and replay(office_rules, events, later) returns second
-      and first.agenda(name) is some(items)
-      and items.has(item)
-      and item.band.has(frequency) {
-    second.report(item.neighbor)?.at(frequency) is some(theirs)
-      and if item.they_lapse is some(lapse) and lapse <= later {
-        on < lapse and theirs.standing is :lost(loss) and loss.on == lapse
-      } else {
-        theirs.standing is not :lost(_)
-      }
-  }
-
-  spec track = Track {
-    deadlines: office_rules.deadlines,
-    history: events,
-    name: item.neighbor,
-    frequency,
-  }
-
-  if replay(office_rules, events, on) returns first
-      and replay(office_rules, events, later) returns second {
-    item_follows_track(first, events, name, item, frequency)
-    report_follows_track(second, events, item.neighbor, frequency)
-    track_only_ages(track, on, later)
-    if track.on(on) is some(held) and is_held(held, on) {
-      stage_lapses_on_its_day(held.stage, on, later)
-
-      // Naming the later stage saves the prover a long search.
-      prove track.on(later)?.stage == held.stage.on(later)
-    }
-  }
-}
-
 // Says that by this day, it's too late for the action that was reported the day before.
 spec fn Track.is_missed(self, was: Status, day: Date) -> Bool {
   is_overdue = match was.next {
