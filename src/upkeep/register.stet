@@ -5,9 +5,10 @@ part answers, replay
 // the claims share, and proofs/ has the lemmas.
 part laws/agendas, laws/coordination, laws/extensions, laws/lifetime, laws/mistakes, laws/slices
 part laws/standings
-part vocabulary/history, vocabulary/register, vocabulary/replay, vocabulary/track
-part proofs/agendas, proofs/coordination, proofs/extensions, proofs/lifetime, proofs/mistakes
-part proofs/replay, proofs/satellites, proofs/standings, proofs/track
+part vocabulary/history, vocabulary/register, vocabulary/replay, vocabulary/reports
+part vocabulary/standings, vocabulary/track
+part proofs/agendas, proofs/coordination, proofs/days, proofs/extensions, proofs/lifetime
+part proofs/mistakes, proofs/replay, proofs/satellites, proofs/standings, proofs/track
 
 import time { Date }
 import ./agenda { Item, do_bands_rise, list_items, lists }

@@ -1,25 +1,6 @@
 // What an extension may and may not do to a report. Nothing here runs.
 part of register
 
-// Every date that a report gives for a slice.
-spec data Dates { priority: Date, deadline: Date?, stay_through: Date?, loss: Loss? }
-
-spec fn dates_of(reported: Status?) -> Dates? {
-  status = try reported
-  deadline: Date? = match status.next {
-    :coordinate_and_use(by) | :bring_into_use(by) | :resume_use(by) => by
-    :keep_in_place(stay) => stay.deadline
-    :coordinate | :file_again | :nothing => none
-  }
-
-  Dates {
-    priority: status.priority,
-    deadline,
-    stay_through: if status.next is :keep_in_place(stay) { some(stay.through) } else { none },
-    loss: if status.standing is :lost(loss) { some(loss) } else { none },
-  }
-}
-
 // Adding an extension to a history changes no date outside its own filing and bands, on any day,
 // and no date at all before its own day.
 pub proof fn extensions_leave_the_rest_alone(

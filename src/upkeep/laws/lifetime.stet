@@ -124,17 +124,3 @@ spec fn Track.may_follow(self, was: Status, now: Status, day: Date) -> Bool {
       is_filed and now.priority == day
     }
 }
-
-spec fn Track.is_filed_on(self, day: Date) -> Bool {
-  any event in @history { event.files(@name, @frequency) and event.date() == day }
-}
-
-spec fn Track.is_filed_between(self, after: Date, through: Date) -> Bool {
-  any event in @history {
-    event.files(@name, @frequency) and after < event.date() <= through
-  }
-}
-
-spec fn Track.is_withdrawn_on(self, day: Date) -> Bool {
-  any event in @history { event.withdraws(@name, @frequency) and event.date() == day }
-}

@@ -2,31 +2,6 @@
 // Nothing here runs.
 part of register
 
-spec fn tracked_dates(tracked: Holding?) -> Dates? {
-  holding = try tracked
-  dates = Dates { priority: holding.priority, deadline: none, stay_through: none, loss: none }
-  match holding.stage {
-    :waiting(deadline) => Dates { ..dates, deadline: deadline.last_day }
-    :settling(deadline, through) => Dates {
-      ..dates,
-      deadline: deadline.last_day,
-      stay_through: through,
-    }
-    :in_use => dates
-    :lost(loss) => Dates { ..dates, loss }
-  }
-}
-
-proof fn report_has_tracks_dates(register: Register, events: [Event], name: Name, frequency: Mhz) {
-  require register.has_holdings_of(events)
-
-  spec tracked = register.track(events, name, frequency).on(register.on)
-  claim dates_of(register.report(name)?.at(frequency)) == tracked_dates(tracked)
-  claim aged(tracked, register.on) == tracked
-
-  report_follows_track(register, events, name, frequency)
-}
-
 proof fn extension_moves_only_the_deadline(tracked: Holding?, day: Date, until: Date) {
   require aged(tracked, day) == tracked
 

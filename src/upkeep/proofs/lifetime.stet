@@ -1,91 +1,6 @@
 // Shows the laws in laws/lifetime.stet, by going through a Track's days. Nothing here runs.
 part of register
 
-// Says that the status is the one that a report gives for this holding on that day.
-spec fn shows(reported: Status?, tracked: Holding?, day: Date) -> Bool {
-  holding = tracked else return reported is none
-  status = reported else return false
-  status == Status.new(holding, status.coordinate_with, day)
-    and holding.stage.on(day) == holding.stage
-    and (holding.stage is not :lost(_) or status.coordinate_with.is_empty())
-}
-
-proof fn report_follows_track(register: Register, events: [Event], name: Name, frequency: Mhz) {
-  require register.has_holdings_of(events)
-
-  spec tracked = register.track(events, name, frequency).on(register.on)
-  claim shows(register.report(name)?.at(frequency), tracked, register.on)
-
-  prove tracked == aged(register.holding(name, frequency), register.on)
-  if register.report(name)?.at(frequency) is some(status) and status.coordinate_with.size > 0 {
-    prove register.must_coordinate(name, status.coordinate_with[0], frequency)
-  }
-}
-
-// Restates a day's step in terms of the events themselves.
-proof fn amended_by_events(track: Track, before: Holding?, day: Date) {
-  require has_terms(track.deadlines, track.history, day)
-
-  spec after = track.amended(before, day, range_list(0, track.history.size))
-  spec is_filed = track.is_filed_on(day)
-  spec is_withdrawn = track.is_withdrawn_on(day)
-  claim if track.deadlines.terms(day) is some(terms) {
-    afresh = some(fresh(terms, track.is_served(day)))
-    if not is_withdrawn {
-      after == if is_filed and not is_held(before, day) { afresh } else { before }
-    } else if not is_filed {
-      after == withdrawn(before, day)
-    } else {
-      after == afresh
-        or after == withdrawn(afresh, day)
-        or (is_held(before, day) and after == withdrawn(before, day))
-    }
-  } else {
-    after == before and not is_filed and not is_withdrawn
-  }
-
-  spec all = range_list(0, track.history.size)
-  prove every index, event in track.history {
-    all.has(index)
-      and track.files(index, day)
-        == (event.files(track.name, track.frequency) and event.date() == day)
-      and track.withdraws(index, day)
-        == (event.withdraws(track.name, track.frequency) and event.date() == day)
-  }
-
-  prove (track.is_filed_again(day, all) or track.ends_withdrawn(day, all)) == is_withdrawn
-}
-
-// Returns the latest day that any of the day's extensions gives.
-spec fn Track.granted_on(self, day: Date) -> Date? { @granted(day, range_list(0, @history.size)) }
-
-// Returns the holding once all of the day's other events have applied.
-spec fn Track.before_extensions(self, before: Holding?, day: Date) -> Holding? {
-  @amended(@moved(before, day), day, range_list(0, @history.size))
-}
-
-spec fn Track.fully_extended(self, before: Holding?, day: Date) -> Holding? {
-  @extended(before, day, range_list(0, @history.size))
-}
-
-proof fn granted_by_events(track: Track, day: Date) {
-  spec today = day.day_number()
-  claim if track.granted_on(day) is some(latest) { track.was_extended_until(latest, today, today) }
-  claim every until: Date {
-    if track.was_extended_until(until, today, today) {
-      track.granted_on(day) is some(latest) and until <= latest
-    }
-  }
-}
-
-proof fn one_day_on(track: Track, eve: Date, day: Date) {
-  require eve.plus_days(1) == day
-  claim track.on(day) == track.fully_extended(track.before_extensions(track.on(eve), day), day)
-  claim eve < day and every other: Date { (other < day) == (other <= eve) }
-
-  prove day.plus_days(-1) == eve
-}
-
 proof fn track_stays_lost(track: Track, earlier: Date, later: Date) {
   decreases later.day_number() - earlier.day_number()
   require earlier <= later and has_terms(track.deadlines, track.history, later)
@@ -161,17 +76,6 @@ proof fn extensions_end_nothing(
   require shows(now, track.fully_extended(holding, day), day)
   require track.may_follow(was, Status.new(holding, [], day), day)
   claim now is some(status) and track.may_follow(was, status, day)
-}
-
-proof fn nothing_moves_without_terms(track: Track, eve: Date, day: Date) {
-  require eve.plus_days(1) == day and has_terms(track.deadlines, track.history, day)
-  claim if track.deadlines.terms(day) is none { track.is_served(day) == track.is_served(eve) }
-
-  prove day.day_number() == eve.day_number() + 1 and eve < day
-
-  if track.deadlines.terms(day) is none {
-    prove every event in track.history { (event.date() <= day) == (event.date() <= eve) }
-  }
 }
 
 // A slice that lapses today was under a deadline yesterday, and that deadline has passed.

@@ -21,15 +21,6 @@ proof fn arrival_is_no_mistake(
   claim if history[index] is :arrive(_) { not is_mistake(before.rules.deadlines, history, index) }
 }
 
-// Says that the fleet knows of each satellite that the events in `done` have brought on this day.
-spec fn Register.has_arrivals_of(self, history: [Event], done: [Int], day: Date) -> Bool {
-  every came in done {
-    if history.get(came) is some(:arrive(arrival)) {
-      arrival.date < day or (arrival.date == day and @fleet.last_arrival(arrival.satellite) == day)
-    }
-  }
-}
-
 proof fn departure_is_no_mistake(
   before: Register,
   after: Register,

@@ -1,32 +1,6 @@
 // Shows that `replay` keeps the fleet in step with the history's moves. Nothing here runs.
 part of register
 
-// Says that the fleet is as the events in `done` leave it.
-spec fn Register.has_satellites_of(self, history: [Event], done: [Int]) -> Bool {
-  every satellite: Name, name: Name, frequency: Mhz {
-    @fleet.carries(satellite, name, frequency)
-      == is_carried(history, done, satellite, name, frequency)
-  }
-}
-
-spec fn is_carried(
-  history: [Event],
-  done: [Int],
-  satellite: Name,
-  name: Name,
-  frequency: Mhz,
-) -> Bool {
-  any came in done {
-    history.get(came) is some(:arrive(arrival))
-      and arrival.brings(satellite, name, frequency)
-      and not any went in done {
-        history.get(went) is some(:leave(departure))
-          and departure.satellite == satellite
-          and precedes(history, came, went)
-      }
-  }
-}
-
 proof fn satellites_follow(
   before: Register,
   after: Register,

@@ -1,21 +1,6 @@
 // Shows the laws in laws/standings.stet, by going through a Track's days. Nothing here runs.
 part of register
 
-// Says that the history accounts for the holding at the end of the day.
-spec fn Track.explains(self, tracked: Holding?, day: Date) -> Bool {
-  holding = tracked else return true
-  priority = holding.priority
-  priority <= day and match holding.stage {
-    :waiting(deadline) => day <= deadline.last_day
-      and not @is_served(day)
-      and @is_deadline(priority, deadline, day.day_number())
-    :settling(deadline, through) => @is_staying(priority, deadline, through, day)
-      and @is_deadline(priority, deadline, day.day_number())
-    :in_use => @has_stayed(priority, day.day_number())
-    :lost(loss) => priority <= loss.on <= day and @explains_loss(priority, loss)
-  }
-}
-
 // Says that it will, once the day's extensions have applied.
 spec fn Track.will_explain(self, tracked: Holding?, day: Date) -> Bool {
   @explains(@fully_extended(tracked, day), day)
@@ -68,11 +53,6 @@ proof fn withdrawal_is_explained(track: Track, before: Holding?, day: Date) {
 proof fn only_day(track: Track, day: Date) {
   claim track.is_served_throughout(day.day_number(), day.day_number()) == track.is_served(day)
   claim every other: Date { (other.day_number() == day.day_number()) == (other == day) }
-}
-
-// Returns a period's last day once the day's extensions have applied.
-spec fn Track.put_off(self, last_day: Date, day: Date) -> Date {
-  if @granted_on(day) is some(until) and last_day < until { until } else { last_day }
 }
 
 proof fn period_begins(track: Track, usual: Date, months: Period, day: Date) {

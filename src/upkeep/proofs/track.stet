@@ -1,29 +1,6 @@
 // Shows that each step of `replay` keeps the register in step with every Track. Nothing here runs.
 part of register
 
-// Says that the holding is the track's partway through the day, with the events in `done` applied.
-// A register leaves a stage as it is until something happens, so it's first brought up to the day.
-spec fn Track.is_at(self, holding: Holding?, day: Date, done: [Int]) -> Bool {
-  @moved(holding, day) == @extended(@amended(@moved(@before(day), day), day, done), day, done)
-}
-
-spec fn Track.before(self, day: Date) -> Holding? { @on(try day.plus_days(-1)) }
-
-spec fn Register.is_on_track(self, history: [Event], day: Date, done: [Int]) -> Bool {
-  every name: Name, frequency: Mhz {
-    @track(history, name, frequency).is_at(@holding(name, frequency), day, done)
-  }
-}
-
-spec fn fits(holding: Holding?, has_satellite: Bool) -> Bool {
-  if holding is some(filed) { filed.stage.fits(has_satellite) } else { true }
-}
-
-// Says that `done` has the indexes of just the events up to the end of the day.
-spec fn is_through(history: [Event], done: [Int], day: Date) -> Bool {
-  every index, event in history { done.has(index) == (event.date() <= day) }
-}
-
 proof fn nothing_before_the_first_event(track: Track, day: Date) {
   decreases day.day_number() - first_day.day_number()
   require every event in track.history { day < event.date() }
@@ -107,12 +84,6 @@ proof fn extended_by_one_more(track: Track, start: Holding?, day: Date, done: [I
 proof fn moves_count_once(holding: Holding?, terms: Terms, has_satellite: Bool) {
   claim served(served(holding, terms, has_satellite), terms, has_satellite)
     == served(holding, terms, has_satellite)
-}
-
-// This is why a register can skip the filings whose satellites haven't moved.
-proof fn only_time_passes(track: Track, holding: Holding?, day: Date) {
-  require fits(holding, track.is_served(day))
-  claim track.moved(holding, day) == aged(holding, day)
 }
 
 proof fn event_stays_on_track(
@@ -215,19 +186,6 @@ proof fn quiet_days_stay_on_track(
     }
 
     prove track.granted(later, done) is none
-  }
-}
-
-// Returns the date of the event at this place in the order, or the report's day after the last one.
-spec fn next_date(history: [Event], order: [Int], at: Int, on: Date) -> Date {
-  index = order.get(at) else return on
-  history.get(index)?.date() else on
-}
-
-// Says that `done` has every arrival and departure up to the end of the day, and no later one.
-spec fn are_moves_done(history: [Event], done: [Int], day: Date) -> Bool {
-  every index, event in history {
-    if event.is_move() { done.has(index) == (event.date() <= day) }
   }
 }
 

@@ -197,3 +197,44 @@ spec fn Register.shows_moves_of(self, before: Register, terms: Terms) -> Bool {
       }
   }
 }
+
+// Says that the fleet is as the events in `done` leave it.
+spec fn Register.has_satellites_of(self, history: [Event], done: [Int]) -> Bool {
+  every satellite: Name, name: Name, frequency: Mhz {
+    @fleet.carries(satellite, name, frequency)
+      == is_carried(history, done, satellite, name, frequency)
+  }
+}
+
+spec fn is_carried(
+  history: [Event],
+  done: [Int],
+  satellite: Name,
+  name: Name,
+  frequency: Mhz,
+) -> Bool {
+  any came in done {
+    history.get(came) is some(:arrive(arrival))
+      and arrival.brings(satellite, name, frequency)
+      and not any went in done {
+        history.get(went) is some(:leave(departure))
+          and departure.satellite == satellite
+          and precedes(history, came, went)
+      }
+  }
+}
+
+// Says that the fleet knows of each satellite that the events in `done` have brought on this day.
+spec fn Register.has_arrivals_of(self, history: [Event], done: [Int], day: Date) -> Bool {
+  every came in done {
+    if history.get(came) is some(:arrive(arrival)) {
+      arrival.date < day or (arrival.date == day and @fleet.last_arrival(arrival.satellite) == day)
+    }
+  }
+}
+
+spec fn Register.is_on_track(self, history: [Event], day: Date, done: [Int]) -> Bool {
+  every name: Name, frequency: Mhz {
+    @track(history, name, frequency).is_at(@holding(name, frequency), day, done)
+  }
+}

@@ -19,6 +19,24 @@ spec fn Track.on(self, day: Date) -> Holding? {
 
 const first_day = Date { year: 0, month: 1, day: 1 }
 
+// Returns the holding at the end of the day before.
+spec fn Track.before(self, day: Date) -> Holding? { @on(try day.plus_days(-1)) }
+
+// Returns the holding once all of the day's other events have applied.
+spec fn Track.before_extensions(self, before: Holding?, day: Date) -> Holding? {
+  @amended(@moved(before, day), day, range_list(0, @history.size))
+}
+
+spec fn Track.fully_extended(self, before: Holding?, day: Date) -> Holding? {
+  @extended(before, day, range_list(0, @history.size))
+}
+
+// Says that the holding is the track's partway through the day, with the events in `done` applied.
+// A register leaves a stage as it is until something happens, so it's first brought up to the day.
+spec fn Track.is_at(self, holding: Holding?, day: Date, done: [Int]) -> Bool {
+  @moved(holding, day) == @extended(@amended(@moved(@before(day), day), day, done), day, done)
+}
+
 spec fn Track.is_served(self, day: Date) -> Bool { is_served(@history, @name, @frequency, day) }
 
 // Returns the holding once the day's satellites have come and gone. On a day that's too late to
@@ -86,6 +104,14 @@ spec fn Track.granted(self, day: Date, done: [Int]) -> Date? {
   if rest is some(latest) and until < latest { rest } else { some(until) }
 }
 
+// Returns the latest day that any of the day's extensions gives.
+spec fn Track.granted_on(self, day: Date) -> Date? { @granted(day, range_list(0, @history.size)) }
+
+// Returns a period's last day once the day's extensions have applied.
+spec fn Track.put_off(self, last_day: Date, day: Date) -> Date {
+  if @granted_on(day) is some(until) and last_day < until { until } else { last_day }
+}
+
 spec fn Track.extends(self, index: Int, day: Date) -> Date? {
   event = try @history.get(index)
   if event.date() == day { event.extends(@name, @frequency) } else { none }
@@ -117,6 +143,10 @@ spec fn after_event(
   }
 
   before
+}
+
+spec fn fits(holding: Holding?, has_satellite: Bool) -> Bool {
+  if holding is some(filed) { filed.stage.fits(has_satellite) } else { true }
 }
 
 spec fn fresh(terms: Terms, has_satellite: Bool) -> Holding {
