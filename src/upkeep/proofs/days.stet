@@ -47,7 +47,7 @@ proof fn nothing_moves_without_terms(track: Track, eve: Date, day: Date) {
 proof fn amended_by_events(track: Track, before: Holding?, day: Date) {
   require has_terms(track.deadlines, track.history, day)
 
-  spec after = track.amended(before, day, range_list(0, track.history.size))
+  spec after = track.amended(before, day, track.all_events())
   spec is_filed = track.is_filed_on(day)
   spec is_withdrawn = track.is_withdrawn_on(day)
   claim if track.deadlines.terms(day) is some(terms) {
@@ -65,7 +65,7 @@ proof fn amended_by_events(track: Track, before: Holding?, day: Date) {
     after == before and not is_filed and not is_withdrawn
   }
 
-  spec all = range_list(0, track.history.size)
+  spec all = track.all_events()
   prove every index, event in track.history {
     all.has(index)
       and track.files(index, day)

@@ -38,8 +38,8 @@ proof fn extension_amends_nothing(
   claim other.before_extensions(before, day) == track.before_extensions(before, day)
 
   extension_moves_no_satellite(track, other, extension, day)
-  spec all = range_list(0, track.history.size)
-  spec more = range_list(0, other.history.size)
+  spec all = track.all_events()
+  spec more = other.all_events()
   prove every index: Int {
     other.files(index, day) == track.files(index, day)
       and other.withdraws(index, day) == track.withdraws(index, day)
@@ -80,10 +80,6 @@ proof fn extension_is_granted(track: Track, other: Track, extension: Extension, 
   }
 }
 
-proof fn day_in_phases(track: Track, day: Date) {
-  claim track.on(day) == track.fully_extended(track.before_extensions(track.before(day), day), day)
-}
-
 proof fn track_ignores_extension(track: Track, other: Track, extension: Extension, day: Date) {
   decreases day.day_number() - first_day.day_number()
   require track.lacks_only(other, extension)
@@ -104,8 +100,6 @@ proof fn track_takes_extension(track: Track, other: Track, extension: Extension)
   claim other.on(day) == extended(track.on(day), day, extension.until)
 
   if day.plus_days(-1) is some(eve) { track_ignores_extension(track, other, extension, eve) }
-  day_in_phases(track, day)
-  day_in_phases(other, day)
   extension_amends_nothing(track, other, extension, track.before(day), day)
   extension_is_granted(track, other, extension, day)
 }

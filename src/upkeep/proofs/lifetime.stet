@@ -60,7 +60,7 @@ proof fn moves_end_what_is_missed(track: Track, held: Holding, eve: Date, day: D
 proof fn amendments_may_follow(track: Track, moved: Holding, day: Date, was: Status) {
   require has_terms(track.deadlines, track.history, day)
   require track.outlasts_moves(was, moved, day) and was.priority < day
-  claim track.amended(moved, day, range_list(0, track.history.size)) is some(amended)
+  claim track.amended(moved, day, track.all_events()) is some(amended)
     and track.may_follow(was, Status.new(amended, [], day), day)
 
   amended_by_events(track, moved, day)

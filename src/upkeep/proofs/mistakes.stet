@@ -55,7 +55,6 @@ proof fn extension_sees_the_days_end(
 
   amendments_are_done(track, track.moved(track.before(day), day), day, done)
   only_time_passes(track, holding, day)
-  day_in_phases(track, day)
 }
 
 proof fn extension_is_no_mistake(before: Register, history: [Event], done: [Int], index: Int) {
@@ -93,7 +92,6 @@ proof fn extension_is_honored(track: Track, event: Event, until: Date) {
   claim if tracked_dates(track.on(event.date()))?.deadline is some(deadline) { until <= deadline }
 
   granted_by_events(track, event.date())
-  day_in_phases(track, event.date())
   prove track.was_extended_until(until, event.date().day_number(), event.date().day_number())
 }
 

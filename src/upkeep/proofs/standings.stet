@@ -25,7 +25,7 @@ proof fn track_is_explained(track: Track, day: Date) {
 
 proof fn amendments_are_explained(track: Track, before: Holding?, day: Date) {
   require has_terms(track.deadlines, track.history, day) and track.will_explain(before, day)
-  claim track.will_explain(track.amended(before, day, range_list(0, track.history.size)), day)
+  claim track.will_explain(track.amended(before, day, track.all_events()), day)
 
   // The holding is left as it was, filed afresh or withdrawn.
   amended_by_events(track, before, day)

@@ -42,7 +42,7 @@ proof fn amended_by_one_more(track: Track, start: Holding?, terms: Terms, done: 
     == if event is :extend(_) {
       so_far
     } else {
-      track.after(so_far, event, terms, track.is_served(day))
+      after_event(so_far, event, track.name, track.frequency, terms, track.is_served(day))
     }
 
   spec more = done + [index]
@@ -112,13 +112,15 @@ proof fn event_stays_on_track(
 
   require track.is_at(holding, day, done)
 
-  claim track.is_at(track.after(holding, event, terms, has_satellite), day, done + [index])
+  spec after = after_event(holding, event, track.name, track.frequency, terms, has_satellite)
+  claim track.is_at(after, day, done + [index])
 
   spec start = track.moved(track.before(day), day)
   amended_by_one_more(track, start, terms, done, index)
   extended_by_one_more(track, track.amended(start, day, done), day, done, index)
-  prove track.moved(track.after(holding, event, terms, has_satellite), day)
-    == track.after(track.moved(holding, day), event, terms, track.is_served(day))
+  spec moved = track.moved(holding, day)
+  prove track.moved(after, day)
+    == after_event(moved, event, track.name, track.frequency, terms, track.is_served(day))
 }
 
 proof fn amendments_are_done(track: Track, start: Holding?, day: Date, done: [Int]) {
@@ -126,7 +128,7 @@ proof fn amendments_are_done(track: Track, start: Holding?, day: Date, done: [In
     if track.files(index, day) or track.withdraws(index, day) { done.has(index) }
   }
 
-  spec all = range_list(0, track.history.size)
+  spec all = track.all_events()
   claim track.amended(start, day, done) == track.amended(start, day, all)
 
   prove every index: Int {
@@ -143,7 +145,7 @@ proof fn day_ends_on_track(track: Track, holding: Holding?, day: Date, done: [In
   require fits(holding, track.is_served(day))
   claim track.on(day) == aged(holding, day)
 
-  spec all = range_list(0, track.history.size)
+  spec all = track.all_events()
   prove every index: Int {
     if track.files(index, day)
         or track.withdraws(index, day)

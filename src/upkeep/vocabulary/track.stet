@@ -8,13 +8,15 @@ spec fn Register.track(self, history: [Event], name: Name, frequency: Mhz) -> Tr
   Track { deadlines: @rules.deadlines, history, name, frequency }
 }
 
+// Returns the indexes of all the events, for a step whose `done` leaves none out.
+spec fn Track.all_events(self) -> [Int] { range_list(0, @history.size) }
+
 // Returns the holding at the end of the day.
 spec fn Track.on(self, day: Date) -> Holding? {
   decreases day.day_number() - first_day.day_number()
 
   before = if day.plus_days(-1) is some(eve) { @on(eve) } else { none }
-  all = range_list(0, @history.size)
-  @extended(@amended(@moved(before, day), day, all), day, all)
+  @fully_extended(@before_extensions(before, day), day)
 }
 
 const first_day = Date { year: 0, month: 1, day: 1 }
@@ -24,11 +26,12 @@ spec fn Track.before(self, day: Date) -> Holding? { @on(try day.plus_days(-1)) }
 
 // Returns the holding once all of the day's other events have applied.
 spec fn Track.before_extensions(self, before: Holding?, day: Date) -> Holding? {
-  @amended(@moved(before, day), day, range_list(0, @history.size))
+  @amended(@moved(before, day), day, @all_events())
 }
 
+// Returns the holding once all of the day's extensions have applied.
 spec fn Track.fully_extended(self, before: Holding?, day: Date) -> Holding? {
-  @extended(before, day, range_list(0, @history.size))
+  @extended(before, day, @all_events())
 }
 
 // Says that the holding is the track's partway through the day, with the events in `done` applied.
@@ -105,7 +108,7 @@ spec fn Track.granted(self, day: Date, done: [Int]) -> Date? {
 }
 
 // Returns the latest day that any of the day's extensions gives.
-spec fn Track.granted_on(self, day: Date) -> Date? { @granted(day, range_list(0, @history.size)) }
+spec fn Track.granted_on(self, day: Date) -> Date? { @granted(day, @all_events()) }
 
 // Returns a period's last day once the day's extensions have applied.
 spec fn Track.put_off(self, last_day: Date, day: Date) -> Date {
@@ -118,16 +121,6 @@ spec fn Track.extends(self, index: Int, day: Date) -> Date? {
 }
 
 // Returns the holding once the event has filed, withdrawn or extended it, if it does any of those.
-spec fn Track.after(
-  self,
-  before: Holding?,
-  event: Event,
-  terms: Terms,
-  has_satellite: Bool,
-) -> Holding? {
-  after_event(before, event, @name, @frequency, terms, has_satellite)
-}
-
 spec fn after_event(
   before: Holding?,
   event: Event,
