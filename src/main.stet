@@ -4,7 +4,7 @@ import format
 import io
 import system
 import time { Date }
-import ./output { AgendaRow, Row }
+import ./output { AgendaRow, ReportRow, Row }
 import ./upkeep/upkeep { Name, Register }
 
 // Reports how each slice of each satellite filing stands, and what it needs next.
@@ -48,12 +48,12 @@ fn not_filed(register: Register, name: Name) -> Failure {
   :invalid("{name} hasn't been filed by {register.on}")
 }
 
-fn report_rows(register: Register, names: [Name]) -> List<Row> {
-  var rows = List<Row>()
+fn report_rows(register: Register, names: [Name]) -> List<ReportRow> {
+  var rows = List<ReportRow>()
   for name in names {
     report = register.report(name) else fail not_filed(register, name)
     for slice in report.slices {
-      rows.push(Row { filing: name, band: slice.band, status: format.Flat(slice.value) })
+      rows.push(ReportRow { filing: name, band: slice.band, status: format.Flat(slice.value) })
     }
   }
 
@@ -79,50 +79,32 @@ fn agenda_rows(register: Register, names: [Name], neighbors: [Name] = []) -> Lis
   rows
 }
 
-// A row of the report or of the agenda, with the date that --due-by goes by.
-trait Dated { due_on(self) -> Date? uses nothing }
-
-Row is Dated {
-  fn due_on(self) -> Date? { @status.value.next.due() }
-}
-
-AgendaRow is Dated {
-  fn due_on(self) -> Date? { @due }
-}
-
-fn keep_due<T: Dated + Equal + Owned>(edit rows: List<T>, last_day: Date) {
+fn keep_due<T: Row + Equal + Owned>(edit rows: List<T>, last_day: Date) {
   // Just the rows that are due by then are kept, soonest first.
   claim every row: T {
-    rows.has(row) == ((old rows).has(row) and row.due_on() is some(date) and date <= last_day)
+    rows.has(row) == ((old rows).has(row) and row.due_date() is some(date) and date <= last_day)
   }
 
   claim every i in 1..rows.size {
-    rows[i - 1].due_on() is some(first) and rows[i].due_on() is some(second) and first <= second
+    rows[i - 1].due_date() is some(first) and rows[i].due_date() is some(second) and first <= second
   }
 
-  rows.retain(row => row.due_on() is some(date) and date <= last_day)
-  rows.sort_by(row => row.due_on() else panic("each row that's kept has a date"))
+  rows.retain(row => row.due_date() is some(date) and date <= last_day)
+  rows.sort_by(row => row.due_date() else panic("each row that's kept has a date"))
 }
 
-fn report_text(register: Register, names: [Name], options: Options) -> Text {
-  var rows = report_rows(register, names)
+fn listing<T: Row + Equal + Owned>(take rows: List<T>, options: Options) -> Text {
   if options.due_by is some(last_day) { keep_due(edit rows, last_day) }
   if options.json { output.as_json(rows) } else { output.as_table(rows) }
-}
-
-fn agenda_text(register: Register, names: [Name], options: Options) -> Text {
-  var rows = agenda_rows(register, names, options.neighbors)
-  if options.due_by is some(last_day) { keep_due(edit rows, last_day) }
-  if options.json { output.agenda_as_json(rows) } else { output.agenda_as_table(rows) }
 }
 
 fn run(options: Options) {
   register = load(options)
   names = if options.filings.is_empty() { register.names() } else { Set.of(options.filings).keys() }
   text = if options.agenda {
-    agenda_text(register, names, options)
+    listing(agenda_rows(register, names, options.neighbors), options)
   } else {
-    report_text(register, names, options)
+    listing(report_rows(register, names), options)
   }
 
   io.with_stdout(print => print(text)) catch e {

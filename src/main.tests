@@ -100,5 +100,5 @@ test "a damaged history is refused or reported on, and never crashes" (position:
   on = Date { year: 9999, month: 12, day: 31 }
   register = upkeep.replay(rules, upkeep.read_history(damaged), on) catch _ { return }
   expect output.as_table(report_rows(register, register.names())).lines().size > 3
-  expect output.agenda_as_json(agenda_rows(register, register.names())).ends_with("]\n")
+  expect output.as_json(agenda_rows(register, register.names())).ends_with("]\n")
 }

@@ -1,32 +1,46 @@
-// Lays out the command's report and its agenda, for people or as JSON.
+// Lays out the command's two listings, the report and the agenda, for people or as JSON.
 import format
 import json { Json }
 import time { Date }
 import unicode
 import ./upkeep/upkeep { AgendaItem, Asks, Band, Name, Status }
 
-pub data Row is Json { filing: Name, band: Band, status: format.Flat<Status> }
+// A row of either listing.
+pub trait Row: Json {
+  headings() -> List<Text> uses nothing
+  cells(self) -> List<Text> uses nothing
+  due_date(self) -> Date? uses nothing  // what --due-by goes by
+}
 
-pub fn as_table(rows: [Row]) -> Text {
-  var cells: List<List<Text>> = [
-    ["Filing", "MHz", "Priority", "Standing", "Next action", "Coordinate with"],
-  ]
-  for row in rows {
-    status = row.status.value
-    cells.push([
-      row.filing,
-      "{row.band}",
+pub fn as_table<T: Row>(rows: [T]) -> Text {
+  var cells: List<List<Text>> = [T.headings()]
+  for row in rows { cells.push(row.cells()) }
+  unicode.format_table(cells, [])
+}
+
+pub fn as_json<T: Row>(rows: [T]) -> Text { json.encode(rows) + "\n" }
+
+pub data ReportRow is Json { filing: Name, band: Band, status: format.Flat<Status> }
+
+pub ReportRow is Row {
+  fn headings() -> List<Text> {
+    ["Filing", "MHz", "Priority", "Standing", "Next action", "Coordinate with"]
+  }
+
+  fn cells(self) -> List<Text> {
+    status = @status.value
+    [
+      @filing,
+      "{@band}",
       "{status.priority}",
       "{status.standing}",
       "{status.next}",
       status.coordinate_with.join(", "),
-    ])
+    ]
   }
 
-  unicode.format_table(cells, [])
+  fn due_date(self) -> Date? { @status.value.next.due() }
 }
-
-pub fn as_json(rows: [Row]) -> Text { json.encode(rows) + "\n" }
 
 pub data AgendaRow {
   filing: Name,
@@ -53,26 +67,25 @@ pub fn AgendaRow.new(item: AgendaItem) -> AgendaRow {
   }
 }
 
-pub fn agenda_as_table(rows: [AgendaRow]) -> Text {
-  var cells: List<List<Text>> = [
-    ["Filing", "Neighbor", "Apart", "MHz", "Asks", "Due", "They lapse"],
-  ]
-  for row in rows {
-    cells.push([
-      row.filing,
-      row.neighbor,
-      row.apart.source,
-      "{row.band}",
-      row.asks.name,
-      date_or_dash(row.due),
-      date_or_dash(row.they_lapse),
-    ])
+pub AgendaRow is Row {
+  fn headings() -> List<Text> {
+    ["Filing", "Neighbor", "Apart", "MHz", "Asks", "Due", "They lapse"]
   }
 
-  unicode.format_table(cells, [])
-}
+  fn cells(self) -> List<Text> {
+    [
+      @filing,
+      @neighbor,
+      @apart.source,
+      "{@band}",
+      @asks.name,
+      date_or_dash(@due),
+      date_or_dash(@they_lapse),
+    ]
+  }
 
-pub fn agenda_as_json(rows: [AgendaRow]) -> Text { json.encode(rows) + "\n" }
+  fn due_date(self) -> Date? { @due }
+}
 
 fn date_or_dash(date: Date?) -> Text {
   if date is some(known) { "{known}" } else { "-" }
