@@ -145,17 +145,17 @@ fn undated_matters(neighbor: Neighbor, priorities: Spectrum<Date>, day: Date) ->
 // Adds our due dates wherever we ask. Their edges elsewhere would only slow it down.
 fn with_dues(matters: Spectrum<Matter>, dues: Spectrum<Date>) -> Spectrum<Matter> {
   claim every frequency: Mhz {
-    result.at(frequency) == matters.at(frequency).map(matter => matter.due_on(dues.at(frequency)))
+    result.at(frequency) == matters.at(frequency).map(matter => matter.with_due(dues.at(frequency)))
   }
 
   if matters.slices.all(slice => slice.value.asks is :they) { return matters }
   due_edges = dues.edges().filter(edge => matters.at(edge)?.asks is some(:we | :both))
   tabulate(matters.edges() + due_edges, frequency => {
-    (try matters.at(frequency)).due_on(dues.at(frequency))
+    (try matters.at(frequency)).with_due(dues.at(frequency))
   })
 }
 
-fn Matter.due_on(self, due: Date?) -> Matter {
+fn Matter.with_due(self, due: Date?) -> Matter {
   if @asks is :they { self } else { Matter { ..self, due } }
 }
 

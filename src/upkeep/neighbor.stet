@@ -3,7 +3,7 @@ import time { Date }
 import ./band { Band, Mhz, covers, edges_of }
 import ./filing { Filing, Name }
 import ./history { Agreement }
-import ./spectrum { Spectrum, are_together, is_within, tabulate }
+import ./spectrum { Spectrum, are_together, tabulate }
 import ./status { Status }
 
 // Another filing, as the one that's being reported on sees it.
