@@ -105,7 +105,7 @@ internal fn check_extension(filing: Filing, extension: Extension, today: Date) -
 
 const whole_filing = [every_frequency]
 
-// Bands that an extension names have to be filed, since a mistyped one would go without its time.
+// Any bands that it names have to be filed, since a mistyped one would leave the real one to lapse.
 fn covered_bands(filing: Filing, extension: Extension) -> [Band] {
   from extension
 
