@@ -15,6 +15,7 @@ pub fn replay(rules: Rules, history: [Event], on: Date) -> Register {
   additions = Additions.new(history)
   proof replay_begins(register, history, order)
   for at, index in order {
+    // The register is as the events so far leave it. The lemmas are in proofs/replay.stet.
     invariant register.has_replayed(history, order, at)
 
     spec before = register

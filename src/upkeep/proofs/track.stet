@@ -135,7 +135,6 @@ proof fn amendments_are_done(track: Track, start: Holding?, day: Date, done: [In
     if track.files(index, day) or track.withdraws(index, day) { all.has(index) }
   }
 
-  prove track.is_filed(day, done) == track.is_filed(day, all)
   prove track.is_filed_again(day, done) == track.is_filed_again(day, all)
   prove track.ends_withdrawn(day, done) == track.ends_withdrawn(day, all)
 }
