@@ -53,6 +53,9 @@ Refusal is Shown {
 // With no rule, a frequency would have no neighbors, and could be wrongly reported as protected.
 internal fn check_spacing_covers(rules: Rules, bands: [Band]) {
   claim succeeds == every frequency: Mhz { rules.cover(frequency) or not covers(bands, frequency) }
+  claim if fails Problem.no_spacing_rule(gap) {
+    covers(bands, gap.low) and not rules.cover(gap.low)
+  }
 
   ruled = rules.spacing.map(rule => rule.band)
   gaps = tabulate(edges_of(bands) + edges_of(ruled), frequency => {
